@@ -1,0 +1,53 @@
+// The wagon's water, timbers and days, and what a leg does to them.
+import ./chart { Camp }
+import ./terrain { Going }
+
+pub const full_water = 5
+pub const full_hull = 4
+pub const casks_from_a_well = 2
+pub const soft_crust_damage = 2
+pub const promised_days = 9
+
+pub type Water = Int where 0 <= it <= full_water
+pub type Hull = Int where 0 <= it <= full_hull
+pub type Ending = in_time | late | wrecked | parched
+
+pub data Wagon {
+  camp: Camp = :last_grass,
+  water: Water = full_water,
+  hull: Hull = full_hull,
+  days: Int = 0,
+  ending: Ending? = none,
+}
+
+// A leg takes a day, and another each for digging out and for hauling through a calm.
+pub fn days_for(going: Going) -> Int {
+  1 + (if going.crust == :bad { 1 } else { 0 }) + (if going.wind == :bad { 1 } else { 0 })
+}
+
+// The crew drinks a cask a day on the way, so a well only helps a wagon that gets there.
+pub fn Wagon.after(self, to: Camp, going: Going) -> Wagon {
+  // Firm crust never harms the wagon, and nobody gains water at a dry well.
+  claim if going.crust == :good { result.hull == @hull }
+  claim if going.well == :bad { result.water <= @water }
+
+  taken = days_for(going)
+  days = @days + taken
+  hull = if going.crust == :bad { max(@hull - soft_crust_damage, 0) } else { @hull }
+  water = max(@water - taken, 0)
+  if hull == 0 {
+    return Wagon { camp: @camp, water, hull, days, ending: :wrecked }
+  }
+
+  if taken > @water {
+    return Wagon { camp: @camp, water, hull, days, ending: :parched }
+  }
+
+  if to.is_harbor() {
+    ending: Ending = if days <= promised_days { :in_time } else { :late }
+    return Wagon { camp: to, water, hull, days, ending }
+  }
+
+  drawn = if going.well == :good { casks_from_a_well } else { 0 }
+  Wagon { camp: to, water: min(water + drawn, full_water), hull, days }
+}
