@@ -1,0 +1,74 @@
+// Plays out the weeks before the journey, in which people saw things, lied, and passed it all on.
+import random { Rng }
+import ./chart { Condition, Topic }
+import ./rumors { Rumors, Sight }
+import ./terrain { Terrain }
+import ./travelers { Traveler }
+
+const crook_chance = 0.65
+const lie_chance = 0.7
+const storm_change_chance = 0.55
+const mirage_chance = 0.45
+const history_chance = 0.85
+
+// These are in the order of Sight's cases.
+const sight_weights = [0.56, 0.22, 0.22]
+
+pub fn spread(edit rng: Rng, terrain: Terrain, cast: [Traveler]) -> Rumors {
+  // A crook is a crook for the whole crossing, so catching one out is worth something later.
+  crooks = cast.filter(_ => rng.chance(crook_chance))
+  var rumors = Rumors()
+  for topic in chart.all_topics() {
+    first = rumors.reports.size
+    truth = terrain.condition(topic)
+    liars = crooks.filter(
+      crook => travelers.profits(crook.trade, topic.subject(), truth.opposite())
+        and rng.chance(lie_chance)
+    )
+    for liar in liars { rumors.start(liar, topic, truth.opposite(), :lie) }
+
+    var others = cast.filter(traveler => not liars.has(traveler))
+    rng.shuffle(edit others)
+    lookers = rng.between(3, 4)
+    add_sightings(edit rng, edit rumors, others[..lookers], topic, truth)
+    pass_around(edit rng, edit rumors, first, others[lookers..others.size - rng.between(1, 3)])
+  }
+
+  rumors
+}
+
+fn add_sightings(
+  edit rng: Rng,
+  edit rumors: Rumors,
+  lookers: [Traveler],
+  topic: Topic,
+  truth: Condition,
+) {
+  has_changed = rng.chance(storm_change_chance)
+  for looker in lookers {
+    sight = Sight.all[rng.weighted(sight_weights) else panic("the weights are positive")]
+    is_wrong = match sight {
+      :close => false
+      :from_afar => rng.chance(mirage_chance)
+      :before_storm => has_changed
+    }
+
+    rumors.start(looker, topic, if is_wrong { truth.opposite() } else { truth }, :sighting(sight))
+  }
+}
+
+// Each hearer picks up one of the reports from `first` on. A story that has been repeated is the
+// likeliest to be repeated again, so one stranger's word often drowns out the rest.
+fn pass_around(edit rng: Rng, edit rumors: Rumors, first: Size, hearers: [Traveler]) {
+  for hearer in hearers {
+    weights = rumors.reports[first..].map(report => match report.basis {
+      :own(:sighting(:close)) => 1.0
+      :own(:sighting(_)) => 2.0
+      :own(:lie) => 2.5
+      :heard(_, _) => 5.0
+    })
+
+    chosen = rng.weighted(weights) else panic("somebody has seen each thing")
+    rumors.pass_on(first + chosen, hearer, with_history: rng.chance(history_chance))
+  }
+}

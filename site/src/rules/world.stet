@@ -1,0 +1,60 @@
+// One crossing's terrain, travelers and talk. All of it is settled before the first choice is made.
+import random { Rng }
+import ./best_route
+import ./chart { Camp, Topic }
+import ./gossip
+import ./rumors { ReportId, Rumors }
+import ./terrain { Terrain }
+import ./travelers { Traveler }
+
+pub const last_seed = 99_999
+const travelers_at_a_fire = 5
+
+pub type Seed = Int where 1 <= it <= last_seed, "Choose a number from 1 to 99999."
+
+pub data World {
+  terrain: Terrain,
+  rumors: Rumors,
+  cast: List<Traveler>,
+  fires: Map<Camp, List<Traveler>>,
+}
+
+pub type Verdict = right | outdated | mistaken | lie
+
+pub fn generate(seed: Seed) -> World {
+  var rng = random.new(seed)
+  salt = crossable_terrain(edit rng)
+  cast = travelers.generate(edit rng)
+  camps = Camp.all.filter(camp => not camp.is_harbor())
+  fires = Map.of(camps, camp => (camp, rng.sample(cast, travelers_at_a_fire)))
+  World { terrain: salt, rumors: gossip.spread(edit rng, salt, cast), cast, fires }
+}
+
+fn crossable_terrain(edit rng: Rng) -> Terrain {
+  loop {
+    salt = terrain.generate(edit rng)
+    if best_route.find(salt) is not none { return salt }
+  }
+}
+
+pub fn World.company(self, camp: Camp) -> List<Traveler> { @fires.get(camp) else [] }
+
+// The reports about this topic whose tellers sit at this camp's fire, in the order of their seats.
+pub fn World.talk(self, camp: Camp, topic: Topic) -> List<ReportId> {
+  @company(camp).filter_map(traveler => {
+    ReportId(
+      try @rumors.reports.find_where(report => report.topic == topic and report.teller == traveler)
+    )
+  })
+}
+
+pub fn World.verdict(self, id: ReportId) -> Verdict {
+  report = @rumors.reports[id]
+  if report.condition == @terrain.condition(report.topic) { return :right }
+
+  match @rumors.origin(id) {
+    :lie => :lie
+    :sighting(:before_storm) => :outdated
+    :sighting(_) => :mistaken
+  }
+}
