@@ -1,0 +1,143 @@
+// What the player has heard and traced, and how that sorts voices into witnesses.
+import ./chart { Condition, Topic }
+import ./rumors { ReportId, Rumors }
+
+pub data Notebook {
+  heard: List<ReportId> = [],
+
+  // The reports of which it's known where their tellers got them.
+  traced: Set<ReportId> = Set(),
+  doubted: Set<ReportId> = Set(),
+}
+
+// All the reports that were heard and are known to share a source. One that hasn't been traced is
+// its own source.
+pub data Witness {
+  key source: ReportId,
+  topic: Topic,
+  condition: Condition,
+  voices: List<ReportId>,
+  is_doubted: Bool,
+}
+
+// Notes where the teller of this report got it, as far back as they were told.
+pub fn Notebook.trace(edit self, rumors: Rumors, id: ReportId) {
+  var link = id
+  @traced.add(link)
+  while rumors.reports[link].basis is :heard(from, true) {
+    link = from
+    @traced.add(link)
+  }
+}
+
+// The earliest report that this one is known to come from.
+pub fn Notebook.source(self, rumors: Rumors, id: ReportId) -> ReportId {
+  require id < rumors.reports.size
+  claim result <= id and @knows_path(rumors, id, result)
+  claim rumors.root(result) == rumors.root(id)
+  claim rumors.reports[result].topic == rumors.reports[id].topic
+  claim rumors.reports[result].condition == rumors.reports[id].condition
+  claim terminates
+  decreases id
+
+  if @traced.has(id) and rumors.reports[id].basis is :heard(from, _) {
+    @source(rumors, from)
+  } else {
+    id
+  }
+}
+
+pub fn Notebook.witnesses(self, rumors: Rumors) -> List<Witness> {
+  require every id in @heard { id < rumors.reports.size }
+
+  // No source is counted twice.
+  claim every later in 0..result.size {
+    every earlier in 0..later { result[earlier].source != result[later].source }
+  }
+
+  // Every report that was heard is counted, under its source and for what it said.
+  claim every id in @heard {
+    any witness in result {
+      witness.source == @source(rumors, id)
+        and witness.voices.has(id)
+        and witness.topic == rumors.reports[id].topic
+        and witness.condition == rumors.reports[id].condition
+    }
+  }
+
+  // No witness is made up, or speaks for a report from another source.
+  claim every witness in result {
+    not witness.voices.is_empty()
+      and every id in witness.voices { @heard.has(id) and @source(rumors, id) == witness.source }
+  }
+
+  var found = List<Witness>()
+  for at, id in @heard {
+    invariant every witness in found {
+      witness.source < rumors.reports.size
+        and witness.topic == rumors.reports[witness.source].topic
+        and witness.condition == rumors.reports[witness.source].condition
+    }
+
+    invariant every witness in found {
+      every voice in @heard {
+        if @source(rumors, voice) == witness.source { witness.voices.has(voice) }
+      }
+    }
+
+    invariant every done in @heard[..at] {
+      any witness in found { witness.source == @source(rumors, done) }
+    }
+
+    source = @source(rumors, id)
+    if found.all(witness => witness.source != source) { found.push(@witness(rumors, source)) }
+  }
+
+  found
+}
+
+fn Notebook.witness(self, rumors: Rumors, source: ReportId) -> Witness {
+  report = rumors.reports[source]
+  voices = @heard.filter(id => @source(rumors, id) == source)
+  is_doubted = voices.any(id => @doubted.has(id))
+  Witness { source, topic: report.topic, condition: report.condition, voices, is_doubted }
+}
+
+// Doubt is kept by voice, so that it follows a story when that's traced to an earlier source.
+pub fn Notebook.set_doubt(edit self, witness: Witness, is_doubted: Bool) {
+  for id in witness.voices {
+    if is_doubted { @doubted.add(id) } else { @doubted.swap_remove(id) }
+  }
+}
+
+// Whether every step from the report `earlier` down to the report `id` has been traced.
+pub spec fn Notebook.knows_path(self, rumors: Rumors, id: ReportId, earlier: ReportId) -> Bool {
+  require id < rumors.reports.size
+  decreases id
+
+  id == earlier
+    or (@traced.has(id)
+      and rumors.reports[id].basis is :heard(from, _)
+      and @knows_path(rumors, from, earlier))
+}
+
+// Two reports that are known to have passed through the same mouth have one source, even if nobody
+// knows how the story began.
+pub proof fn shared_teller_means_one_source(
+  notebook: Notebook,
+  rumors: Rumors,
+  a: ReportId,
+  b: ReportId,
+  shared: ReportId,
+) {
+  require a < rumors.reports.size and b < rumors.reports.size
+  require notebook.knows_path(rumors, a, shared) and notebook.knows_path(rumors, b, shared)
+  claim notebook.source(rumors, a) == notebook.source(rumors, b)
+  decreases a + b
+
+  if a != shared and rumors.reports[a].basis is :heard(from, _) {
+    shared_teller_means_one_source(notebook, rumors, from, b, shared)
+  } else if b != shared and rumors.reports[b].basis is :heard(from, _) {
+    shared_teller_means_one_source(notebook, rumors, a, from, shared)
+  }
+}
