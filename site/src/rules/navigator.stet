@@ -1,0 +1,77 @@
+// The navigator's advice. She's given witnesses, and never the terrain or the stories' true
+// origins.
+import ./chart { Leg, Subject, Topic }
+import ./notebook { Witness }
+import ./wagon { Wagon, soft_crust_damage }
+
+// How many witnesses say that something is good, and how many that it's bad.
+pub data Tally { good: Int, bad: Int }
+pub type Belief = unknown | disputed | good | bad
+
+pub fn tally(witnesses: [Witness], topic: Topic) -> Tally {
+  Tally {
+    good: witnesses.count(witness => counts(witness, topic) and witness.condition == :good),
+    bad: witnesses.count(witness => counts(witness, topic) and witness.condition == :bad),
+  }
+}
+
+fn counts(witness: Witness, topic: Topic) -> Bool {
+  witness.topic == topic and not witness.is_doubted
+}
+
+pub fn Tally.belief(self) -> Belief {
+  if @good > @bad { return :good }
+  if @bad > @good { return :bad }
+  if @good == 0 { :unknown } else { :disputed }
+}
+
+// The chance of trouble in percent. It starts even, and one witness never makes it certain.
+fn Tally.fear(self) -> Int { 100 * (@bad + 1) / (@good + @bad + 2) }
+
+// Whether the wagon is too short of timbers or water to shrug off this kind of trouble.
+pub fn is_pressing(subject: Subject, wagon: Wagon) -> Bool {
+  match subject {
+    :crust => wagon.hull <= soft_crust_damage
+    :wind => wagon.water <= 1
+    :well => wagon.water <= 3
+  }
+}
+
+table weight(subject: Subject, is_pressing: Bool) -> Int {
+  :crust | false => 3
+  :crust | true  => 8
+  :wind  | false => 2
+  :wind  | true  => 4
+  :well  | false => 1
+  :well  | true  => 4
+}
+
+pub fn risk(witnesses: [Witness], wagon: Wagon, leg: Leg) -> Int {
+  leg.topics().sum(topic => {
+    subject = topic.subject()
+    weight(subject, is_pressing(subject, wagon)) * tally(witnesses, topic).fear()
+  })
+}
+
+// Of legs that look equally safe, she takes the most northerly.
+pub fn recommend(witnesses: [Witness], wagon: Wagon) -> Leg? {
+  claim (result is none) == wagon.camp.legs().is_empty()
+  claim if result is some(best) {
+    best.from == wagon.camp and wagon.camp.leads_to(best.to) and every leg in wagon.camp.legs() {
+      risk(witnesses, wagon, best) <= risk(witnesses, wagon, leg)
+    }
+  }
+
+  wagon.camp.legs().min_by(leg => risk(witnesses, wagon, leg))
+}
+
+// However many voices a witness has, it adds exactly one to its side, and nothing to the other.
+pub proof fn a_witness_counts_once(witnesses: [Witness], last: Witness) {
+  require witnesses.last() == last and not last.is_doubted
+
+  spec without = tally(witnesses[..witnesses.size - 1], last.topic)
+  claim tally(witnesses, last.topic).good
+    == without.good + (if last.condition == :good { 1 } else { 0 })
+  claim tally(witnesses, last.topic).bad
+    == without.bad + (if last.condition == :bad { 1 } else { 0 })
+}
