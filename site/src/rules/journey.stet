@@ -1,0 +1,161 @@
+// A crossing in progress, and the moves that carry it on.
+import ./chart { Camp, Condition, Leg, Topic }
+import ./navigator
+import ./notebook { Notebook, Witness }
+import ./rumors { ReportId }
+import ./terrain { Going }
+import ./wagon { Wagon, full_hull }
+import ./world { World }
+
+pub const evening_minutes = 240
+pub const asking_minutes = 30
+pub const tracing_minutes = 15
+pub const mending_minutes = 90
+
+pub type Minutes = Int where 0 <= it <= evening_minutes
+
+pub type Move =
+  | ask(Topic)
+  | trace(ReportId)
+  | judge(voice: ReportId, is_doubted: Bool)
+  | mend
+  | sail(Camp)
+  | go_on
+
+// After each leg, the story of its passage is told before the next camp or the journal.
+pub type Phase = camp | passage | journal
+
+pub data Passage { leg: Leg, advised: Leg, going: Going, before: Wagon, after: Wagon }
+
+pub type Journey {
+  pub readonly world: World,
+  pub readonly wagon: Wagon = Wagon {},
+  pub readonly phase: Phase = :camp,
+  pub readonly minutes_left: Minutes = evening_minutes,
+  pub readonly asked: List<Topic> = [],
+  pub readonly notebook: Notebook = Notebook {},
+  pub readonly log: List<Passage> = [],
+}
+  // Each leg met just what the world had held for it all along.
+  claim every passage in @log {
+    passage.going.crust == @world.terrain.condition(:crust(passage.leg))
+      and passage.going.wind == @world.terrain.condition(:wind(passage.leg))
+      and passage.going.well == @world.terrain.condition(:well(passage.leg.to))
+  }
+  // Nothing is heard but the world's own reports.
+  claim every id in @notebook.heard { id < @world.rumors.reports.size }
+
+pub fn Journey.new(take world: World) -> Journey {
+  claim identical(result.world, old world)
+
+  var journey = Journey { world }
+  journey.overhear()
+  journey
+}
+
+pub fn replay(take world: World, moves: [Move]) -> Journey {
+  // No run of choices changes the terrain, or anything that anyone has to say about it.
+  claim identical(result.world, old world)
+
+  var journey = Journey(world)
+  for move in moves { _ = journey.play(move) }
+
+  journey
+}
+
+pub fn Move.minutes(self) -> Int {
+  match self {
+    :ask(_) => asking_minutes
+    :trace(_) => tracing_minutes
+    :mend => mending_minutes
+    else => 0
+  }
+}
+
+pub fn Journey.allows(self, move: Move) -> Bool {
+  if @phase != :camp { return @phase == :passage and move == :go_on }
+  if move.minutes() > @minutes_left { return false }
+
+  match move {
+    :ask(topic) => @wagon.camp.topics().has(topic) and not @asked.has(topic)
+    :trace(id) => @was_heard_tonight(id) and not @notebook.traced.has(id)
+    :judge(voice, _) => @was_heard_tonight(voice)
+    :mend => @wagon.hull < full_hull
+    :sail(to) => @wagon.camp.leads_to(to)
+    :go_on => false
+  }
+}
+
+// Returns false if the move isn't allowed now.
+pub fn Journey.play(edit self, move: Move) -> Bool {
+  claim identical(@world, old @world)
+  claim result == old @allows(move)
+  claim result or identical(self, old self)
+  claim if result and move != :go_on { @minutes_left == old @minutes_left - move.minutes() }
+
+  if not @allows(move) { return false }
+  @minutes_left -= move.minutes()
+  match move {
+    :ask(topic) => @hear(topic)
+    :trace(id) => @notebook.trace(@world.rumors, id)
+    :judge(voice, is_doubted) => @judge(voice, is_doubted)
+    :mend => @wagon.hull += 1
+    :sail(to) => @sail(to)
+    :go_on => @go_on()
+  }
+
+  true
+}
+
+pub fn Journey.witnesses(self) -> List<Witness> { @notebook.witnesses(@world.rumors) }
+
+pub fn Journey.advice(self) -> Leg? { navigator.recommend(@witnesses(), @wagon) }
+
+fn Journey.was_heard_tonight(self, id: ReportId) -> Bool {
+  @notebook.heard.has(id) and @wagon.camp.topics().has(@world.rumors.reports[id].topic)
+}
+
+fn Journey.hear(edit self, topic: Topic) {
+  @asked.push(topic)
+  @notebook.heard.extend(@world.talk(@wagon.camp, topic))
+}
+
+// The crew walks in on whatever the most people at the fire agree about, which costs no time.
+fn Journey.overhear(edit self) {
+  camp = @wagon.camp
+  loudest = camp.topics().max_by(topic => agreement(@world, camp, topic)) else return
+  @hear(loudest)
+}
+
+fn agreement(world: World, camp: Camp, topic: Topic) -> Int {
+  talk = world.talk(camp, topic)
+  hopeful = talk.count(id => world.rumors.reports[id].condition == :good)
+  max(hopeful, talk.size - hopeful)
+}
+
+fn Journey.judge(edit self, voice: ReportId, is_doubted: Bool) {
+  for witness in @witnesses() {
+    if witness.voices.has(voice) { @notebook.set_doubt(witness, is_doubted) }
+  }
+}
+
+fn Journey.sail(edit self, to: Camp) {
+  leg = Leg { from: @wagon.camp, to }
+  advised = @advice() else panic("a camp with a leg has a best one")
+  going = @world.terrain.going(leg)
+  after = @wagon.after(to, going)
+  @log.push(Passage { leg, advised, going, before: @wagon, after })
+  @wagon = after
+  @phase = :passage
+}
+
+fn Journey.go_on(edit self) {
+  if @wagon.ending is not none {
+    @phase = :journal
+    return
+  }
+
+  @phase = :camp
+  @minutes_left = evening_minutes
+  @overhear()
+}
