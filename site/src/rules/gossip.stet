@@ -12,7 +12,7 @@ const mirage_chance = 0.45
 const history_chance = 0.85
 
 // These are in the order of Sight's cases.
-const sight_weights = [0.56, 0.22, 0.22]
+const sight_weights = [0.62, 0.19, 0.19]
 
 pub fn spread(edit rng: Rng, terrain: Terrain, cast: [Traveler]) -> Rumors {
   // A crook is a crook for the whole crossing, so catching one out is worth something later.

@@ -1,8 +1,9 @@
 // The salt as it really is. Nothing here changes a Terrain once it has been made.
 import random { Rng }
-import ./chart { Condition, Leg, Topic }
+import ./chart { Camp, Condition, Leg, Topic }
 
-const hazard_chance = 0.42
+const bad_going_chance = 0.68
+const dry_well_chance = 0.45
 
 pub type Terrain { hazards: Set<Topic> }
 
@@ -11,8 +12,16 @@ pub data Going { crust: Condition, wind: Condition, well: Condition }
 
 pub fn Terrain.new(hazards: [Topic]) -> Terrain { Terrain { hazards: Set.of(hazards) } }
 
+// One leg out of every camp has both firm crust and a fair wind, so there's always something to
+// find.
 pub fn generate(edit rng: Rng) -> Terrain {
-  Terrain(chart.all_topics().filter(_ => rng.chance(hazard_chance)))
+  clear_legs = Camp.all.filter_map(camp => rng.choice(camp.legs()))
+  hazards = chart.all_topics().filter(topic => match topic {
+    :crust(leg) | :wind(leg) => not clear_legs.has(leg) and rng.chance(bad_going_chance)
+    :well(_) => rng.chance(dry_well_chance)
+  })
+
+  Terrain(hazards)
 }
 
 pub fn Terrain.condition(self, topic: Topic) -> Condition {

@@ -6,7 +6,7 @@ pub const full_water = 5
 pub const full_hull = 4
 pub const casks_from_a_well = 2
 pub const soft_crust_damage = 2
-pub const promised_days = 9
+pub const promised_days = 8
 
 pub type Water = Int where 0 <= it <= full_water
 pub type Hull = Int where 0 <= it <= full_hull

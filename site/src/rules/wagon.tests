@@ -24,7 +24,7 @@ test "soft crust wrecks a wagon with two timbers, even in sight of the harbor" {
   expect Wagon { hull: 3 }.after(:reedmouth, dire).ending == :in_time
 }
 
-test "the ninth day is in time, and the tenth is late" {
-  expect Wagon { days: 8 }.after(:reedmouth, clear).ending == :in_time
-  expect Wagon { days: 9 }.after(:reedmouth, clear).ending == :late
+test "the eighth day is in time, and the ninth is late" {
+  expect Wagon { days: 7 }.after(:reedmouth, clear).ending == :in_time
+  expect Wagon { days: 8 }.after(:reedmouth, clear).ending == :late
 }
