@@ -1,0 +1,23 @@
+// The page's state. Only a crossing's number and its moves are kept, and the rest is replayed.
+import json { Json }
+import storage
+import ./rules/journey { Move, replay }
+import ./rules/world { Seed }
+
+data Saved { seed: Seed = 1, has_begun: Bool = false, moves: List<Move> = [] }
+Saved is Json
+
+live saved = storage.slot("hearsay-crossing", Saved {})
+
+pub live seed = @saved.value.seed
+pub live has_begun = @saved.value.has_begun
+live salt = world.generate(@seed)
+pub live current = replay(@salt, @saved.value.moves)
+
+pub fn begin(number: Seed) { @saved.set(Saved { seed: number, has_begun: true }) }
+
+pub fn leave() { @saved.set(Saved {}) }
+
+pub fn play(move: Move) {
+  if @current.allows(move) { @saved.change(it => it.moves.push(move)) }
+}
