@@ -120,17 +120,17 @@ fn Journey.hear(edit self, topic: Topic) {
   @notebook.heard.extend(@world.talk(@wagon.camp, topic))
 }
 
-// The crew walks in on whatever the most people at the fire agree about, which costs no time.
+// The crew walks in on the fire's loudest argument, which costs no time to hear.
 fn Journey.overhear(edit self) {
   camp = @wagon.camp
-  loudest = camp.topics().max_by(topic => agreement(@world, camp, topic)) else return
+  loudest = camp.topics().max_by(topic => loudness(@world, camp, topic)) else return
   @hear(loudest)
 }
 
-fn agreement(world: World, camp: Camp, topic: Topic) -> Int {
+fn loudness(world: World, camp: Camp, topic: Topic) -> (Int, Int) {
   talk = world.talk(camp, topic)
   hopeful = talk.count(id => world.rumors.reports[id].condition == :good)
-  max(hopeful, talk.size - hopeful)
+  (min(hopeful, talk.size - hopeful), talk.size)
 }
 
 fn Journey.judge(edit self, voice: ReportId, is_doubted: Bool) {
