@@ -1,10 +1,10 @@
 import test_tabs { css, open_tab }
-import ./helpers { set_out }
+import ./helpers { clear_route, set_out, stores, travel }
 
 with test_tabs
 
 test "a crossing begins at Last Grass, and is still there after a reload" {
-  tab = set_out(7)
+  tab = set_out(number: 7)
   tab.reload()
   expect tab.texts(css("h1")) == ["Last Grass"]
 }
@@ -15,4 +15,54 @@ test "nobody sets out on a crossing that doesn't exist" {
   tab.type("Crossing no.", each("", "0", "100000", "salt"))
   tab.press("enter")
   expect tab.is_disabled("Set out") and tab.texts(css("h1")) == ["Hearsay Across the Salt"]
+}
+
+test "a calm and a dry well cost what the story says" {
+  tab = set_out()
+  expect stores(tab) == ["0 of 8", "5 of 5", "4 of 4"]
+  tab.click("Sail for Gull Stones")
+  expect tab.texts(css("h1")) == ["A long haul to Gull Stones"] and tab.is_focused(css("h1"))
+  expect tab.has_text(css(".story"), "haul for an extra day")
+  expect tab.has_text(css(".story"), "lands with a clack")
+  expect tab.has_text(css(".remark"), "I’d have come this way too")
+  expect tab.texts(css(".costs dd")) == ["0 → 2", "5 → 3", "still 4"]
+  expect tab.count(css(".gusts")) == 0 and tab.count(css(".mud")) == 0
+
+  tab.click("Make camp")
+  expect stores(tab) == ["2 of 8", "3 of 5", "4 of 4"] and tab.count(css(".pips .lit")) == 9
+  expect tab.texts(css(".route h3")) == ["Old Anchor", "Three Poles"]
+}
+
+test "soft crust in a fair wind is drawn and charged for" {
+  tab = set_out()
+  travel(tab, clear_route[..3])
+  tab.click("Sail for Two Sisters")
+  expect tab.texts(css("h1")) == ["Through the crust to Two Sisters"]
+  expect tab.texts(css(".costs dd")) == ["3 → 5", "still 5", "4 → 2"]
+  expect tab.count(css(".gusts")) == 1 and tab.count(css(".mud")) == 1
+}
+
+test "a reload doesn't take back a leg" {
+  tab = set_out()
+  tab.click("Sail for Tin Chapel")
+  tab.reload()
+  expect tab.texts(css("h1")) == ["A long haul to Tin Chapel"]
+  expect tab.has_text(css(".remark"), "would have made for Gull Stones")
+}
+
+test "giving up asks first" {
+  tab = set_out()
+  tab.click("Give up")
+  tab.click("Keep going")
+  expect tab.texts(css("h1")) == ["Last Grass"]
+  tab.click("Give up")
+  tab.click("Turn back")
+  expect tab.is_visible("Set out")
+}
+
+test "a damaged save starts afresh" {
+  tab = set_out()
+  tab.store(:local, "hearsay-crossing", each("salt", `{"seed":0,"has_begun":true}`))
+  tab.reload()
+  expect tab.is_visible("Set out")
 }

@@ -14,10 +14,27 @@ pub live has_begun = @saved.value.has_begun
 live salt = world.generate(@seed)
 pub live current = replay(@salt, @saved.value.moves)
 
-pub fn begin(number: Seed) { @saved.set(Saved { seed: number, has_begun: true }) }
+pub fn begin(number: Seed) {
+  @saved.set(Saved { seed: number, has_begun: true })
+  start_at_top()
+}
 
-pub fn leave() { @saved.set(Saved {}) }
+pub fn leave() {
+  @saved.set(Saved {})
+  start_at_top()
+}
 
 pub fn play(move: Move) {
   if @current.allows(move) { @saved.change(it => it.moves.push(move)) }
+}
+
+// Plays a move that leads to another screen.
+pub fn turn_page(move: Move) {
+  play(move)
+  start_at_top()
+}
+
+fn start_at_top() {
+  Window.focus("heading")
+  Window.scroll_to("top")
 }

@@ -1,8 +1,25 @@
-import test_tabs { BrowserTab, open_tab }
+// The page tests play crossing 58. Their answers were worked out by hand from a print of its world.
+import test_tabs { BrowserTab, css, open_tab }
 
-pub fn set_out(number: Int) -> BrowserTab {
+// Every leg of this route is clear, and only the wells at Idle Mill and Sunken Gate are dry.
+pub const clear_route: List<Text> = [
+  "Widow’s Cairn", "Old Anchor", "Whalebone", "Idle Mill", "Sunken Gate", "Port Amity",
+]
+
+pub fn set_out(number: Int = 58) -> BrowserTab {
   tab = open_tab("/")
   tab.type("Crossing no.", "{number}")
   tab.click("Set out")
   tab
 }
+
+// Sails for each place in turn, and goes on to the camp or the journal that follows.
+pub fn travel(tab: BrowserTab, places: [Text]) {
+  for place in places {
+    tab.click("Sail for {place}")
+    tab.click(css(".passage button.primary"))
+  }
+}
+
+// The days gone, the casks and the timbers.
+pub fn stores(tab: BrowserTab) -> List<Text> { tab.texts(css(".gauge dd:not(.pips)")) }

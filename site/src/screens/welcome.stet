@@ -8,13 +8,13 @@ import ../rules/world { Seed, last_seed }
 pub view Welcome() {
   var number: Seed? = Seed(1 + Random.below(last_seed))
 
-  <main class="screen light">
+  <main>
     <DayScene
       going={Going { crust: :good, wind: :good, well: :good }}
       label="A wagon with a red sail runs over white salt"
     />
     <div class="welcome">
-      <h1>"Hearsay Across the Salt"</h1>
+      <h1 id="heading" tabindex="-1">"Hearsay Across the Salt"</h1>
       <p class="errand">
         "There is fever on the far shore, and you have promised the medicine in {promised_days} days. "
         "Since the great storm, no map of the salt is any good. All you have is talk, and three "

@@ -1,0 +1,54 @@
+// The wagon's stores, which head every screen of a crossing.
+import icons { Icon }
+import widgets/dialog
+import ../game
+import ../rules/wagon { full_hull, full_water, promised_days }
+
+pub view TopBar() {
+  live stores = game.current.wagon
+
+  <header>
+    <p class="name">"Hearsay Across the Salt " <small class="faint">"no. {game.seed}"</small></p>
+    <dl>
+      <Gauge label="Days gone" icon={icons.sun} amount={@stores.days} most={promised_days}/>
+      <Gauge label="Casks" icon={icons.droplet} amount={@stores.water} most={full_water}/>
+      <Gauge
+        label="Timbers"
+        icon={icons.rectangle_vertical}
+        amount={@stores.hull}
+        most={full_hull}
+      />
+    </dl>
+    <div class="actions">
+      if game.current.phase != :journal {
+        <button class="ghost small" on.click={give_up()}>"Give up"</button>
+      }
+    </div>
+  </header>
+}
+
+action give_up() {
+  skip if running
+
+  if await dialog.confirm(
+    "Give up this crossing?",
+    detail: "Its journal will never be written.",
+    accept: "Turn back",
+    decline: "Keep going",
+    is_destructive: true,
+  ) {
+    game.leave()
+  }
+}
+
+view Gauge(label: Str, icon: icons.Drawing, amount: Int, most: Int) {
+  <div class="gauge" class.overdue={amount > most}>
+    <dt>{label}</dt>
+    <dd>"{amount} of {most}"</dd>
+    <dd class="pips" aria-hidden="true">
+      for pip in 0..most {
+        <span class.lit={pip < amount}><Icon name={icon}/></span>
+      }
+    </dd>
+  </div>
+}
