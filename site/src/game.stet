@@ -13,6 +13,7 @@ pub live seed = @saved.value.seed
 pub live has_begun = @saved.value.has_begun
 live salt = world.generate(@seed)
 pub live current = replay(@salt, @saved.value.moves)
+pub live witnesses = @current.witnesses()
 
 pub fn begin(number: Seed) {
   @saved.set(Saved { seed: number, has_begun: true })

@@ -1,18 +1,60 @@
 // An evening in camp.
+import icons { Icon }
 import ../game
-import ../rules/chart { last_stage }
+import ../rules/chart { Topic, last_stage }
+import ../rules/journey { evening_minutes, mending_minutes, tracing_minutes }
+import ../rules/wagon { full_hull }
 import ../words/places
+import ../words/terms { duration }
 import ./routes { Routes }
+import ./talk { Talk }
 
 pub view Evening() {
+  var chosen: Topic? = none
   live here = game.current.wagon.camp
+
+  fn choose(topic: Topic) {
+    game.play(:ask(topic))
+    @chosen = topic
+
+    // On a narrow screen the answers are out of sight of the questions.
+    if Window.matches_media("(max-width: 60rem)") { Window.scroll_to("fire") }
+  }
+
+  shown = @chosen else game.current.asked.last() else return
 
   <main class="camp">
     <div class="arrival">
-      <p class="eyebrow">"Camp {@here.stage + 1} of {last_stage}"</p>
       <h1 id="heading" tabindex="-1">{@here.label}</h1>
-      <p class="faint">{places.describe(@here)}</p>
+      <p class="eyebrow">"Camp {@here.stage + 1} of {last_stage}"</p>
+      <p class="faint about">{places.describe(@here)}</p>
     </div>
-    <Routes/>
+    <div id="fire" class="fire">
+      <Hours/>
+      <Talk topic={shown}/>
+    </div>
+    <div class="plans">
+      <Routes shown={shown} on.choose={choose(value)}/>
+    </div>
   </main>
+}
+
+view Hours() {
+  live left = game.current.minutes_left
+
+  <div class="hours">
+    <b class="left">
+      if @left == 0 { "The fire is out" } else { "{duration(@left)} till midnight" }
+    </b>
+    <div class="wick" aria-hidden="true">
+      for minute in 0..evening_minutes by tracing_minutes {
+        <span class.unburnt={minute < @left}></span>
+      }
+    </div>
+    if game.current.wagon.hull < full_hull {
+      <button class="small" disabled={not game.current.allows(:mend)} on.click={game.play(:mend)}>
+        <Icon name={icons.hammer}/>"Mend a timber, {duration(mending_minutes)}"
+      </button>
+    }
+  </div>
 }

@@ -1,5 +1,6 @@
 // The short words that every screen uses.
 import ../rules/chart { Condition, Leg, Subject, Topic }
+import ../rules/navigator { Tally }
 
 pub table adjective(subject: Subject, condition: Condition) -> Str {
   :crust | :good => "firm"
@@ -8,6 +9,15 @@ pub table adjective(subject: Subject, condition: Condition) -> Str {
   :wind  | :bad  => "dead"
   :well  | :good => "sweet"
   :well  | :bad  => "dry"
+}
+
+pub fn standing(subject: Subject, tally: Tally) -> Text {
+  match tally.belief() {
+    :good => "{adjective(subject, :good)} {tally.good}–{tally.bad}"
+    :bad => "{adjective(subject, :bad)} {tally.bad}–{tally.good}"
+    :disputed => "split {tally.good}–{tally.bad}"
+    :unknown => "no witness"
+  }
 }
 
 pub fn topic_name(topic: Topic) -> Text {
