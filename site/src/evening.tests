@@ -40,7 +40,68 @@ test "mending eats the evening, and the next camp brings a new one" {
   tab.click("Mend a timber, 1 h 30 min")
   tab.click("Ask about the wind toward Pink Pans")
   expect tab.is_visible("The fire is out") and tab.count(css(".question:disabled")) == 3
+  expect tab.count(css(".trace")) > 0 and tab.count(css(".trace:enabled")) == 0
 
   travel(tab, ["Pink Pans"])
   expect stores(tab)[2] == "4 of 4" and tab.is_visible("4 h till midnight")
+}
+
+test "three voices turn out to be one stranger, and Ilse changes her pick" {
+  tab = set_out()
+  expect tab.texts(css(".advised h3")) == ["Gull Stones"] and not tab.screen().contains("Sefu")
+  tab.click("Says who, Mirren?")
+  expect tab.texts(css(".standing")) == ["split 2–2"]
+  expect tab.texts(css(".answer")) == [
+    "“I had it from Quill, who had it from Sefu, who saw it up close, since the storm.”",
+    "“I had it from Sefu, who saw it up close, since the storm.”",
+  ]
+
+  tab.click("Says who, Brida?")
+  expect tab.texts(css(".count"))
+    == ["From 5 voices, Ilse counts 3 witnesses: 1 for sweet, 2 for dry."]
+  expect tab.attribute(css(".lineage"), "aria-label")
+    == "Sefu told Quill, Quill told Mirren, Mirren told Brida"
+  expect tab.texts(css(".lineage .absent text")) == ["Sefu"]
+  expect tab.texts(css(".findings p")) == [
+    "3 voices, one witness.",
+    "It began with Sefu the inn tout.",
+    "A tout is paid for each wagon that comes for the water.",
+  ]
+  expect tab.texts(css(".advised h3")) == ["Widow’s Cairn"]
+  expect tab.is_visible("3 h 30 min till midnight")
+}
+
+test "a trail that stops short is picked up from whoever it stopped at" {
+  tab = set_out()
+  tab.click("Ask about the wind toward Widow’s Cairn")
+  tab.click("Says who, Quill?")
+  expect tab.texts(css(".answer")) == ["“I had it from Brida, who didn’t say how they knew.”"]
+  expect tab.texts(css(".findings p"))
+    == ["2 voices, one witness.", "The trail goes back as far as Brida."]
+  tab.click("Says who, Brida?")
+  expect tab.texts(css(".caution")) == ["A racer likes to keep a good wind secret."]
+}
+
+test "old and distant sightings are flagged, and a close look with nothing to gain isn't" {
+  tab = set_out()
+  tab.click("Says who, Farid?")
+  expect tab.texts(css(".findings p")) == ["It began with Farid the salvager."]
+  tab.click("Ask about the crust toward Widow’s Cairn")
+  tab.click("Says who, Farid?")
+  expect tab.texts(css(".caution")) == ["The storm may have changed it."]
+  tab.click("Ask about the crust toward Gull Stones")
+  tab.click("Says who, Brida?")
+  expect tab.texts(css(".caution")) == ["At that distance, it could be a mirage."]
+}
+
+test "doubt takes a witness out of the count, costs nothing, and can be taken back" {
+  tab = set_out()
+  tab.click("Doubt Mirren")
+  tab.click("Doubt Quill")
+  expect tab.texts(css(".count")) == [
+    "From 5 voices, Ilse counts 3 witnesses: 1 for sweet, 2 for dry. She leaves out the 2 that you doubt.",
+  ]
+  expect tab.texts(css(".advised h3")) == ["Widow’s Cairn"]
+  tab.click("Doubt Quill")
+  expect tab.texts(css(".standing")) == ["split 2–2"] and tab.is_visible("4 h till midnight")
 }

@@ -1,6 +1,6 @@
 // What the player has heard and traced, and how that sorts voices into witnesses.
 import ./chart { Condition, Topic }
-import ./rumors { ReportId, Rumors }
+import ./rumors { ReportId, Rumors, Sight }
 
 pub data Notebook {
   heard: List<ReportId> = [],
@@ -45,6 +45,11 @@ pub fn Notebook.source(self, rumors: Rumors, id: ReportId) -> ReportId {
   } else {
     id
   }
+}
+
+// How this report's teller says that they saw the thing, if it's known that they say so.
+pub fn Notebook.account(self, rumors: Rumors, id: ReportId) -> Sight? {
+  if @traced.has(id) and rumors.reports[id].basis is :own(origin) { origin.as_told() } else { none }
 }
 
 pub fn Notebook.witnesses(self, rumors: Rumors) -> List<Witness> {

@@ -83,6 +83,17 @@ pub fn Rumors.origin(self, id: ReportId) -> Origin {
   origin
 }
 
+// The reports that a story passed through, from `id` back to `earlier`, including both.
+pub fn Rumors.trail(self, id: ReportId, earlier: ReportId) -> List<ReportId> {
+  var link = id, trail: List<ReportId> = [id]
+  while link != earlier and @reports[link].basis is :heard(from, _) {
+    link = from
+    trail.push(link)
+  }
+
+  trail
+}
+
 // What the one who began a story says of it. A liar claims to have had a close look.
 pub fn Origin.as_told(self) -> Sight {
   match self {
