@@ -105,3 +105,10 @@ test "doubt takes a witness out of the count, costs nothing, and can be taken ba
   tab.click("Doubt Quill")
   expect tab.texts(css(".standing")) == ["split 2–2"] and tab.is_visible("4 h till midnight")
 }
+
+test "the picture of the fire shows who answered, and what they said" {
+  tab = set_out()
+  tab.click("Ask about the crust toward Gull Stones")
+  expect tab.texts(css(".night text"))
+    == ["Mirren", "Caspar", "Farid", "soft", "Quill", "firm", "Brida", "firm"]
+}

@@ -17,7 +17,7 @@ pub view Cameo(traveler: Traveler) {
   hue = coat_hue(traveler)
 
   <circle r="24" fill="hsl({hue} 30% 78%)"/>
-  <path d="M-16 17.9 Q0 3 16 17.9 A24 24 0 0 1 -16 17.9Z" fill="hsl({hue} 42% 40%)"/>
+  <path d="M-16 17.9 Q0 3 16 17.9 A24 24 0 0 1 -16 17.9Z" fill="hsl({hue} 32% 40%)"/>
   <Head traveler={traveler}/>
 }
 
@@ -36,7 +36,7 @@ pub view Head(traveler: Traveler) {
     1 => <path d="M-12 -2 Q-16 -20 0 -19 Q16 -20 12 -2 Q5 -4 0 -8 Q-5 -4 -12 -2Z" fill="#f4ecdc"/>
     2 => <path
       d="M-14 15 Q-18 -16 0 -18 Q18 -16 14 15 L6 13 Q15 -5 0 -8 Q-15 -5 -6 13Z"
-      fill="hsl({coat_hue(traveler)} 42% 48%)"
+      fill="hsl({coat_hue(traveler)} 28% 48%)"
     />
     3 => <path d="M-12 9 Q-17 -16 0 -15 Q17 -16 12 9 Q10 -3 3 -8 Q-10 -4 -12 9Z" fill={hair}/>
     else => <g>

@@ -1,5 +1,5 @@
 // The wagon, facing east, with the ground under its middle at the origin.
-pub view SailWagon(has_wind: Bool, is_rolling: Bool = false) {
+pub view SailWagon(has_wind: Bool, is_rolling: Bool = false, has_crew: Bool = true) {
   <g class="wagon" class.rolling={is_rolling} stroke-linejoin="round" stroke-linecap="round">
     <path d="M8 -232 L132 -62 M8 -232 L-96 -66" stroke="#4a3528" stroke-width="0.8"/>
     if has_wind {
@@ -28,9 +28,11 @@ pub view SailWagon(has_wind: Bool, is_rolling: Bool = false) {
       <path d="M9 -246 q10 10 5 32 l-5 -4Z" fill="#16695f"/>
     }
     <path d="M7 -50 V-246 M7 -97 H-112" stroke="#4a3528" stroke-width="4.5"/>
-    <Hand x={-72} coat="#2f4d73"/>
-    <Hand x={-30} coat="#6b5a2e"/>
-    <Hand x={58} coat="#16695f"/>
+    if has_crew {
+      <Hand x={-72} coat="#2f4d73"/>
+      <Hand x={-30} coat="#6b5a2e"/>
+      <Hand x={58} coat="#16695f"/>
+    }
     <rect x="16" y="-72" width="22" height="22" rx="6" fill="#a87945" stroke="#4a3528"/>
     <path d="M-104 -64 Q0 -48 112 -62 Q96 -28 62 -24 H-78 Q-100 -34 -104 -64Z" fill="#6e4a30"/>
     <path d="M-99 -50 Q0 -38 102 -49" fill="none" stroke="#e3b25c" stroke-width="3"/>

@@ -1,5 +1,6 @@
 // An evening in camp.
 import icons { Icon }
+import ../art/night_scene { NightScene }
 import ../game
 import ../rules/chart { Topic, last_stage }
 import ../rules/journey { evening_minutes, mending_minutes, tracing_minutes }
@@ -22,6 +23,7 @@ pub view Evening() {
   }
 
   shown = @chosen else game.current.asked.last() else return
+  salt = game.current.world
 
   <main class="camp">
     <div class="arrival">
@@ -30,6 +32,11 @@ pub view Evening() {
       <p class="faint about">{places.describe(@here)}</p>
     </div>
     <div id="fire" class="fire">
+      <NightScene
+        company={salt.company(@here)}
+        said={salt.talk(@here, shown).map(id => salt.rumors.reports[id])}
+        minutes_left={game.current.minutes_left}
+      />
       <Hours/>
       <Talk topic={shown}/>
     </div>

@@ -17,6 +17,8 @@ h3 { font-size: 1.1rem; line-height: 1.2 }
 .where p { font-size: 0.85rem }
 .pick { color: var(--ember) }
 .sail { grid-area: 1 / -2; height: 2.6rem }
+.sail:not(.primary) { background: #343b6b; color: var(--ink) }
+.sail:not(.primary):hover { background: #444c87 }
 
 .questions { display: grid; grid-auto-flow: column; grid-auto-columns: 1fr; gap: 0.35rem }
 

@@ -16,9 +16,9 @@
 .who { font-size: 0.92rem }
 .answer { color: var(--faint); font-size: 0.95rem; font-style: italic; animation: appear 0.5s }
 
-button { border-color: #5b6396; background: none; color: var(--ink) }
+button { border: 1px solid #5b6396; background: none; color: var(--ink) }
 button:hover:enabled { background: #39417a }
-.doubt { width: 4.6rem; margin-top: 0.65rem; border-color: transparent; color: var(--faint); box-shadow: none }
+.doubt { align-self: center; width: 4.6rem; border-color: transparent; color: var(--faint); box-shadow: none }
 .doubt[aria-pressed="true"] { border-color: var(--ink); color: var(--ink) }
 .doubted { border-color: var(--rule); background: #1f2446 }
 .doubted .quote { color: var(--faint); text-decoration: line-through }
