@@ -1,6 +1,6 @@
 import test_tabs { css }
 import ./app
-import ./helpers { set_out, stores, travel }
+import ./helpers { marks, set_out, stores, travel }
 
 with test_tabs
 
@@ -111,4 +111,17 @@ test "the picture of the fire shows who answered, and what they said" {
   tab.click("Ask about the crust toward Gull Stones")
   expect tab.texts(css(".night text"))
     == ["Mirren", "Caspar", "Farid", "soft", "Quill", "firm", "Brida", "firm"]
+}
+
+test "Ilse's map follows her count, and is corrected by what the crew sees" {
+  tab = set_out()
+  expect marks(tab, ".map") == [0, 0, 0, 0, 1, 0]
+  tab.click("Ask about the crust toward Widow’s Cairn")
+  expect marks(tab, ".map") == [0, 1, 0, 0, 1, 0]
+  expect tab.attribute(css(".map .crust.bad"), "d") == "M44 146L148 151"
+  expect tab.texts(css(".map .well.good + text")) == ["Gull Stones"]
+
+  travel(tab, ["Gull Stones"])
+  expect tab.texts(css(".map .well.bad + text")) == ["Gull Stones"]
+  expect tab.attribute(css(".map .track"), "d") == "M44 146L152 55"
 }

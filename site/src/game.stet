@@ -14,6 +14,7 @@ pub live has_begun = @saved.value.has_begun
 live salt = world.generate(@seed)
 pub live current = replay(@salt, @saved.value.moves)
 pub live witnesses = @current.witnesses()
+pub live sailed = @current.log.map(passage => passage.leg)
 
 pub fn begin(number: Seed) {
   @saved.set(Saved { seed: number, has_begun: true })

@@ -23,3 +23,9 @@ pub fn travel(tab: BrowserTab, places: [Text]) {
 
 // The days gone, the casks and the timbers.
 pub fn stores(tab: BrowserTab) -> List<Text> { tab.texts(css(".gauge dd:not(.pips)")) }
+
+// How many marks a map has for firm and soft crust, fair and dead wind, and sweet and dry wells.
+pub fn marks(tab: BrowserTab, map: Str) -> List<Int> {
+  kinds = ["crust.good", "crust.bad", "wind.good", "wind.bad", "well.good", "well.bad"]
+  kinds.map(kind => Int(tab.count(css("{map} .{kind}"))))
+}

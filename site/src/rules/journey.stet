@@ -27,6 +27,11 @@ pub type Phase = camp | passage | journal
 
 pub data Passage { leg: Leg, advised: Leg, going: Going, before: Wagon, after: Wagon }
 
+// What the crew saw for themselves. A wagon that didn't arrive never saw the well.
+pub fn Passage.seen(self) -> List<Topic> {
+  @leg.topics().filter(topic => topic.subject() != :well or @after.camp == @leg.to)
+}
+
 pub type Journey {
   pub readonly world: World,
   pub readonly wagon: Wagon = Wagon {},

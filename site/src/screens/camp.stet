@@ -1,9 +1,12 @@
 // An evening in camp.
 import icons { Icon }
+import ../art/map_marks { MapKey }
 import ../art/night_scene { NightScene }
+import ../art/salt_map { SaltMap }
 import ../game
 import ../rules/chart { Topic, last_stage }
 import ../rules/journey { evening_minutes, mending_minutes, tracing_minutes }
+import ../rules/maps
 import ../rules/wagon { full_hull }
 import ../words/places
 import ../words/terms { duration }
@@ -42,6 +45,13 @@ pub view Evening() {
     </div>
     <div class="plans">
       <Routes shown={shown} on.choose={choose(value)}/>
+      <SaltMap
+        label="Ilse’s map"
+        beliefs={maps.working(game.current)}
+        sailed={game.sailed}
+        reached={@here}
+      />
+      <MapKey/>
     </div>
   </main>
 }

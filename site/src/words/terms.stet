@@ -1,6 +1,6 @@
 // The short words that every screen uses.
 import ../rules/chart { Condition, Leg, Subject, Topic }
-import ../rules/navigator { Tally }
+import ../rules/navigator { Belief, Tally }
 
 pub table adjective(subject: Subject, condition: Condition) -> Str {
   :crust | :good => "firm"
@@ -11,13 +11,19 @@ pub table adjective(subject: Subject, condition: Condition) -> Str {
   :well  | :bad  => "dry"
 }
 
-pub fn standing(subject: Subject, tally: Tally) -> Text {
-  match tally.belief() {
-    :good => "{adjective(subject, :good)} {tally.good}–{tally.bad}"
-    :bad => "{adjective(subject, :bad)} {tally.bad}–{tally.good}"
-    :disputed => "split {tally.good}–{tally.bad}"
+pub fn belief_word(subject: Subject, belief: Belief) -> Str {
+  match belief {
+    :good => adjective(subject, :good)
+    :bad => adjective(subject, :bad)
+    :disputed => "split"
     :unknown => "no witness"
   }
+}
+
+pub fn standing(subject: Subject, tally: Tally) -> Text {
+  word = belief_word(subject, tally.belief())
+  if tally.belief() == :unknown { return word }
+  "{word} {max(tally.good, tally.bad)}–{min(tally.good, tally.bad)}"
 }
 
 pub fn topic_name(topic: Topic) -> Text {

@@ -1,0 +1,18 @@
+.map { overflow: hidden; border: 1px solid #cdbd9e; border-radius: 10px; background: #fbf5e6 }
+svg { display: block; width: 100% }
+
+.shore { fill: #d3d2a4; stroke: #ece4c6; stroke-width: 14; paint-order: stroke }
+.here { fill: #f5cd68 }
+
+text {
+  fill: #2c2520;
+  font-size: 12.5px;
+  font-style: italic;
+  text-anchor: middle;
+  stroke: #fbf5e6;
+  stroke-width: 4;
+  stroke-linejoin: round;
+  paint-order: stroke;
+}
+
+.legend { fill: #b3a383; font-size: 14px; letter-spacing: 0.7em }
