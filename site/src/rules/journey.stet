@@ -27,9 +27,11 @@ pub type Phase = camp | passage | journal
 
 pub data Passage { leg: Leg, advised: Leg, going: Going, before: Wagon, after: Wagon }
 
+pub fn Passage.arrived(self) -> Bool { @after.camp == @leg.to }
+
 // What the crew saw for themselves. A wagon that didn't arrive never saw the well.
 pub fn Passage.seen(self) -> List<Topic> {
-  @leg.topics().filter(topic => topic.subject() != :well or @after.camp == @leg.to)
+  @leg.topics().filter(topic => topic.subject() != :well or @arrived())
 }
 
 pub type Journey {

@@ -31,6 +31,9 @@ pub fn Wagon.after(self, to: Camp, going: Going) -> Wagon {
   claim if going.crust == :good { result.hull == @hull }
   claim if going.well == :bad { result.water <= @water }
 
+  // Nobody is left to plan a leg that they couldn't survive however well it went.
+  claim if result.ending is none { result.water > 0 and result.hull > 0 }
+
   taken = days_for(going)
   days = @days + taken
   hull = if going.crust == :bad { max(@hull - soft_crust_damage, 0) } else { @hull }
@@ -49,5 +52,9 @@ pub fn Wagon.after(self, to: Camp, going: Going) -> Wagon {
   }
 
   drawn = if going.well == :good { casks_from_a_well } else { 0 }
+  if water + drawn == 0 {
+    return Wagon { camp: to, water, hull, days, ending: :parched }
+  }
+
   Wagon { camp: to, water: min(water + drawn, full_water), hull, days }
 }

@@ -28,3 +28,8 @@ test "the eighth day is in time, and the ninth is late" {
   expect Wagon { days: 7 }.after(:reedmouth, clear).ending == :in_time
   expect Wagon { days: 8 }.after(:reedmouth, clear).ending == :late
 }
+
+test "reaching a dry well with empty casks ends the journey there" {
+  stranded = Wagon { water: 1 }.after(:tin_chapel, Going { ..clear, well: :bad })
+  expect stranded == Wagon { camp: :tin_chapel, water: 0, days: 1, ending: :parched }
+}

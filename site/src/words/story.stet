@@ -57,7 +57,9 @@ const dry_wells: List<Text> = [
 pub fn title(passage: Passage) -> Text {
   to = passage.leg.to.label
   if passage.after.ending == :wrecked { return "Wrecked short of {to}" }
-  if passage.after.ending == :parched { return "Out of water short of {to}" }
+  if passage.after.ending == :parched {
+    return if passage.arrived() { "Out of water at {to}" } else { "Out of water short of {to}" }
+  }
 
   match (passage.going.crust, passage.going.wind) {
     (:good, :good) => "A fine run to {to}"
@@ -78,11 +80,11 @@ pub fn tell(passage: Passage) -> List<Text> {
   }
 
   lines.push(if going.crust == :good { firm_crusts[stage] } else { soft_crusts[stage] })
-  if passage.after.ending == :parched {
+  if not passage.arrived() {
     lines.push(
       "But the casks are empty, with miles still to go, and one by one you crawl into the shade of the hull."
     )
-  } else if passage.after.ending is none {
+  } else if not passage.leg.to.is_harbor() {
     lines.push(if going.well == :good { sweet_wells[stage] } else { dry_wells[stage] })
   }
 
