@@ -125,3 +125,25 @@ test "Ilse's map follows her count, and is corrected by what the crew sees" {
   expect tab.texts(css(".map .well.bad + text")) == ["Gull Stones"]
   expect tab.attribute(css(".map .track"), "d") == "M44 146L152 55"
 }
+
+test "Ilse says what she knows, what she doesn't, and what worries her" {
+  tab = set_out()
+  expect tab.texts(css(".counsel i")) == [
+    "“I’d make for Gull Stones. By my count the well is sweet. I can only guess at the crust and wind.”",
+  ]
+  tab.click("Says who, Brida?")
+  expect tab.texts(css(".counsel i")) == [
+    "“I’d make for Widow’s Cairn, but it’s a toss-up. I can only guess at the crust, wind and well.”",
+  ]
+  travel(tab, ["Gull Stones", "Old Anchor"])
+  expect tab.has_text(css(".counsel"), "Soft crust would wreck us now. We’re down to 2 casks.")
+}
+
+test "the guide can be read in the middle of an evening" {
+  tab = set_out()
+  tab.click("Ask about the wind toward Tin Chapel")
+  tab.click("How to play")
+  expect tab.has_text(css("dialog"), "A question takes 30 min")
+  tab.click("Understood")
+  expect tab.count(css("dialog")) == 0 and tab.is_visible("“Is there wind toward Tin Chapel?”")
+}

@@ -14,6 +14,12 @@ h1 { font-size: 1.9rem; line-height: 1.15 }
 .wick span:nth-child(4n) { margin-right: 4px }
 .wick .unburnt { background: var(--ember) }
 
+.fire .first-hint { margin: 0.2rem 0.9rem 0; padding: 0.4rem 0.7rem; border-radius: 8px; background: #f6c5661f; font-size: 0.95rem }
+
+.counsel { display: grid; grid-template-columns: auto 1fr; align-items: center; gap: 0.7rem; min-height: 3.2rem; padding-inline: 0.4rem; line-height: 1.35 }
+.counsel b { color: var(--ember) }
+.counsel :global(svg) { width: 2rem; height: 2rem; color: var(--ember); stroke-width: 1.3 }
+
 @media (width > 60rem) {
   .camp { grid-template: auto 1fr / minmax(0, 1fr) minmax(0, 1fr); padding-inline: 1.5rem }
   .fire { grid-area: 1 / 2 / 3 }

@@ -8,6 +8,7 @@ import ../rules/chart { Topic, last_stage }
 import ../rules/journey { evening_minutes, mending_minutes, tracing_minutes }
 import ../rules/maps
 import ../rules/wagon { full_hull }
+import ../words/counsel
 import ../words/places
 import ../words/terms { duration }
 import ./routes { Routes }
@@ -41,10 +42,17 @@ pub view Evening() {
         minutes_left={game.current.minutes_left}
       />
       <Hours/>
+      if game.current.log.is_empty() and game.current.minutes_left == evening_minutes {
+        <p class="first-hint">
+          "You’ve walked in on an argument. Try “Says who?” on those who agree, or ask about another "
+          "leg. Sail when you’ve heard enough."
+        </p>
+      }
       <Talk topic={shown}/>
     </div>
     <div class="plans">
       <Routes shown={shown} on.choose={choose(value)}/>
+      <Counsel/>
       <SaltMap
         label="Ilse’s map"
         beliefs={maps.working(game.current)}
@@ -73,5 +81,17 @@ view Hours() {
         <Icon name={icons.hammer}/>"Mend a timber, {duration(mending_minutes)}"
       </button>
     }
+  </div>
+}
+
+view Counsel() {
+  leg = game.current.advice() else return
+
+  <div class="counsel">
+    <Icon name={icons.compass}/>
+    <p>
+      <b>"Ilse, your navigator: "</b>
+      <i>"“{counsel.explain(leg, game.witnesses, game.current.wagon)}”"</i>
+    </p>
   </div>
 }

@@ -3,8 +3,10 @@ import icons { Icon }
 import widgets/dialog
 import ../game
 import ../rules/wagon { full_hull, full_water, promised_days }
+import ./guide { Guide }
 
 pub view TopBar() {
+  var is_guide_open = false
   live stores = game.current.wagon
 
   <header>
@@ -20,11 +22,13 @@ pub view TopBar() {
       />
     </dl>
     <div class="actions">
+      <button class="ghost small" on.click={@is_guide_open = true}>"How to play"</button>
       if game.current.phase != :journal {
         <button class="ghost small" on.click={give_up()}>"Give up"</button>
       }
     </div>
   </header>
+  if @is_guide_open { <Guide on.close={@is_guide_open = false}/> }
 }
 
 action give_up() {

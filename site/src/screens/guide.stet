@@ -1,0 +1,39 @@
+// The rules, in the navigator's words.
+import widgets/dialog
+import ../rules/journey { asking_minutes, evening_minutes, mending_minutes, tracing_minutes }
+import ../rules/travelers { Trade }
+import ../rules/wagon { casks_from_a_well, promised_days, soft_crust_damage }
+import ../words/sources
+import ../words/terms { duration }
+
+pub view Guide(on.close) {
+  <dialog.Dialog class="guide" aria-label="How to play" on.close={on.close()}>
+    <h2 tabindex="-1" autofocus>"What Ilse tells every new captain"</h2>
+    <h3>"The salt"</h3>
+    <p>
+      "It’s six legs to any harbor, and we have {promised_days} days. A leg takes one. A dead wind adds "
+      "another, and so does soft crust, which also breaks {soft_crust_damage} timbers. We drink a cask a "
+      "day, and a sweet well fills up to {casks_from_a_well}. Run out of timbers or water, and it’s over. "
+      <b>"At least one leg from every camp has both firm crust and a fair wind."</b>
+    </p>
+    <h3>"The evening"</h3>
+    <p>
+      "You have {duration(evening_minutes)} at each fire. A question takes {duration(asking_minutes)}, "
+      "asking “Says who?” takes {duration(tracing_minutes)}, and mending a timber takes "
+      "{duration(mending_minutes)}. I count each voice as a witness until you show me that some share a "
+      "source, and then I count them as one. Tell me that you doubt a witness, and I’ll leave it out."
+    </p>
+    <h3>"Whom to believe"</h3>
+    <p>
+      "Never mind who repeats a story. Ask who began it. What was seen from far off may be a mirage, and "
+      "what was seen before the storm may have changed. A close look since the storm is always right, "
+      "unless it’s a lie, and people lie only when it pays. Some never do, and some make a habit of it."
+    </p>
+    <ul>
+      for trade in Trade.all {
+        if sources.motive(trade) is some(motive) { <li>{motive}</li> }
+      }
+    </ul>
+    <button class="primary" on.click={on.close()}>"Understood"</button>
+  </dialog.Dialog>
+}
