@@ -66,3 +66,30 @@ test "a damaged save starts afresh" {
   tab.reload()
   expect tab.is_visible("Set out")
 }
+
+test "a leg shows who was right, and a liar who was traced is remembered" {
+  tab = set_out()
+  tab.click("Says who, Brida?")
+  expect tab.count(css(".caution")) == 1
+  tab.click("Sail for Gull Stones")
+  expect tab.texts(css(".finding h3"))
+    == ["The crust was firm", "The wind was dead", "The well was dry"]
+  expect tab.texts(css(".finding li")) == [
+    "You never asked.",
+    "You never asked.",
+    "Right: Caspar.",
+    "Right: Farid.",
+    "Wrong: Sefu, repeated by Mirren, Quill and Brida. That was a lie.",
+  ]
+
+  tab.click("Make camp")
+  tab.click("Ask about the well at Three Poles")
+  tab.click("Says who, Yusra?")
+  expect tab.is_visible("You’ve caught Sefu lying before.")
+}
+
+test "a lie that wasn't traced stays hidden after the leg" {
+  tab = set_out()
+  tab.click("Sail for Gull Stones")
+  expect tab.texts(css(".finding li"))[4..] == ["Wrong: Mirren.", "Wrong: Quill.", "Wrong: Brida."]
+}

@@ -4,6 +4,7 @@ import ./navigator
 import ./notebook { Notebook, Witness }
 import ./rumors { ReportId }
 import ./terrain { Going }
+import ./travelers { Traveler }
 import ./wagon { Wagon, full_hull }
 import ./world { World }
 
@@ -117,6 +118,19 @@ pub fn Journey.play(edit self, move: Move) -> Bool {
 pub fn Journey.witnesses(self) -> List<Witness> { @notebook.witnesses(@world.rumors) }
 
 pub fn Journey.advice(self) -> Leg? { navigator.recommend(@witnesses(), @wagon) }
+
+// A close look is never wrong, so a claim of one that the crew has seen to be false was a lie.
+pub fn Journey.is_exposed(self, witness: Witness) -> Bool {
+  @notebook.account(@world.rumors, witness.source) == :close
+    and @log.any(passage => passage.seen().has(witness.topic))
+    and witness.condition != @world.terrain.condition(witness.topic)
+}
+
+pub fn Journey.has_caught(self, traveler: Traveler) -> Bool {
+  @witnesses().any(
+    witness => @world.rumors.reports[witness.source].teller == traveler and @is_exposed(witness)
+  )
+}
 
 fn Journey.was_heard_tonight(self, id: ReportId) -> Bool {
   @notebook.heard.has(id) and @wagon.camp.topics().has(@world.rumors.reports[id].topic)

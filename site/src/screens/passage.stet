@@ -3,6 +3,7 @@ import ../art/day_scene { DayScene }
 import ../game
 import ../rules/journey { Passage }
 import ../words/story
+import ./reckoning { Reckoning }
 
 pub view PassageStory(passage: Passage) {
   (before, after) = (passage.before, passage.after)
@@ -24,6 +25,7 @@ pub view PassageStory(passage: Passage) {
           if after.ending is none { "Make camp" } else { "Open the journal" }
         </button>
       </article>
+      <Reckoning seen={passage.seen()}/>
     </div>
   </main>
 }

@@ -85,6 +85,9 @@ view Source(witness: Witness) {
             <Caution text={motive}/>
           }
         }
+        if game.current.has_caught(report.teller) {
+          <Caution text="You’ve caught {name} lying before."/>
+        }
       } else {
         <p>"The trail goes back as far as {name}."</p>
       }
