@@ -1,6 +1,7 @@
 import widgets/dialog
 import ./game
 import ./screens/camp { Evening }
+import ./screens/journal { Journal }
 import ./screens/passage { PassageStory }
 import ./screens/top_bar { TopBar }
 import ./screens/welcome { Welcome }
@@ -19,6 +20,6 @@ view Crossing() {
   match game.current.phase {
     :camp => <Evening key="{game.seed} {game.current.wagon.camp.name}"/>
     :passage => if game.current.log.last() is some(latest) { <PassageStory passage={latest}/> }
-    :journal => <h1 id="heading" tabindex="-1">"The crossing is over"</h1>
+    :journal => <Journal/>
   }
 }

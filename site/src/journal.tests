@@ -1,0 +1,80 @@
+import test_tabs { css }
+import ./app
+import ./helpers { clear_route, marks, set_out, stores, travel }
+
+with test_tabs
+
+const late_route: List<Text> = [
+  "Tin Chapel", "Three Poles", "Whalebone", "Idle Mill", "Sunken Gate", "Port Amity",
+]
+
+const wrecking_route: List<Text> = ["Widow’s Cairn", "Glass Hollow", "Halfway Bell"]
+
+const thirsty_route: List<Text> = [
+  "Gull Stones", "Old Anchor", "Whalebone", "Idle Mill", "Sunken Gate",
+]
+
+test "the true map is the same whichever way you went" {
+  tab = set_out()
+  travel(tab, each(clear_route, late_route, wrecking_route))
+  expect marks(tab, ".actual .map") == [23, 15, 26, 12, 11, 4]
+  expect tab.texts(css(".actual .well.bad + text"))
+    == ["Gull Stones", "Halfway Bell", "Idle Mill", "Sunken Gate"]
+}
+
+test "a perfect crossing is called one" {
+  tab = set_out()
+  travel(tab, clear_route)
+  expect tab.texts(css("h1")) == ["Port Amity, in 6 days"]
+  expect tab.is_visible("Nobody could have crossed it faster.")
+  tab.click("A new crossing")
+  expect tab.is_visible("Set out")
+}
+
+test "a late crossing is shown the quick way" {
+  tab = set_out()
+  travel(tab, late_route)
+  expect tab.texts(css("h1")) == ["Port Amity, 1 day late"]
+  expect tab.texts(css(".actual figcaption")) == [
+    "It could be done in 6 days, by Widow’s Cairn, Old Anchor, Whalebone, Idle Mill, Sunken Gate and Port Amity.",
+  ]
+}
+
+test "the water can give out on the last leg" {
+  tab = set_out()
+  travel(tab, thirsty_route)
+  tab.click("Mend a timber, 1 h 30 min")
+  tab.click("Sail for Reedmouth")
+  expect tab.texts(css("h1")) == ["Out of water short of Reedmouth"]
+  tab.click("Open the journal")
+  expect tab.texts(css("h1")) == ["The casks ran dry"]
+}
+
+test "a wrecked crew never sees the well, and can try the same salt again" {
+  tab = set_out()
+  travel(tab, wrecking_route[..2])
+  tab.click("Sail for Halfway Bell")
+  expect tab.texts(css(".finding h3")) == ["The crust was soft", "The wind was dead"]
+  tab.click("Open the journal")
+  expect tab.has_text(css(".epilogue"), "You walk back to Glass Hollow")
+  tab.click("Cross this salt again")
+  expect stores(tab) == ["0 of 8", "5 of 5", "4 of 4"]
+    and tab.texts(css(".standing")) == ["sweet 3–2"]
+}
+
+test "the rumored map keeps its mistakes, even where the crew saw better" {
+  tab = set_out()
+  tab.click("Says who, Mirren?")
+  tab.click("Ask about the crust toward Tin Chapel")
+  tab.click("Ask about the crust toward Widow’s Cairn")
+  tab.click("Ask about the wind toward Tin Chapel")
+  travel(tab, wrecking_route)
+
+  // The wells at Glass Hollow and Halfway Bell were overheard to be dry, and only the second is.
+  expect marks(tab, ".rumored .map") == [1, 1, 0, 1, 0, 2]
+  expect tab.texts(css(".rumored .well.bad + text")) == ["Glass Hollow", "Halfway Bell"]
+  expect tab.count(css(".rumored .error")) == 2
+  expect tab.is_visible(
+    "You heard talk of 6 things. Ilse’s count had 3 right, 2 wrong and 1 undecided."
+  )
+}

@@ -1,0 +1,72 @@
+// The end of a crossing, with the rumored map beside the true one.
+import ../art/map_marks { MapKey }
+import ../art/salt_map { SaltMap }
+import ../game
+import ../rules/best_route
+import ../rules/maps
+import ../words/endings
+import ../words/terms
+
+pub view Journal() {
+  stores = game.current.wagon
+  ending = stores.ending else return
+
+  <main class="journal">
+    <div class="ending">
+      <p class="eyebrow">"The journal of crossing no. {game.seed}"</p>
+      <h1 id="heading" tabindex="-1">{endings.title(ending, stores)}</h1>
+      <p class="epilogue">{endings.epilogue(ending, stores)}</p>
+    </div>
+    <Maps/>
+    <div class="again">
+      <button class="primary" on.click={game.leave()}>"A new crossing"</button>
+      <button on.click={game.begin(game.seed)}>"Cross this salt again"</button>
+    </div>
+  </main>
+}
+
+view Maps() {
+  live rumored = maps.rumored(game.current)
+  live errors = maps.errors(game.current)
+  live best = best_route.find(game.current.world.terrain)
+
+  reached = game.current.wagon.camp
+  settled = @rumored.count((_, belief) => belief is :good | :bad)
+
+  <div class="maps">
+    <figure class="rumored">
+      <h2>"The salt as it was told"</h2>
+      <SaltMap
+        label="The rumored map"
+        beliefs={@rumored}
+        sailed={game.sailed}
+        reached={reached}
+        errors={@errors}
+      />
+      <figcaption>
+        "You heard talk of {@rumored.size.with_noun("thing", "things")}. Ilse’s count had "
+        "{settled - @errors.size} right, {@errors.size} wrong and {@rumored.size - settled} undecided."
+      </figcaption>
+    </figure>
+    <figure class="actual">
+      <h2>"The salt as it was"</h2>
+      <SaltMap
+        label="The true map"
+        beliefs={maps.actual(game.current.world.terrain)}
+        sailed={game.sailed}
+        reached={reached}
+        errors={@errors}
+      />
+      if @best is some(route) {
+        <figcaption>
+          if game.current.wagon.ending == :in_time and game.current.wagon.days == route.days {
+            "Nobody could have crossed it faster."
+          } else {
+            "It could be done in {route.days} days, by {terms.joined(route.legs.map(leg => Text(leg.to.label)))}."
+          }
+        </figcaption>
+      }
+    </figure>
+    <div class="both"><MapKey has_errors={true}/></div>
+  </div>
+}
