@@ -78,3 +78,41 @@ test "the rumored map keeps its mistakes, even where the crew saw better" {
     "You heard talk of 6 things. Ilse’s count had 3 right, 2 wrong and 1 undecided."
   )
 }
+
+test "the journal follows each report to its beginning, whether or not you did" {
+  tab = set_out()
+  tab.click("Says who, Caspar?")
+  tab.click("Ask about the crust toward Widow’s Cairn")
+  travel(tab, wrecking_route)
+  expect tab.texts(css(".matter h3"))
+    == ["The well at Gull Stones was dry", "The crust toward Widow’s Cairn was firm"]
+  expect tab.texts(css(".matter p")) == [
+    "lie Sefu the inn tout knew better, and called it sweet.",
+    "right Caspar the midwife saw it up close, since the storm, and called it dry. You traced this one.",
+    "right Farid the salvager saw it up close, since the storm, and called it dry.",
+    "outdated Jorun the plank seller saw it before the storm, and called it soft.",
+    "outdated Farid the salvager saw it before the storm, and called it soft.",
+  ]
+
+  tab.click("Widow’s Cairn")
+  expect tab.texts(css(".verdict")) == ["mistaken", "right"]
+  expect tab.attribute(css(".lineage"), "aria-label")
+    == "Kesi told Quill, Quill told Caspar, Quill told Zeno"
+}
+
+test "the ledger credits each story to whoever began it" {
+  tab = set_out()
+  tab.click("Ask about the crust toward Widow’s Cairn")
+  travel(tab, wrecking_route)
+  expect tab.is_visible("The 17 reports that you heard came down to 8 sightings and 2 lies.")
+
+  // The columns are right, outdated, mistaken, lies and times heard.
+  expect tab.texts(css(".ledger tbody tr")) == [
+    "Sefu the inn tout 0 0 0 2 5",
+    "Kesi the stargazer 0 0 1 0 4",
+    "Farid the salvager 1 1 0 0 2",
+    "Jorun the plank seller 1 1 0 0 2",
+    "Zeno the ox drover 1 0 0 0 2",
+    "Caspar the midwife 2 0 0 0 2",
+  ]
+}

@@ -3,11 +3,16 @@ import ../art/map_marks { MapKey }
 import ../art/salt_map { SaltMap }
 import ../game
 import ../rules/best_route
+import ../rules/hindsight
 import ../rules/maps
 import ../words/endings
 import ../words/terms
+import ./evenings { Evenings }
+import ./ledger { Ledger }
 
 pub view Journal() {
+  live stories = hindsight.stories(game.current)
+
   stores = game.current.wagon
   ending = stores.ending else return
 
@@ -18,6 +23,8 @@ pub view Journal() {
       <p class="epilogue">{endings.epilogue(ending, stores)}</p>
     </div>
     <Maps/>
+    <Evenings stories={@stories}/>
+    <Ledger cast={game.current.world.cast} stories={@stories}/>
     <div class="again">
       <button class="primary" on.click={game.leave()}>"A new crossing"</button>
       <button on.click={game.begin(game.seed)}>"Cross this salt again"</button>

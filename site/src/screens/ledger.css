@@ -1,0 +1,7 @@
+.ledger { display: grid; grid-template-columns: minmax(0, 1fr); gap: 0.5rem; width: min(54rem, 100%); margin: 0 auto; --border: var(--rule) }
+.ledger :global(:is(div, table, thead, tr, th, td)) { background: none }
+h2 { font-size: 1.4rem; font-style: italic }
+h2, .total { text-align: center }
+.traveler { display: flex; align-items: center; gap: 0.6rem }
+.traveler :global(svg) { width: 1.9rem; height: 1.9rem }
+.nought { opacity: 0.35 }
