@@ -93,3 +93,39 @@ test "a lie that wasn't traced stays hidden after the leg" {
   tab.click("Sail for Gull Stones")
   expect tab.texts(css(".finding li"))[4..] == ["Wrong: Mirren.", "Wrong: Quill.", "Wrong: Brida."]
 }
+
+test "two tabs share one evening, and one wagon" {
+  first = set_out()
+  second = open_tab("/")
+  first.click("Ask about the wind toward Tin Chapel")
+  second.click("Says who, Caspar?")
+  expect first.is_visible("3 h 15 min till midnight")
+    and second.is_visible("3 h 15 min till midnight")
+  travel(second, ["Gull Stones"])
+  expect first.texts(css("h1")) == ["Gull Stones"]
+  expect first.texts(css(".talk h2")) == second.texts(css(".talk h2"))
+}
+
+test "saved moves that were never possible are skipped" {
+  tab = set_out()
+  tab.store(
+    :local,
+    "hearsay-crossing",
+    `{"seed":58,"has_begun":true,"moves":["go_on",{"trace":99999},{"sail":"reedmouth"},{"sail":"tin_chapel"}]}`,
+  )
+  tab.reload()
+  expect tab.texts(css("h1")) == ["A long haul to Tin Chapel"]
+}
+
+test "the game can be played when the browser won't save it" {
+  tab = set_out()
+  tab.set_storage_full(true)
+  travel(tab, ["Gull Stones"])
+  expect tab.texts(css("h1")) == ["Gull Stones"]
+}
+
+test "nothing that can be pressed breaks the page" {
+  set_time_limit(120s)
+  tab = set_out(number: each(1, 58, 99_999))
+  tab.run_random_steps(80)
+}

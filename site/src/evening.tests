@@ -147,3 +147,12 @@ test "the guide can be read in the middle of an evening" {
   tab.click("Understood")
   expect tab.count(css("dialog")) == 0 and tab.is_visible("“Is there wind toward Tin Chapel?”")
 }
+
+test "a double click spends time once" {
+  tab = set_out()
+  tab.double_click("Says who, Quill?")
+  expect tab.is_visible("3 h 45 min till midnight")
+  travel(tab, ["Widow’s Cairn", "Glass Hollow"])
+  tab.double_click("Mend a timber, 1 h 30 min")
+  expect stores(tab)[2] == "3 of 4"
+}

@@ -11,6 +11,7 @@ import ../rules/wagon { full_hull }
 import ../words/counsel
 import ../words/places
 import ../words/terms { duration }
+import ./clicks { is_deliberate }
 import ./routes { Routes }
 import ./talk { Talk }
 
@@ -77,7 +78,11 @@ view Hours() {
       }
     </div>
     if game.current.wagon.hull < full_hull {
-      <button class="small" disabled={not game.current.allows(:mend)} on.click={game.play(:mend)}>
+      <button
+        class="small"
+        disabled={not game.current.allows(:mend)}
+        on.click={if is_deliberate(event) { game.play(:mend) }}
+      >
         <Icon name={icons.hammer}/>"Mend a timber, {duration(mending_minutes)}"
       </button>
     }

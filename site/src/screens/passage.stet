@@ -3,6 +3,7 @@ import ../art/day_scene { DayScene }
 import ../game
 import ../rules/journey { Passage }
 import ../words/story
+import ./clicks { is_deliberate }
 import ./reckoning { Reckoning }
 
 pub view PassageStory(passage: Passage) {
@@ -21,7 +22,7 @@ pub view PassageStory(passage: Passage) {
           <Change label="Casks" from={before.water} to={after.water}/>
           <Change label="Timbers" from={before.hull} to={after.hull}/>
         </dl>
-        <button class="primary" on.click={game.turn_page(:go_on)}>
+        <button class="primary" on.click={if is_deliberate(event) { game.turn_page(:go_on) }}>
           if after.ending is none { "Make camp" } else { "Open the journal" }
         </button>
       </article>

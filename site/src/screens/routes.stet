@@ -6,6 +6,7 @@ import ../rules/chart { Leg, Topic }
 import ../rules/journey { asking_minutes }
 import ../rules/navigator
 import ../words/terms
+import ./clicks { is_deliberate }
 
 pub view Routes(shown: Topic, on.choose: Topic) {
   live advice = game.current.advice()
@@ -35,7 +36,7 @@ view Route(leg: Leg, is_advised: Bool, shown: Topic, on.choose: Topic) {
       class="sail"
       class.primary={is_advised}
       aria-label="Sail for {leg.to.label}"
-      on.click={game.turn_page(:sail(leg.to))}
+      on.click={if is_deliberate(event) { game.turn_page(:sail(leg.to)) }}
     >
       "Sail" <Icon name={icons.arrow_right}/>
     </button>
@@ -56,7 +57,7 @@ view Question(topic: Topic, is_shown: Bool, on.choose) {
     aria-label={if was_asked { "Review the {name}: {standing}" } else { "Ask about the {name}" }}
     aria-pressed={is_shown}
     disabled={not was_asked and not game.current.allows(:ask(topic))}
-    on.click={on.choose()}
+    on.click={if is_deliberate(event) { on.choose() }}
   >
     <span class="subject"><Icon name={icon_for(subject)}/>{subject.name}</span>
     if was_asked {

@@ -10,6 +10,7 @@ import ../rules/travelers
 import ../words/sources
 import ../words/speech
 import ../words/terms { adjective }
+import ./clicks { is_deliberate }
 
 pub view WitnessCard(witness: Witness) {
   source = game.current.world.rumors.reports[witness.source].teller
@@ -55,7 +56,7 @@ view Voice(id: ReportId) {
         class="small trace"
         aria-label="Says who, {teller.name.label}?"
         disabled={not game.current.allows(:trace(id))}
-        on.click={game.play(:trace(id))}
+        on.click={if is_deliberate(event) { game.play(:trace(id)) }}
       >
         "Says who?" <span class="faint">"{tracing_minutes} min"</span>
       </button>
