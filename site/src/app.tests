@@ -129,3 +129,21 @@ test "nothing that can be pressed breaks the page" {
   tab = set_out(number: each(1, 58, 99_999))
   tab.run_random_steps(80)
 }
+
+test "every screen fits a phone" {
+  set_time_limit(120s)
+  tab = set_out()
+  tab.resize(360, 740)
+  for place in clear_route {
+    tab.click(css(".route:last-child .question:first-child"))
+    tab.click(css(".witness:first-child .trace"))
+    expect not tab.overflows_horizontally(css("html"))
+    tab.click("Sail for {place}")
+    expect not tab.overflows_horizontally(css("html"))
+    tab.click(css(".passage button.primary"))
+  }
+
+  expect not tab.overflows_horizontally(css("html"))
+  tab.click("A new crossing")
+  expect not tab.overflows_horizontally(css("html"))
+}

@@ -118,12 +118,12 @@ test "Ilse's map follows her count, and is corrected by what the crew sees" {
   expect marks(tab, ".map") == [0, 0, 0, 0, 1, 0]
   tab.click("Ask about the crust toward Widow’s Cairn")
   expect marks(tab, ".map") == [0, 1, 0, 0, 1, 0]
-  expect tab.attribute(css(".map .crust.bad"), "d") == "M44 146L148 151"
+  expect tab.attribute(css(".map .crust.bad"), "d") == "M44 138L148 158"
   expect tab.texts(css(".map .well.good + text")) == ["Gull Stones"]
 
   travel(tab, ["Gull Stones"])
   expect tab.texts(css(".map .well.bad + text")) == ["Gull Stones"]
-  expect tab.attribute(css(".map .track"), "d") == "M44 146L152 55"
+  expect tab.attribute(css(".map .track"), "d") == "M44 138L152 41"
 }
 
 test "Ilse says what she knows, what she doesn't, and what worries her" {

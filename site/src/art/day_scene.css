@@ -1,4 +1,4 @@
-.day { display: block; width: 100%; height: clamp(230px, min(44vh, 60vw), 520px); min-height: 23vw }
+.day { display: block; width: 100%; height: clamp(230px, min(var(--scene-height, 44vh), 60vw), 520px); min-height: 23vw }
 
 .passing { animation: pass 1.1s linear infinite }
 

@@ -48,14 +48,7 @@ pub view DayScene(going: Going, label: Str) {
         <SailWagon has_wind={going.wind == :good} is_rolling={is_rolling}/>
       </g>
     } else {
-      <g transform="translate(700 388) rotate(9)"><SailWagon has_wind={going.wind == :good}/></g>
-      <path
-        class="mud"
-        d="M580 382 l34 -13 l44 3 l40 -5 l50 2 l52 -7 l56 18 l-22 20 l-90 9 l-110 -8Z"
-        fill="#51443d"
-        stroke="#fffdf8"
-        stroke-width="5"
-      />
+      <Bogged has_wind={going.wind == :good}/>
     }
     if going.wind == :good {
       <path
@@ -64,6 +57,23 @@ pub view DayScene(going: Going, label: Str) {
       />
     }
   </svg>
+}
+
+// The near half of the mud is drawn over the wheels.
+view Bogged(has_wind: Bool) {
+  <path
+    class="mud"
+    d="M566 378 l40 -12 l30 2 l36 -9 l60 3 l52 -5 l34 8 l52 12 l-30 9 l8 10 l-70 4 l-34 9 l-60 -7 l-60 1 l-14 -13Z"
+    fill="#85756a"
+    stroke="#fffdf8"
+    stroke-width="5"
+  />
+  <g transform="translate(700 388) rotate(9)"><SailWagon has_wind={has_wind}/></g>
+  <path d="M604 378 q30 -8 60 -2 t70 -2 t60 0 l26 8 l-40 16 h-140Z" fill="#85756a"/>
+  <path
+    d="M800 384 l16 -22 l20 14Z M596 382 l8 -16 l20 18Z M694 392 l22 -10 l14 12Z"
+    fill="#fffdf8"
+  />
 }
 
 view Sky() {

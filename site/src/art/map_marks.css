@@ -1,7 +1,7 @@
 path { fill: none; stroke: currentColor; stroke-width: 1.6; stroke-linecap: round; stroke-linejoin: round }
 rect, circle { fill: var(--panel); stroke: currentColor; stroke-width: 1.3 }
 
-.crust.unknown { stroke: #cfc1a4; stroke-width: 1; stroke-dasharray: 2 4 }
+.crust.unknown { stroke: #b5a584; stroke-width: 1; stroke-dasharray: 2 4 }
 .crust.good { stroke-width: 2.2 }
 .crust.bad { stroke-width: 4.5; stroke-dasharray: 0.1 8 }
 .crust.disputed { stroke-width: 2; stroke-dasharray: 7 5 }

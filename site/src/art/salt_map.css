@@ -16,3 +16,6 @@ text {
 }
 
 .legend { fill: #b3a383; font-size: 14px; letter-spacing: 0.7em }
+
+/* On a small map, the zoom buttons would hide the southern harbor. */
+@media (width < 40rem) { svg { padding-bottom: 1.75rem; overflow: visible } }

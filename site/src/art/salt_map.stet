@@ -11,7 +11,7 @@ data Point { x: Int, y: Int }
 fn position(camp: Camp) -> Point {
   Point {
     x: 44 + camp.stage * 101 + Int(camp) * 7 % 11,
-    y: 44 + camp.lane * 102 + Int(camp) * 11 % 17,
+    y: 36 + camp.lane * 102 + Int(camp) * Int(camp) * 5 % 23,
   }
 }
 
@@ -81,8 +81,11 @@ view Place(camp: Camp, beliefs: Beliefs) {
 
 view Shores() {
   <rect width="700" height="330" fill="#fbf5e6"/>
-  <path class="shore" d="M-20 -20 H84 Q96 30 62 66 T56 130 T60 200 T78 270 T110 350 H-20Z"/>
-  <path class="shore" d="M720 -20 H620 Q650 10 642 50 T650 110 T644 170 T648 240 T600 350 H720Z"/>
+  <path class="shore" d="M-20 -20 H84 Q96 30 62 66 T56 130 T60 200 T78 270 T110 350 V420 H-20Z"/>
+  <path
+    class="shore"
+    d="M720 -20 H620 Q650 10 642 50 T650 110 T644 170 T648 240 T600 350 V420 H720Z"
+  />
   <g transform="translate(32 288)">
     <path d="M0 -20 L4 -4 L16 0 L4 4 L0 18 L-4 4 L-16 0 L-4 -4Z" fill="#6c7044"/>
     <text y="-25">"N"</text>

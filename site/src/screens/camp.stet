@@ -43,7 +43,7 @@ pub view Evening() {
         minutes_left={game.current.minutes_left}
       />
       <Hours/>
-      if game.current.log.is_empty() and game.current.minutes_left == evening_minutes {
+      if game.current.log.is_empty() and game.current.asked.size == 1 {
         <p class="first-hint">
           "You’ve walked in on an argument. Try “Says who?” on those who agree, or ask about another "
           "leg. Sail when you’ve heard enough."

@@ -13,7 +13,7 @@ pub view Guide(on.close) {
     <p>
       "It’s six legs to any harbor, and we have {promised_days} days. A leg takes one. A dead wind adds "
       "another, and so does soft crust, which also breaks {soft_crust_damage} timbers. We drink a cask a "
-      "day, and a sweet well fills up to {casks_from_a_well}. Run out of timbers or water, and it’s over. "
+      "day, and a sweet well refills {casks_from_a_well}. Run out of timbers or water, and it’s over. "
       <b>"At least one leg from every camp has both firm crust and a fair wind."</b>
     </p>
     <h3>"The evening"</h3>

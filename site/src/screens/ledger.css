@@ -2,6 +2,6 @@
 .ledger :global(:is(div, table, thead, tr, th, td)) { background: none }
 h2 { font-size: 1.4rem; font-style: italic }
 h2, .total { text-align: center }
-.traveler { display: flex; align-items: center; gap: 0.6rem }
+.traveler { display: flex; align-items: center; gap: 0.6rem; white-space: nowrap }
 .traveler :global(svg) { width: 1.9rem; height: 1.9rem }
 .nought { opacity: 0.35 }

@@ -39,7 +39,7 @@ pub view Ledger(cast: [Traveler], stories: [Story]) {
       "{stories.count(story => story.verdict != :lie).with_noun("sighting", "sightings")} and "
       "{@accounts.sum(row => row.lies).with_noun("lie", "lies")}."
     </p>
-    <data_table.Table table={@table} label="Travelers">
+    <data_table.Table table={@table} label="Travelers" cards={false}>
       view cell(row, field) {
         if field == "name"
             and cast.first_where(other => other.name.label == row.name) is some(traveler) {

@@ -1,3 +1,5 @@
+main { --scene-height: 36vh }
+
 .passage {
   display: grid;
   grid-template-columns: repeat(auto-fit, minmax(min(22rem, 100%), 1fr));
