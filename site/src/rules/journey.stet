@@ -101,6 +101,11 @@ pub fn Journey.play(edit self, move: Move) -> Bool {
   claim result or identical(self, old self)
   claim if result and move != :go_on { @minutes_left == old @minutes_left - move.minutes() }
 
+  // What a leg does to the wagon depends on the terrain, and on nothing that was said or believed.
+  claim if result and move is :sail(to) {
+    @wagon == (old @wagon).after(to, @world.terrain.going(Leg { from: old @wagon.camp, to }))
+  }
+
   if not @allows(move) { return false }
   @minutes_left -= move.minutes()
   match move {

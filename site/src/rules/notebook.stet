@@ -34,6 +34,8 @@ pub fn Notebook.trace(edit self, rumors: Rumors, id: ReportId) {
 pub fn Notebook.source(self, rumors: Rumors, id: ReportId) -> ReportId {
   require id < rumors.reports.size
   claim result <= id and @knows_path(rumors, id, result)
+
+  // So two stories that began apart are never taken for one.
   claim rumors.root(result) == rumors.root(id)
   claim rumors.reports[result].topic == rumors.reports[id].topic
   claim rumors.reports[result].condition == rumors.reports[id].condition
@@ -74,6 +76,11 @@ pub fn Notebook.witnesses(self, rumors: Rumors) -> List<Witness> {
   claim every witness in result {
     not witness.voices.is_empty()
       and every id in witness.voices { @heard.has(id) and @source(rumors, id) == witness.source }
+  }
+
+  // A witness is set aside only at the player's word.
+  claim every witness in result {
+    witness.is_doubted == any id in witness.voices { @doubted.has(id) }
   }
 
   var found = List<Witness>()
