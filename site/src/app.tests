@@ -31,6 +31,7 @@ test "a calm and a dry well cost what the story says" {
   tab.click("Make camp")
   expect stores(tab) == ["2 of 8", "3 of 5", "4 of 4"] and tab.count(css(".pips .lit")) == 9
   expect tab.texts(css(".route h3")) == ["Old Anchor", "Three Poles"]
+  expect tab.has_text(css(".route:last-child .where"), "southeast")
 }
 
 test "soft crust in a fair wind is drawn and charged for" {

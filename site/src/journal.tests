@@ -57,6 +57,10 @@ test "a wrecked crew never sees the well, and can try the same salt again" {
   expect tab.texts(css(".finding h3")) == ["The crust was soft", "The wind was dead"]
   tab.click("Open the journal")
   expect tab.has_text(css(".epilogue"), "You walk back to Glass Hollow")
+
+  // The track stops short of Halfway Bell, which is at (348, 159).
+  expect tab.attribute(css(".actual .track"), "d")
+    == "M44 138L148 158M148 158L255 259M255 259L310 199"
   tab.click("Cross this salt again")
   expect stores(tab) == ["0 of 8", "5 of 5", "4 of 4"]
     and tab.texts(css(".standing")) == ["sweet 3–2"]
@@ -74,6 +78,7 @@ test "the rumored map keeps its mistakes, even where the crew saw better" {
   expect marks(tab, ".rumored .map") == [1, 1, 0, 1, 0, 2]
   expect tab.texts(css(".rumored .well.bad + text")) == ["Glass Hollow", "Halfway Bell"]
   expect tab.count(css(".rumored .error")) == 2
+  expect tab.count(css(`.rumored [transform="translate(85 183)"] > .wind.bad`)) == 1
   expect tab.is_visible(
     "You heard talk of 6 things. Ilse’s count had 3 right, 2 wrong and 1 undecided."
   )
