@@ -5,3 +5,8 @@ h2, .total { text-align: center }
 .traveler { display: flex; align-items: center; gap: 0.6rem; white-space: nowrap }
 .traveler :global(svg) { width: 1.9rem; height: 1.9rem }
 .nought { opacity: 0.35 }
+
+@media (width < 44rem) {
+  .trade, .traveler :global(svg) { display: none }
+  .ledger :global(:is(th, td, th button)) { padding-inline: 0.1rem; font-size: 0.8rem }
+}

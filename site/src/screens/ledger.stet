@@ -28,7 +28,7 @@ pub view Ledger(cast: [Traveler], stories: [Story]) {
     data_table.column("outdated", "Outdated", numeric: true),
     data_table.column("mistaken", "Mistaken", numeric: true),
     data_table.column("lies", "Lies", numeric: true),
-    data_table.column("voices", "Times heard", numeric: true),
+    data_table.column("voices", "Heard", numeric: true),
   ]
   live table = data_table.table(@accounts, row => row.name, @columns, default_sort: "-voices")
 
@@ -44,7 +44,8 @@ pub view Ledger(cast: [Traveler], stories: [Story]) {
         if field == "name"
             and cast.first_where(other => other.name.label == row.name) is some(traveler) {
           <span class="traveler">
-            <Portrait traveler={traveler}/>"{row.name} the {traveler.trade.label}"
+            <Portrait traveler={traveler}/>
+            <span>{row.name}<span class="trade">" the {traveler.trade.label}"</span></span>
           </span>
         } else {
           figure = @table.cell_text(row, field)
