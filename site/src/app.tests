@@ -1,5 +1,5 @@
 import test_tabs { css, open_tab }
-import ./helpers { clear_route, set_out, stores, travel }
+import ./helpers { clear_route, marks, set_out, stores, travel }
 
 with test_tabs
 
@@ -116,6 +116,24 @@ test "saved moves that were never possible are skipped" {
   )
   tab.reload()
   expect tab.texts(css("h1")) == ["A long haul to Tin Chapel"]
+}
+
+// The first version wrote this save, which has every kind of move. Don't edit it.
+const first_version_save = `{"seed":58,"has_begun":true,"moves":[{"trace":25},{"judge":[19,true]},`
+  + `{"ask":{"crust":{"from":"last_grass","to":"widows_cairn"}}},`
+  + `{"ask":{"wind":{"from":"last_grass","to":"tin_chapel"}}},{"ask":{"well":"tin_chapel"}},`
+  + `{"sail":"widows_cairn"},"go_on",{"sail":"glass_hollow"},"go_on","mend"]}`
+
+test "a save from the first version opens where it was left" {
+  tab = open_tab("/")
+  tab.store(:local, "hearsay-crossing", first_version_save)
+  tab.reload()
+  expect tab.texts(css("h1")) == ["Glass Hollow"] and tab.is_visible("2 h 30 min till midnight")
+  expect stores(tab) == ["4 of 8", "4 of 5", "3 of 4"]
+  expect marks(tab, ".map") == [1, 1, 1, 2, 3, 1]
+
+  // It takes both the trace and the doubt to leave one witness on each side.
+  expect tab.texts(css(".map .well.disputed + text")) == ["Gull Stones"]
 }
 
 test "the game can be played when the browser won't save it" {
