@@ -27,7 +27,11 @@ pub fn leave() {
 }
 
 pub fn play(move: Move) {
-  if @current.allows(move) { @saved.change(it => it.moves.push(move)) }
+  if not @current.allows(move) { return }
+
+  // Another tab may have begun another crossing, without this one hearing of it.
+  number = @seed
+  @saved.change(it => if it.seed == number { it.moves.push(move) })
 }
 
 // Plays a move that leads to another screen.

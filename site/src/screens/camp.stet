@@ -27,7 +27,9 @@ pub view Evening() {
     if Window.matches_media("(max-width: 60rem)") { Window.scroll_to("fire") }
   }
 
-  shown = @chosen else game.current.asked.last() else return
+  // Another tab may have spent the evening, so a question that was pressed may not have been asked.
+  asked = game.current.asked
+  shown = asked.first_where(topic => topic == @chosen) else asked.last() else return
   salt = game.current.world
 
   <main class="camp">
