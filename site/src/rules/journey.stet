@@ -52,6 +52,10 @@ pub type Journey {
   }
   // Nothing is heard but the world's own reports.
   claim every id in @notebook.heard { id < @world.rumors.reports.size }
+  // The journal, which hides nothing, stays shut until the crossing is over. No evening follows
+  // that.
+  claim if @phase == :journal { @wagon.ending is not none }
+  claim if @phase == :camp { @wagon.ending is none }
 
 pub fn Journey.new(take world: World) -> Journey {
   claim identical(result.world, old world)
@@ -104,6 +108,82 @@ pub fn Journey.play(edit self, move: Move) -> Bool {
   // What a leg does to the wagon depends on the terrain, and on nothing that was said or believed.
   claim if result and move is :sail(to) {
     @wagon == (old @wagon).after(to, @world.terrain.going(Leg { from: old @wagon.camp, to }))
+  }
+
+  // Each of these lists all that a move may change, so a field that's added later is left alone
+  // too.
+  spec was = old self
+  claim if result and move is :ask(topic) {
+    identical(self, Journey {
+      ..was,
+      minutes_left: @minutes_left,
+      asked: @asked,
+      notebook: @notebook,
+    })
+      and identical(@notebook, Notebook { ..was.notebook, heard: @notebook.heard })
+      and @asked == was.asked + [topic]
+      and @notebook.heard == was.notebook.heard + @world.talk(@wagon.camp, topic)
+  }
+
+  claim if result and move is :trace(id) {
+    identical(self, Journey { ..was, minutes_left: @minutes_left, notebook: @notebook })
+      and identical(@notebook, Notebook { ..was.notebook, traced: @notebook.traced })
+      and every link: ReportId {
+        @notebook.traced.has(link)
+          == (was.notebook.traced.has(link) or @world.rumors.can_trace(id, link))
+      }
+  }
+
+  claim if result and move is :judge(voice, is_doubted) {
+    identical(self, Journey { ..was, notebook: @notebook })
+      and identical(@notebook, Notebook { ..was.notebook, doubted: @notebook.doubted })
+      and every id in @notebook.heard {
+        @notebook.doubted.has(id)
+          == if was.notebook.source(@world.rumors, id)
+              == was.notebook.source(@world.rumors, voice) {
+                is_doubted
+              } else {
+                was.notebook.doubted.has(id)
+              }
+      }
+  }
+
+  claim if result and move == :mend {
+    identical(self, Journey { ..was, minutes_left: @minutes_left, wagon: @wagon })
+      and @wagon == Wagon { ..was.wagon, hull: @wagon.hull }
+      and @wagon.hull == was.wagon.hull + 1
+  }
+
+  claim if result and move is :sail(to) {
+    identical(self, Journey { ..was, wagon: @wagon, phase: :passage, log: @log })
+      and @log.last() is some(latest)
+      and @log == was.log + [latest]
+      and latest.leg == Leg { from: was.wagon.camp, to }
+      and latest.advised == was.advice()
+      and latest.before == was.wagon
+      and latest.after == @wagon
+  }
+
+  claim if result and move == :go_on and was.wagon.ending is not none {
+    identical(self, Journey { ..was, phase: :journal })
+  }
+
+  claim if result and move == :go_on and was.wagon.ending is none {
+    identical(self, Journey {
+      ..was,
+      phase: :camp,
+      minutes_left: evening_minutes,
+      asked: @asked,
+      notebook: @notebook,
+    }) and identical(@notebook, Notebook { ..was.notebook, heard: @notebook.heard })
+  }
+
+  // A new evening brings the talk about one topic of its own.
+  claim if result and move == :go_on and @phase == :camp and not @wagon.camp.topics().is_empty() {
+    @asked.last() is some(topic)
+      and @wagon.camp.topics().has(topic)
+      and @asked == was.asked + [topic]
+      and @notebook.heard == was.notebook.heard + @world.talk(@wagon.camp, topic)
   }
 
   if not @allows(move) { return false }
@@ -160,9 +240,9 @@ fn loudness(world: World, camp: Camp, topic: Topic) -> (Int, Int) {
 }
 
 fn Journey.judge(edit self, voice: ReportId, is_doubted: Bool) {
-  for witness in @witnesses() {
-    if witness.voices.has(voice) { @notebook.set_doubt(witness, is_doubted) }
-  }
+  witness = @witnesses().first_where(other => other.voices.has(voice))
+    else panic("every voice that was heard has a witness")
+  @notebook.set_doubt(witness, is_doubted)
 }
 
 fn Journey.sail(edit self, to: Camp) {

@@ -22,9 +22,21 @@ pub data Witness {
 
 // Notes where the teller of this report got it, as far back as they were told.
 pub fn Notebook.trace(edit self, rumors: Rumors, id: ReportId) {
+  require id < rumors.reports.size
+  claim identical(self, Notebook { ..old self, traced: @traced })
+  claim every other: ReportId {
+    @traced.has(other) == ((old @traced).has(other) or rumors.can_trace(id, other))
+  }
+
   var link = id
   @traced.add(link)
   while rumors.reports[link].basis is :heard(from, true) {
+    invariant link <= id and @traced.has(link)
+    invariant every other: ReportId {
+      (@traced.has(other) or rumors.can_trace(link, other))
+        == ((old @traced).has(other) or rumors.can_trace(id, other))
+    }
+
     link = from
     @traced.add(link)
   }
@@ -117,6 +129,11 @@ fn Notebook.witness(self, rumors: Rumors, source: ReportId) -> Witness {
 
 // Doubt is kept by voice, so that it follows a story when that's traced to an earlier source.
 pub fn Notebook.set_doubt(edit self, witness: Witness, is_doubted: Bool) {
+  claim identical(self, Notebook { ..old self, doubted: @doubted })
+  claim every id: ReportId {
+    @doubted.has(id) == if witness.voices.has(id) { is_doubted } else { (old @doubted).has(id) }
+  }
+
   for id in witness.voices {
     if is_doubted { @doubted.add(id) } else { @doubted.swap_remove(id) }
   }

@@ -57,6 +57,15 @@ pub spec fn Rumors.descends(self, id: ReportId, earlier: ReportId) -> Bool {
   id == earlier or (@reports[id].basis is :heard(from, _) and @descends(from, earlier))
 }
 
+// Whether the teller of the report `id` knows where the report `link` came from. Everyone knows
+// that of their own, and of an earlier one only if its history was passed on at every step.
+pub spec fn Rumors.can_trace(self, id: ReportId, link: ReportId) -> Bool {
+  require id < @reports.size
+  decreases id
+
+  id == link or (@reports[id].basis is :heard(from, true) and @can_trace(from, link))
+}
+
 // The sighting or the lie that this report began as.
 pub fn Rumors.root(self, id: ReportId) -> ReportId {
   require id < @reports.size
