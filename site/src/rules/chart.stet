@@ -45,6 +45,11 @@ pub fn Camp.leads_to(self, next: Camp) -> Bool {
 
 // The legs that leave this camp, from north to south.
 pub fn Camp.legs(self) -> List<Leg> {
+  claim every leg: Leg { result.has(leg) == (leg.from == self and @leads_to(leg.to)) }
+  claim every later in 0..result.size {
+    every earlier in 0..later { result[earlier].to.lane < result[later].to.lane }
+  }
+
   Camp.all.filter(to => @leads_to(to)).map(to => Leg { from: self, to })
 }
 

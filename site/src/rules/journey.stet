@@ -200,9 +200,35 @@ pub fn Journey.play(edit self, move: Move) -> Bool {
   true
 }
 
-pub fn Journey.witnesses(self) -> List<Witness> { @notebook.witnesses(@world.rumors) }
+pub fn Journey.witnesses(self) -> List<Witness> {
+  claim result == @notebook.witnesses(@world.rumors)
+  claim navigator.counts_each_source_once(result, @notebook, @world.rumors)
 
-pub fn Journey.advice(self) -> Leg? { navigator.recommend(@witnesses(), @wagon) }
+  found = @notebook.witnesses(@world.rumors)
+  proof navigator.witnesses_count_sources(found, @notebook, @world.rumors)
+  found
+}
+
+pub fn Journey.advice(self) -> Leg? {
+  claim (result is none) == @wagon.camp.legs().is_empty()
+
+  // With each known source counted once, no leg looks safer, and none to the north looks as safe.
+  claim if result is some(best) {
+    best.from == @wagon.camp and @wagon.camp.leads_to(best.to) and every leg in @wagon.camp.legs() {
+      navigator.is_preferred(@notebook, @world.rumors, @wagon, best, leg)
+    }
+  }
+
+  witnesses = @witnesses()
+  pick = try navigator.recommend(witnesses, @wagon)
+  prove every leg in @wagon.camp.legs() {
+    navigator.is_preferred(@notebook, @world.rumors, @wagon, pick, leg)
+  } by {
+    navigator.pick_is_preferred(witnesses, @notebook, @world.rumors, @wagon, pick, leg)
+  }
+
+  pick
+}
 
 // A close look is never wrong, so a claim of one that the crew has seen to be false was a lie.
 pub fn Journey.is_exposed(self, witness: Witness) -> Bool {

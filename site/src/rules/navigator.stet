@@ -1,8 +1,11 @@
 // The navigator's advice. She's given witnesses, and never the terrain or the stories' true
 // origins.
-import ./chart { Leg, Subject, Topic }
-import ./notebook { Witness }
+import ./chart { Condition, Leg, Subject, Topic }
+import ./notebook { Notebook, Witness }
+import ./rumors { Rumors }
 import ./wagon { Wagon, soft_crust_damage }
+
+part proofs/navigator
 
 // How many witnesses say that something is good, and how many that it's bad.
 pub data Tally { good: Int, bad: Int }
@@ -62,6 +65,12 @@ pub fn recommend(witnesses: [Witness], wagon: Wagon) -> Leg? {
     }
   }
 
+  claim if result is some(best) {
+    every leg in wagon.camp.legs() {
+      if leg.to.lane < best.to.lane { risk(witnesses, wagon, best) < risk(witnesses, wagon, leg) }
+    }
+  }
+
   wagon.camp.legs().min_by(leg => risk(witnesses, wagon, leg))
 }
 
@@ -74,4 +83,41 @@ pub proof fn a_witness_counts_once(witnesses: [Witness], last: Witness) {
     == without.good + (if last.condition == :good { 1 } else { 0 })
   claim tally(witnesses, last.topic).bad
     == without.bad + (if last.condition == :bad { 1 } else { 0 })
+}
+
+pub spec fn counts_each_source_once(witnesses: [Witness], notes: Notebook, talk: Rumors) -> Bool {
+  require every id in notes.heard { id < talk.reports.size }
+
+  every topic: Topic {
+    tally(witnesses, topic).good == notes.sources_saying(talk, topic, :good)
+      and tally(witnesses, topic).bad == notes.sources_saying(talk, topic, :bad)
+  }
+}
+
+// A leg's risk, worked out from the notebook's sources with no list of witnesses.
+spec fn risk_by_sources(notes: Notebook, talk: Rumors, wagon: Wagon, leg: Leg) -> Int {
+  opaque
+
+  require every id in notes.heard { id < talk.reports.size }
+
+  leg.topics().sum(topic => {
+    good = notes.sources_saying(talk, topic, :good)
+    bad = notes.sources_saying(talk, topic, :bad)
+    weight(topic.subject(), is_pressing(topic.subject(), wagon))
+      * (100 * (bad + 1) / (good + bad + 2))
+  })
+}
+
+// Whether `best` looks safer than `other`, or as safe and no further south.
+pub spec fn is_preferred(
+  notes: Notebook,
+  talk: Rumors,
+  wagon: Wagon,
+  best: Leg,
+  other: Leg,
+) -> Bool {
+  require every id in notes.heard { id < talk.reports.size }
+
+  margin = risk_by_sources(notes, talk, wagon, other) - risk_by_sources(notes, talk, wagon, best)
+  margin > 0 or (margin == 0 and best.to.lane <= other.to.lane)
 }

@@ -150,6 +150,33 @@ pub spec fn Notebook.knows_path(self, rumors: Rumors, id: ReportId, earlier: Rep
       and @knows_path(rumors, from, earlier))
 }
 
+// Whether something that was heard is known to come from this report, and none of that is doubted.
+pub spec fn Notebook.trusts_source(self, rumors: Rumors, source: Int) -> Bool {
+  require every id in @heard { id < rumors.reports.size }
+
+  (any id in @heard { @source(rumors, id) == source }) and every id in @heard {
+    if @source(rumors, id) == source { not @doubted.has(id) }
+  }
+}
+
+// How many trusted sources say this. It goes through the reports and not the voices, so repeating a
+// story can't add to it.
+pub spec fn Notebook.sources_saying(
+  self,
+  rumors: Rumors,
+  topic: Topic,
+  condition: Condition,
+) -> Int {
+  require every id in @heard { id < rumors.reports.size }
+  claim result >= 0
+
+  range_list(0, rumors.reports.size).count(
+    source => @trusts_source(rumors, source)
+      and rumors.reports[source].topic == topic
+      and rumors.reports[source].condition == condition
+  )
+}
+
 // Two reports that are known to have passed through the same mouth have one source, even if nobody
 // knows how the story began.
 pub proof fn shared_teller_means_one_source(

@@ -1,0 +1,95 @@
+// Why counting the notebook's witnesses comes to the same as counting its sources.
+part of navigator
+
+pub proof fn pick_is_preferred(
+  witnesses: [Witness],
+  notes: Notebook,
+  talk: Rumors,
+  wagon: Wagon,
+  pick: Leg,
+  other: Leg,
+) {
+  require every id in notes.heard { id < talk.reports.size }
+  require counts_each_source_once(witnesses, notes, talk)
+  require recommend(witnesses, wagon) == pick and wagon.camp.legs().has(other)
+  claim is_preferred(notes, talk, wagon, pick, other)
+
+  risk_goes_by_sources(witnesses, notes, talk, wagon, pick)
+  risk_goes_by_sources(witnesses, notes, talk, wagon, other)
+}
+
+proof fn risk_goes_by_sources(
+  witnesses: [Witness],
+  notes: Notebook,
+  talk: Rumors,
+  wagon: Wagon,
+  leg: Leg,
+) {
+  require every id in notes.heard { id < talk.reports.size }
+  require counts_each_source_once(witnesses, notes, talk)
+  claim risk(witnesses, wagon, leg) == risk_by_sources(notes, talk, wagon, leg)
+}
+
+pub proof fn witnesses_count_sources(witnesses: [Witness], notes: Notebook, talk: Rumors) {
+  require every id in notes.heard { id < talk.reports.size }
+  require witnesses == notes.witnesses(talk)
+  claim counts_each_source_once(witnesses, notes, talk)
+
+  prove every topic: Topic {
+    tally(witnesses, topic).good == notes.sources_saying(talk, topic, :good)
+      and tally(witnesses, topic).bad == notes.sources_saying(talk, topic, :bad)
+  } by {
+    side_counts_sources(witnesses, notes, talk, topic, :good)
+    side_counts_sources(witnesses, notes, talk, topic, :bad)
+  }
+}
+
+proof fn side_counts_sources(
+  witnesses: [Witness],
+  notes: Notebook,
+  talk: Rumors,
+  topic: Topic,
+  condition: Condition,
+) {
+  require every id in notes.heard { id < talk.reports.size }
+  require witnesses == notes.witnesses(talk)
+  claim witnesses.count(witness => counts(witness, topic) and witness.condition == condition)
+    == notes.sources_saying(talk, topic, condition)
+
+  count_by_source(witnesses, talk.reports.size, topic, condition)
+  count_same(
+    range_list(0, talk.reports.size),
+    source => is_counted(witnesses, source, topic, condition),
+    source => notes.trusts_source(talk, source)
+      and talk.reports[source].topic == topic
+      and talk.reports[source].condition == condition,
+  )
+}
+
+spec fn is_counted(witnesses: [Witness], source: Int, topic: Topic, condition: Condition) -> Bool {
+  any witness in witnesses {
+    witness.source == source and counts(witness, topic) and witness.condition == condition
+  }
+}
+
+// If no two witnesses share a source, to count witnesses is to count their sources.
+proof fn count_by_source(witnesses: [Witness], reports: Int, topic: Topic, condition: Condition) {
+  require reports >= 0 and every witness in witnesses { witness.source < reports }
+  require every later in 0..witnesses.size {
+    every earlier in 0..later { witnesses[earlier].source != witnesses[later].source }
+  }
+
+  claim witnesses.count(witness => counts(witness, topic) and witness.condition == condition)
+    == range_list(0, reports).count(source => is_counted(witnesses, source, topic, condition))
+  decreases witnesses.size
+
+  last = witnesses.last() else return
+  rest = witnesses[..witnesses.size - 1]
+  count_by_source(rest, reports, topic, condition)
+  count_differs_at(
+    range_list(0, reports),
+    last.source,
+    source => is_counted(witnesses, source, topic, condition),
+    source => is_counted(rest, source, topic, condition),
+  )
+}
