@@ -9,9 +9,55 @@ import ./world { Verdict }
 pub data Story { witness: Witness, author: Traveler, verdict: Verdict, was_traced: Bool }
 
 pub fn stories(journey: Journey) -> List<Story> {
+  spec all = journey.world.rumors
+
+  // Every report that was heard is in the story that it began as.
+  claim every id in journey.notebook.heard {
+    any story in result {
+      story.witness.source == all.root(id) and story.witness.voices.has(id)
+    }
+  }
+
+  // No story is made up, takes in a report that began elsewhere, or is told twice.
+  claim every story in result {
+    not story.witness.voices.is_empty() and every id in story.witness.voices {
+      journey.notebook.heard.has(id) and all.root(id) == story.witness.source
+    }
+  }
+
+  claim every later in 0..result.size {
+    every earlier in 0..later {
+      result[earlier].witness.source != result[later].witness.source
+    }
+  }
+
+  // The author saw the thing or made it up, so nobody is blamed for what they only repeated.
+  claim every story in result {
+    first = all.reports[story.witness.source]
+    first.basis is :own(_)
+      and story.author == first.teller
+      and story.witness.topic == first.topic
+      and story.witness.condition == first.condition
+  }
+
+  claim every story in result {
+    story.verdict == journey.world.verdict(story.witness.source)
+      and story.was_traced == journey.notebook.traced.has(story.witness.source)
+  }
+
   talk = journey.world.rumors
-  everything = Set.of(List.filled_by(talk.reports.size, id => ReportId(id)))
+  ids = List.filled_by(talk.reports.size, id => ReportId(id))
+  everything = Set.of(ids)
+  prove every id in 0..talk.reports.size {
+    ids[id] == id and everything.has(ids[id]) and everything.has(id)
+  }
+
   all_knowing = Notebook { ..journey.notebook, traced: everything }
+  prove every id in all_knowing.heard { all_knowing.source(talk, id) == talk.root(id) } by {
+    prove all_knowing.traced.has(ids[all_knowing.source(talk, id)])
+    prove talk.reports[all_knowing.source(talk, id)].basis is :own(_)
+  }
+
   all_knowing.witnesses(talk).map(witness => Story {
     witness,
     author: talk.reports[witness.source].teller,

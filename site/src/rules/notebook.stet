@@ -20,6 +20,12 @@ pub data Witness {
   is_doubted: Bool,
 }
 
+pub spec fn Witness.repeats_source(self, rumors: Rumors) -> Bool {
+  @source < rumors.reports.size
+    and @topic == rumors.reports[@source].topic
+    and @condition == rumors.reports[@source].condition
+}
+
 // Notes where the teller of this report got it, as far back as they were told.
 pub fn Notebook.trace(edit self, rumors: Rumors, id: ReportId) {
   require id < rumors.reports.size
@@ -46,6 +52,7 @@ pub fn Notebook.trace(edit self, rumors: Rumors, id: ReportId) {
 pub fn Notebook.source(self, rumors: Rumors, id: ReportId) -> ReportId {
   require id < rumors.reports.size
   claim result <= id and @knows_path(rumors, id, result)
+  claim not @traced.has(result) or rumors.reports[result].basis is :own(_)
 
   // So two stories that began apart are never taken for one.
   claim rumors.root(result) == rumors.root(id)
@@ -90,6 +97,8 @@ pub fn Notebook.witnesses(self, rumors: Rumors) -> List<Witness> {
       and every id in witness.voices { @heard.has(id) and @source(rumors, id) == witness.source }
   }
 
+  claim every witness in result { witness.repeats_source(rumors) }
+
   // A witness is set aside only at the player's word.
   claim every witness in result {
     witness.is_doubted == any id in witness.voices { @doubted.has(id) }
@@ -97,11 +106,7 @@ pub fn Notebook.witnesses(self, rumors: Rumors) -> List<Witness> {
 
   var found = List<Witness>()
   for at, id in @heard {
-    invariant every witness in found {
-      witness.source < rumors.reports.size
-        and witness.topic == rumors.reports[witness.source].topic
-        and witness.condition == rumors.reports[witness.source].condition
-    }
+    invariant every witness in found { witness.repeats_source(rumors) }
 
     invariant every witness in found {
       every voice in @heard {

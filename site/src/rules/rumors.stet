@@ -88,6 +88,9 @@ pub fn Rumors.root(self, id: ReportId) -> ReportId {
 }
 
 pub fn Rumors.origin(self, id: ReportId) -> Origin {
+  require id < @reports.size
+  claim @reports[@root(id)].basis == :own(result)
+
   :own(origin) = @reports[@root(id)].basis else panic("a root is never hearsay")
   origin
 }

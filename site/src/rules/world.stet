@@ -41,6 +41,12 @@ pub fn World.company(self, camp: Camp) -> List<Traveler> { @fires.get(camp) else
 
 // The reports about this topic whose tellers sit at this camp's fire, in the order of their seats.
 pub fn World.talk(self, camp: Camp, topic: Topic) -> List<ReportId> {
+  claim every id in result {
+    id < @rumors.reports.size
+      and @rumors.reports[id].topic == topic
+      and @company(camp).has(@rumors.reports[id].teller)
+  }
+
   @company(camp).filter_map(traveler => {
     ReportId(
       try @rumors.reports.find_where(report => report.topic == topic and report.teller == traveler)
@@ -49,6 +55,15 @@ pub fn World.talk(self, camp: Camp, topic: Topic) -> List<ReportId> {
 }
 
 pub fn World.verdict(self, id: ReportId) -> Verdict {
+  require id < @rumors.reports.size
+
+  spec first = @rumors.reports[@rumors.root(id)]
+  claim (result == :right) == (first.condition == @terrain.condition(first.topic))
+  claim if result != :right {
+    (result == :lie) == (first.basis == :own(:lie))
+      and (result == :outdated) == (first.basis == :own(:sighting(:before_storm)))
+  }
+
   report = @rumors.reports[id]
   if report.condition == @terrain.condition(report.topic) { return :right }
 
