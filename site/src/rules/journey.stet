@@ -1,5 +1,6 @@
 // A crossing in progress, and the moves that carry it on.
 import ./chart { Camp, Condition, Leg, Topic }
+import ./gossip
 import ./navigator
 import ./notebook { Notebook, Witness }
 import ./rumors { ReportId }
@@ -30,8 +31,17 @@ pub data Passage { leg: Leg, advised: Leg, going: Going, before: Wagon, after: W
 
 pub fn Passage.arrived(self) -> Bool { @after.camp == @leg.to }
 
+spec fn Passage.shows(self, topic: Topic) -> Bool {
+  match topic {
+    :crust(leg) | :wind(leg) => leg == @leg
+    :well(camp) => camp == @leg.to and camp == @after.camp and not camp.is_harbor()
+  }
+}
+
 // What the crew saw for themselves. A wagon that didn't arrive never saw the well.
 pub fn Passage.seen(self) -> List<Topic> {
+  claim every topic: Topic { result.has(topic) == @shows(topic) }
+
   @leg.topics().filter(topic => topic.subject() != :well or @arrived())
 }
 
@@ -230,14 +240,45 @@ pub fn Journey.advice(self) -> Leg? {
   pick
 }
 
+// The crew has seen the crust and the wind of each leg that they set out on, and the well of each
+// camp that they reached.
+pub spec fn Journey.has_seen(self, topic: Topic) -> Bool {
+  any passage in @log { passage.shows(topic) }
+}
+
+// The crew traced this witness to a claim of a close look, and has been there and seen otherwise.
+spec fn Journey.has_disproved(self, witness: Witness) -> Bool {
+  require witness.source < @world.rumors.reports.size
+
+  @notebook.traced.has(witness.source)
+    and @world.rumors.reports[witness.source].basis is :own(:lie | :sighting(:close))
+    and @has_seen(witness.topic)
+    and witness.condition != @world.terrain.condition(witness.topic)
+}
+
 // A close look is never wrong, so a claim of one that the crew has seen to be false was a lie.
 pub fn Journey.is_exposed(self, witness: Witness) -> Bool {
+  require witness.source < @world.rumors.reports.size
+  claim result == @has_disproved(witness)
+
+  // Nobody is called a liar for an honest mistake, or for repeating someone else's lie.
+  spec first = @world.rumors.reports[witness.source]
+  claim if result
+      and witness.repeats_source(@world.rumors)
+      and gossip.plays_fair(first, @world.terrain) {
+    first.basis == :own(:lie)
+  }
+
   @notebook.account(@world.rumors, witness.source) == :close
     and @log.any(passage => passage.seen().has(witness.topic))
     and witness.condition != @world.terrain.condition(witness.topic)
 }
 
 pub fn Journey.has_caught(self, traveler: Traveler) -> Bool {
+  claim result == any witness in @notebook.witnesses(@world.rumors) {
+    @world.rumors.reports[witness.source].teller == traveler and @has_disproved(witness)
+  }
+
   @witnesses().any(
     witness => @world.rumors.reports[witness.source].teller == traveler and @is_exposed(witness)
   )

@@ -22,6 +22,8 @@ pub data World {
 pub type Verdict = right | outdated | mistaken | lie
 
 pub fn generate(seed: Seed) -> World {
+  claim every report in result.rumors.reports { gossip.plays_fair(report, result.terrain) }
+
   var rng = random.new(seed)
   salt = crossable_terrain(edit rng)
   cast = travelers.generate(edit rng)
