@@ -1,10 +1,32 @@
 import widgets/dialog
 import ./game
+import ./rules/hindsight
+import ./rules/journey
+import ./rules/maps
+import ./rules/rumors
+import ./rules/terrain
+import ./rules/world
 import ./screens/camp { Evening }
 import ./screens/journal { Journal }
 import ./screens/passage { PassageStory }
+import ./screens/reckoning { Reckoning }
 import ./screens/top_bar { TopBar }
 import ./screens/welcome { Welcome }
+
+// Only the journal asks where a story really began.
+claim never uses rumors.Rumors.root except [Journal]
+claim never uses hindsight.stories except [Journal]
+
+// Before the journal, the terrain is read only to make the world, to sail, and to tell what was
+// seen.
+claim never uses terrain.Terrain.condition except [
+  Journal,
+  world.generate,
+  journey.Journey.play,
+  journey.Journey.is_exposed,
+  maps.working,
+  Reckoning,
+]
 
 view Page() {
   is_night = game.has_begun and game.current.phase == :camp

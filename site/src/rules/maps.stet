@@ -7,19 +7,48 @@ import ./terrain { Terrain }
 pub type Beliefs = Map<Topic, Belief>
 
 fn certain(condition: Condition) -> Belief {
+  claim (result == :good) == (condition == :good) and (result == :bad) == (condition == :bad)
+
   if condition == :good { :good } else { :bad }
 }
 
 // The salt by the navigator's count alone.
 pub fn rumored(journey: Journey) -> Beliefs {
+  claim every topic: Topic { result.has(topic) == journey.asked.has(topic) }
+  claim every topic in journey.asked {
+    result.get(topic) == navigator.belief_by_sources(journey.notebook, journey.world.rumors, topic)
+  }
+
   witnesses = journey.witnesses()
   Map.of(journey.asked, topic => (topic, navigator.tally(witnesses, topic).belief()))
 }
 
 // The rumored map, corrected wherever the wagon has been.
 pub fn working(journey: Journey) -> Beliefs {
+  claim every topic: Topic {
+    result.get(topic)
+      == if journey.has_seen(topic) {
+        some(certain(journey.world.terrain.condition(topic)))
+      } else {
+        rumored(journey).get(topic)
+      }
+  }
+
   var beliefs = rumored(journey)
-  for topic in journey.log.flat_map(passage => passage.seen()) {
+  spec told = beliefs
+  seen = journey.log.flat_map(passage => passage.seen())
+  prove every topic: Topic { seen.has(topic) == journey.has_seen(topic) }
+
+  for at, topic in seen {
+    invariant every other: Topic {
+      beliefs.get(other)
+        == if seen[..at].has(other) {
+          some(certain(journey.world.terrain.condition(other)))
+        } else {
+          told.get(other)
+        }
+    }
+
     beliefs[topic] = certain(journey.world.terrain.condition(topic))
   }
 
@@ -27,6 +56,8 @@ pub fn working(journey: Journey) -> Beliefs {
 }
 
 pub fn actual(terrain: Terrain) -> Beliefs {
+  claim every topic in chart.all_topics() { result.get(topic) == certain(terrain.condition(topic)) }
+
   Map.of(chart.all_topics(), topic => (topic, certain(terrain.condition(topic))))
 }
 

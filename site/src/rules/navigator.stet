@@ -94,6 +94,17 @@ pub spec fn counts_each_source_once(witnesses: [Witness], notes: Notebook, talk:
   }
 }
 
+// The side that has more sources is believed.
+pub spec fn belief_by_sources(notes: Notebook, talk: Rumors, topic: Topic) -> Belief {
+  require every id in notes.heard { id < talk.reports.size }
+
+  good = notes.sources_saying(talk, topic, :good)
+  bad = notes.sources_saying(talk, topic, :bad)
+  if good + bad == 0 { return :unknown }
+  if good == bad { return :disputed }
+  if good > bad { :good } else { :bad }
+}
+
 // A leg's risk, worked out from the notebook's sources with no list of witnesses.
 spec fn risk_by_sources(notes: Notebook, talk: Rumors, wagon: Wagon, leg: Leg) -> Int {
   opaque
