@@ -1,5 +1,4 @@
 import test_tabs { css }
-import ./app
 import ./helpers { marks, set_out, stores, travel }
 
 with test_tabs

@@ -247,7 +247,7 @@ pub spec fn Journey.has_seen(self, topic: Topic) -> Bool {
 }
 
 // The crew traced this witness to a claim of a close look, and has been there and seen otherwise.
-spec fn Journey.has_disproved(self, witness: Witness) -> Bool {
+pub spec fn Journey.has_disproved(self, witness: Witness) -> Bool {
   require witness.source < @world.rumors.reports.size
 
   @notebook.traced.has(witness.source)

@@ -29,8 +29,10 @@ pub fn working(journey: Journey) -> Beliefs {
     result.get(topic)
       == if journey.has_seen(topic) {
         some(certain(journey.world.terrain.condition(topic)))
+      } else if journey.asked.has(topic) {
+        some(navigator.belief_by_sources(journey.notebook, journey.world.rumors, topic))
       } else {
-        rumored(journey).get(topic)
+        none
       }
   }
 

@@ -106,7 +106,7 @@ pub spec fn belief_by_sources(notes: Notebook, talk: Rumors, topic: Topic) -> Be
 }
 
 // A leg's risk, worked out from the notebook's sources with no list of witnesses.
-spec fn risk_by_sources(notes: Notebook, talk: Rumors, wagon: Wagon, leg: Leg) -> Int {
+pub spec fn risk_by_sources(notes: Notebook, talk: Rumors, wagon: Wagon, leg: Leg) -> Int {
   opaque
 
   require every id in notes.heard { id < talk.reports.size }

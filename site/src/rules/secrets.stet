@@ -1,0 +1,162 @@
+// What the crew hasn't learned makes no difference to what they're told. Nothing here runs.
+import ./chart { Condition, Leg, Topic }
+import ./journey { Journey }
+import ./maps
+import ./navigator
+import ./notebook { Notebook, Witness }
+import ./rumors { Basis, Report, ReportId, Rumors }
+import ./travelers { Traveler }
+import ./wagon { Wagon }
+
+// Two crossings in which the crew has done, heard and seen the same. They may differ in the terrain
+// that wasn't seen, in what wasn't heard, in where an untraced story began, and in whether a close
+// look was really a lie.
+spec fn look_alike(a: Journey, b: Journey) -> Bool {
+  identical(a.notebook, b.notebook)
+    and a.wagon == b.wagon
+    and a.asked == b.asked
+    and (every topic: Topic { a.has_seen(topic) == b.has_seen(topic) })
+    and sound_alike(a.notebook, a.world.rumors, b.world.rumors)
+    and every topic: Topic {
+      if a.has_seen(topic) {
+        a.world.terrain.condition(topic) == b.world.terrain.condition(topic)
+      }
+    }
+}
+
+spec fn sound_alike(notes: Notebook, a: Rumors, b: Rumors) -> Bool {
+  a.reports.size == b.reports.size
+    and (every id in notes.heard { says_same(a, b, id) })
+    and every id: ReportId {
+      if notes.traced.has(id) and says_same(a, b, id) { answers_same(a, b, id) }
+    }
+}
+
+spec fn says_same(a: Rumors, b: Rumors, id: ReportId) -> Bool {
+  id < a.reports.size
+    and id < b.reports.size
+    and a.reports[id].teller == b.reports[id].teller
+    and a.reports[id].topic == b.reports[id].topic
+    and a.reports[id].condition == b.reports[id].condition
+}
+
+// Whether "Says who?" gets the same answer.
+spec fn answers_same(a: Rumors, b: Rumors, id: ReportId) -> Bool {
+  require id < a.reports.size and id < b.reports.size
+
+  match a.reports[id].basis {
+    :own(origin) => b.reports[id].basis is :own(other) and origin.as_told() == other.as_told()
+    :heard(from, _) =>
+      b.reports[id].basis is :heard(other, _) and from == other and says_same(a, b, from)
+  }
+}
+
+pub proof fn advice_gives_nothing_away(a: Journey, b: Journey) {
+  require look_alike(a, b)
+  claim a.advice() == b.advice()
+
+  same_counts(a.notebook, a.world.rumors, b.world.rumors)
+  if a.advice() is some(first) and b.advice() is some(second) {
+    same_risk(a.notebook, a.world.rumors, b.world.rumors, a.wagon, first)
+    same_risk(a.notebook, a.world.rumors, b.world.rumors, a.wagon, second)
+    prove a.wagon.camp.legs().has(first) and a.wagon.camp.legs().has(second)
+    prove navigator.is_preferred(a.notebook, a.world.rumors, a.wagon, first, second)
+    prove navigator.is_preferred(a.notebook, b.world.rumors, a.wagon, second, first)
+    prove first.to.lane == second.to.lane
+  }
+}
+
+pub proof fn map_gives_nothing_away(a: Journey, b: Journey, topic: Topic) {
+  require look_alike(a, b)
+  claim maps.working(a).get(topic) == maps.working(b).get(topic)
+
+  same_counts(a.notebook, a.world.rumors, b.world.rumors)
+}
+
+pub proof fn tally_gives_nothing_away(a: Journey, b: Journey, topic: Topic) {
+  require look_alike(a, b)
+  claim navigator.tally(a.witnesses(), topic) == navigator.tally(b.witnesses(), topic)
+
+  same_counts(a.notebook, a.world.rumors, b.world.rumors)
+}
+
+pub proof fn accusations_give_nothing_away(a: Journey, b: Journey, witness: Witness) {
+  require look_alike(a, b) and a.witnesses().has(witness)
+  claim a.is_exposed(witness) == b.is_exposed(witness)
+
+  same_source(a.notebook, a.world.rumors, b.world.rumors, witness.voices[0])
+}
+
+pub proof fn warnings_give_nothing_away(a: Journey, b: Journey, traveler: Traveler) {
+  require look_alike(a, b)
+  claim a.has_caught(traveler) == b.has_caught(traveler)
+
+  prove every id in a.notebook.heard {
+    a.notebook.source(a.world.rumors, id) == a.notebook.source(b.world.rumors, id)
+      and says_same(a.world.rumors, b.world.rumors, a.notebook.source(a.world.rumors, id))
+  } by {
+    same_source(a.notebook, a.world.rumors, b.world.rumors, id)
+  }
+
+  prove look_alike(b, a)
+
+  if a.has_caught(traveler) { also_caught(a, b, traveler) }
+  if b.has_caught(traveler) { also_caught(b, a, traveler) }
+}
+
+proof fn also_caught(a: Journey, b: Journey, traveler: Traveler) {
+  require look_alike(a, b) and a.has_caught(traveler)
+  claim b.has_caught(traveler)
+
+  liar = a.notebook.witnesses(a.world.rumors).first_where(
+    witness => a.world.rumors.reports[witness.source].teller == traveler
+      and a.has_disproved(witness)
+  ) else return
+  voice = liar.voices[0]
+  same_source(a.notebook, a.world.rumors, b.world.rumors, voice)
+  prove b.notebook.heard.has(voice)
+  twin = b.notebook.witnesses(b.world.rumors).first_where(witness => witness.voices.has(voice))
+    else return
+  prove twin.source == liar.source
+  prove b.has_disproved(twin)
+}
+
+proof fn same_source(notes: Notebook, a: Rumors, b: Rumors, id: ReportId) {
+  require sound_alike(notes, a, b) and says_same(a, b, id)
+  claim notes.source(a, id) == notes.source(b, id) and says_same(a, b, notes.source(a, id))
+  decreases id
+
+  if notes.traced.has(id) and a.reports[id].basis is :heard(from, _) {
+    same_source(notes, a, b, from)
+  }
+}
+
+proof fn same_count(notes: Notebook, a: Rumors, b: Rumors, topic: Topic, condition: Condition) {
+  require sound_alike(notes, a, b)
+  claim notes.sources_saying(a, topic, condition) == notes.sources_saying(b, topic, condition)
+
+  prove every id in notes.heard {
+    notes.source(a, id) == notes.source(b, id) and says_same(a, b, notes.source(a, id))
+  } by {
+    same_source(notes, a, b, id)
+  }
+}
+
+proof fn same_counts(notes: Notebook, a: Rumors, b: Rumors) {
+  require sound_alike(notes, a, b)
+  claim every topic: Topic {
+    notes.sources_saying(a, topic, :good) == notes.sources_saying(b, topic, :good)
+      and notes.sources_saying(a, topic, :bad) == notes.sources_saying(b, topic, :bad)
+  } by {
+    same_count(notes, a, b, topic, :good)
+    same_count(notes, a, b, topic, :bad)
+  }
+}
+
+proof fn same_risk(notes: Notebook, a: Rumors, b: Rumors, stores: Wagon, leg: Leg) {
+  require sound_alike(notes, a, b)
+  claim navigator.risk_by_sources(notes, a, stores, leg)
+    == navigator.risk_by_sources(notes, b, stores, leg)
+
+  same_counts(notes, a, b)
+}
