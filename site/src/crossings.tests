@@ -1,0 +1,167 @@
+// No claim says what a view draws. So this plays whole crossings, and compares each screen with the
+// proved rules. They run natively here and as JavaScript in the page, which has to make the same
+// world.
+import json { Json }
+import test_tabs { BrowserTab, css, open_tab, role }
+import ./helpers { marks }
+import ./rules/chart { Subject, Topic }
+import ./rules/hindsight
+import ./rules/journey { Journey, Move }
+import ./rules/maps { Beliefs }
+import ./rules/navigator { Belief }
+import ./rules/rumors { Report }
+import ./rules/travelers { Name }
+import ./rules/wanderer { Luck, wander }
+import ./rules/world { Seed, Verdict }
+import ./words/sources
+import ./words/terms { adjective }
+
+with test_tabs
+
+data Save { seed: Seed, has_begun: Bool, moves: List<Move> }
+Save is Json
+
+fn expect_map(tab: BrowserTab, map: Str, beliefs: Beliefs) {
+  expect marks(tab, map) == Subject.all.flat_map(
+    subject => [Belief.good, Belief.bad].map(
+      side => beliefs.count((topic, belief) => topic.subject() == subject and belief == side)
+    )
+  )
+}
+
+// Those at the fire, and those whom an answer about this topic has named.
+fn known_names(journey: Journey, topic: Topic) -> Set<Name> {
+  reports = journey.world.rumors.reports
+  var names = Set.of(journey.world.company(journey.wagon.camp).map(sitter => sitter.name))
+  for voice in journey.notebook.heard.filter(id => reports[id].topic == topic) {
+    var link = voice
+    names.add(reports[link].teller.name)
+    while journey.notebook.traced.has(link) and reports[link].basis is :heard(from, _) {
+      link = from
+      names.add(reports[link].teller.name)
+    }
+  }
+
+  names
+}
+
+fn names_shown(tab: BrowserTab) -> Set<Name> {
+  screen = tab.screen()
+  Set.of(Name.all.filter(name => screen.contains(name.label)))
+}
+
+fn expect_evening(tab: BrowserTab, journey: Journey) {
+  (talk, witnesses) = (journey.world.rumors, journey.witnesses())
+  shown = journey.asked[journey.asked.size - 1]
+  advice = journey.advice() else panic("every camp has a way on")
+  expect tab.texts(css(".advised h3")) == [advice.to.label]
+  expect tab.has_text(css(".counsel"), "I’d make for {advice.to.label}")
+
+  asked = journey.wagon.camp.topics().filter(topic => journey.asked.has(topic))
+  expect tab.texts(css(".standing"))
+    == asked.map(topic => terms.standing(topic.subject(), navigator.tally(witnesses, topic)))
+  expect_map(tab, ".map", maps.working(journey))
+  expect names_shown(tab) == known_names(journey, shown)
+
+  cards = witnesses.filter(witness => witness.topic == shown)
+  expect tab.count(css(".answer"))
+    == cards.sum(card => card.voices.count(id => journey.notebook.traced.has(id)))
+
+  beginnings = cards
+    .filter(card => journey.notebook.traced.has(card.source))
+    .map(card => talk.reports[card.source])
+  expect tab.texts(css(".findings p", showing: "It began with")) == beginnings.map(
+    first => "It began with {first.teller.name.label} the {first.teller.trade.label}."
+  )
+  expect tab.texts(css(".caution")) == beginnings.flat_map(first => cautions(journey, first))
+}
+
+// A lie gets just the caution that an honest close look would.
+fn cautions(journey: Journey, first: Report) -> List<Text> {
+  var lines = List<Text>()
+  if first.basis == :own(:sighting(:from_afar)) {
+    lines.push("At that distance, it could be a mirage.")
+  } else if first.basis == :own(:sighting(:before_storm)) {
+    lines.push("The storm may have changed it.")
+  } else if travelers.profits(first.teller.trade, first.topic.subject(), first.condition) {
+    lines.push(sources.motive(first.teller.trade) else panic("whoever profits has a motive"))
+  }
+
+  if journey.has_caught(first.teller) {
+    lines.push("You’ve caught {first.teller.name.label} lying before.")
+  }
+
+  lines
+}
+
+fn expect_passage(tab: BrowserTab, journey: Journey) {
+  seen = journey.log[journey.log.size - 1].seen()
+  ground = journey.world.terrain
+  expect tab.texts(css(".finding h3")) == seen.map(
+    topic => "The {topic.subject().name} was {adjective(topic.subject(), ground.condition(topic))}"
+  )
+
+  // This screen names each witness's voices and known source, and leaves out the go-betweens.
+  judged = journey.witnesses().filter(witness => seen.has(witness.topic))
+  named = judged.flat_map(witness => witness.voices + [witness.source])
+  expect names_shown(tab) == Set.of(named.map(id => journey.world.rumors.reports[id].teller.name))
+
+  wrong = judged.count(witness => witness.condition != ground.condition(witness.topic))
+  expect tab.count(css(".finding li .bad")) == wrong
+  expect tab.count(css(".finding li .good")) == judged.size - wrong
+  expect tab.count(css(".finding li"), showing: "That was a lie.")
+    == judged.count(witness => journey.is_exposed(witness))
+}
+
+fn expect_journal(tab: BrowserTab, journey: Journey) {
+  expect_map(tab, ".rumored .map", maps.rumored(journey))
+  expect_map(tab, ".actual .map", maps.actual(journey.world.terrain))
+
+  stories = hindsight.stories(journey)
+  for passage in journey.log {
+    camp = passage.leg.from
+    tab.click(role(:tab, camp.label))
+    told = camp.topics().flat_map(topic => stories.filter(story => story.witness.topic == topic))
+    lines = tab.texts(css(".matter p"))
+    expect lines.size == told.size
+    for i, story in told {
+      deed = if story.verdict == :lie { "knew better" } else { "saw it" }
+      expect lines[i].starts_with(
+        "{story.verdict.name} {story.author.name.label} the {story.author.trade.label} {deed}"
+      )
+    }
+  }
+
+  expect Set.of(tab.texts(css(".ledger tbody tr"))) == Set.of(stories.map(story => {
+    own = stories.filter(other => other.author == story.author)
+    figures = Verdict.all.map(verdict => "{own.count(other => other.verdict == verdict)}")
+    voices = own.sum(other => Int(other.witness.voices.size))
+    "{story.author.name.label} the {story.author.trade.label} {figures.join(" ")} {voices}"
+  }))
+}
+
+test "every screen of a crossing shows what the crew knows, and no more" {
+  set_time_limit(120s)
+  seed = Seed(each(1, 58, 4_242, 99_999))
+  salt = world.generate(seed)
+  moves = wander(salt, each(Luck.lucky, Luck.reckless), seed)
+  tab = open_tab("/")
+  var journey = Journey(salt)
+  for played, move in moves {
+    expect journey.play(move)
+
+    // Each topic is read once, just before the next question or the leg takes it off the screen.
+    if journey.phase == :camp and moves[played + 1] is not :ask(_) | :sail(_) { continue }
+    tab.store(:local, "hearsay-crossing", json.encode(Save {
+      seed,
+      has_begun: true,
+      moves: moves[..played + 1],
+    }))
+
+    match journey.phase {
+      :camp => expect_evening(tab, journey)
+      :passage => expect_passage(tab, journey)
+      :journal => expect_journal(tab, journey)
+    }
+  }
+}
