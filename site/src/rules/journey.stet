@@ -69,6 +69,8 @@ pub type Journey {
 
 pub fn Journey.new(take world: World) -> Journey {
   claim identical(result.world, old world)
+  claim result.phase == :camp and result.wagon == Wagon {} and result.log.is_empty()
+  claim result.notebook.traced.is_empty() and result.notebook.doubted.is_empty()
 
   var journey = Journey { world }
   journey.overhear()
@@ -95,6 +97,14 @@ pub fn Move.minutes(self) -> Int {
 }
 
 pub fn Journey.allows(self, move: Move) -> Bool {
+  // However the evening was spent, the crew can sail any leg out of camp, and go on after it.
+  claim if move is :sail(to) { result == (@phase == :camp and @wagon.camp.leads_to(to)) }
+  claim if move == :go_on { result == (@phase == :passage) }
+
+  // Nothing is learned of a later evening's topics, or of a report that wasn't heard.
+  claim if result and move is :ask(topic) { @wagon.camp.topics().has(topic) }
+  claim if result and move is :trace(id) { @notebook.heard.has(id) }
+
   if @phase != :camp { return @phase == :passage and move == :go_on }
   if move.minutes() > @minutes_left { return false }
 
