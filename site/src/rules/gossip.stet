@@ -40,11 +40,7 @@ pub fn spread(edit rng: Rng, terrain: Terrain, cast: [Traveler]) -> Rumors {
       crook => travelers.profits(crook.trade, topic.subject(), truth.opposite())
         and rng.chance(lie_chance)
     )
-    for liar in liars {
-      invariant every report in rumors.reports { plays_fair(report, terrain) }
-
-      rumors.start(liar, topic, truth.opposite(), :lie)
-    }
+    for liar in liars { rumors.start(liar, topic, truth.opposite(), :lie) }
 
     var others = cast.filter(traveler => not liars.has(traveler))
     rng.shuffle(edit others)

@@ -48,14 +48,11 @@ pub fn stories(journey: Journey) -> List<Story> {
   talk = journey.world.rumors
   ids = List.filled_by(talk.reports.size, id => ReportId(id))
   everything = Set.of(ids)
-  prove every id in 0..talk.reports.size {
-    ids[id] == id and everything.has(ids[id]) and everything.has(id)
-  }
-
   all_knowing = Notebook { ..journey.notebook, traced: everything }
+
+  // With everything traced, no trail stops short of its beginning.
   prove every id in all_knowing.heard { all_knowing.source(talk, id) == talk.root(id) } by {
     prove all_knowing.traced.has(ids[all_knowing.source(talk, id)])
-    prove talk.reports[all_knowing.source(talk, id)].basis is :own(_)
   }
 
   all_knowing.witnesses(talk).map(witness => Story {

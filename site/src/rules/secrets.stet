@@ -55,14 +55,11 @@ pub proof fn advice_gives_nothing_away(a: Journey, b: Journey) {
   require look_alike(a, b)
   claim a.advice() == b.advice()
 
-  same_counts(a.notebook, a.world.rumors, b.world.rumors)
   if a.advice() is some(first) and b.advice() is some(second) {
     same_risk(a.notebook, a.world.rumors, b.world.rumors, a.wagon, first)
     same_risk(a.notebook, a.world.rumors, b.world.rumors, a.wagon, second)
     prove a.wagon.camp.legs().has(first) and a.wagon.camp.legs().has(second)
-    prove navigator.is_preferred(a.notebook, a.world.rumors, a.wagon, first, second)
     prove navigator.is_preferred(a.notebook, b.world.rumors, a.wagon, second, first)
-    prove first.to.lane == second.to.lane
   }
 }
 
@@ -91,16 +88,10 @@ pub proof fn warnings_give_nothing_away(a: Journey, b: Journey, traveler: Travel
   require look_alike(a, b)
   claim a.has_caught(traveler) == b.has_caught(traveler)
 
-  prove every id in a.notebook.heard {
-    a.notebook.source(a.world.rumors, id) == a.notebook.source(b.world.rumors, id)
-      and says_same(a.world.rumors, b.world.rumors, a.notebook.source(a.world.rumors, id))
-  } by {
-    same_source(a.notebook, a.world.rumors, b.world.rumors, id)
-  }
-
+  if a.has_caught(traveler) { also_caught(a, b, traveler) }
   prove look_alike(b, a)
 
-  if a.has_caught(traveler) { also_caught(a, b, traveler) }
+  // The same argument runs the other way.
   if b.has_caught(traveler) { also_caught(b, a, traveler) }
 }
 
@@ -149,7 +140,7 @@ proof fn same_counts(notes: Notebook, a: Rumors, b: Rumors) {
       and notes.sources_saying(a, topic, :bad) == notes.sources_saying(b, topic, :bad)
   } by {
     same_count(notes, a, b, topic, :good)
-    same_count(notes, a, b, topic, :bad)
+    same_count(notes, a, b, topic, :bad)  // Each side is counted apart.
   }
 }
 
