@@ -15,27 +15,56 @@ It's HTML and SVG, written in Stet. Stet's pages are experimental, and this one 
 
 ## The rules that it keeps
 
-The proofs are about the code in site/src/rules, and about calls that return. They don't say that nothing panics.
+The proofs are about the code in site/src/rules, and about calls that return. They don't say that nothing panics. They reach the functions that the screens call, and stop there: what the page draws and says is only tested. For that, crossings.tests plays eight whole crossings, and compares their evenings, legs and journals with the proved rules.
 
 ### Every report leads back to one sighting or one lie by a named traveler
 
 - **Proved** (rumors.stet): following any report back always ends, at exactly one sighting or lie, which says the same thing about the same place. A report can't be built without a named teller.
-- **Only tested:** a lie is false and profits its teller, a close look since the storm is right, and a speaker's answer names just the people that the notebook learns of.
+- **Proved** (hindsight.stet): the journal's stories hold just the reports that you heard, each under the sighting or lie that it began as. A story's author is whoever began it, and its verdict follows from the terrain and that beginning.
+- **Proved** (gossip.stet, world.stet): in every numbered world, a close look since the storm is right, and a lie is false and profits its teller by the table of trades.
+- **Only tested:** the ledger's totals, the pictures of who told whom, and that a speaker's answer names just the people that the notebook learns of.
 
 ### The navigator counts reports with a shared known source as one witness
 
 - **Proved** (notebook.stet): reports that are known to have passed through the same telling have one source, and stories that began apart never do. Every report that you heard is under its source's witness, no source has two witnesses, and no witness is made up.
-- **Proved** (navigator.stet): a witness that you don't doubt adds exactly one to its side, however many voices it has. Ilse recommends a leg out of your camp that has the least risk by her own formula.
-- **Only tested:** that "Says who?" uncovers the right links, that her formula is fed those counts and weighs them sensibly, and that her advice gives away nothing about the terrain.
+- **Proved** (journey.stet, navigator.stet): at any camp, each side of Ilse's count is the number of different known sources that say so and aren't doubted. Her advice is the leg out of camp with the least risk by those numbers, and the most northerly of equals. The log keeps that same advice.
+- **Proved** (maps.stet): the rumored map has just the topics that were asked or overheard, each for the side with more such sources.
+- **Only tested:** that her formula and its weights are sensible, since the claim uses the same ones.
 
 ### The real terrain never changes to suit your choice
 
-- **Proved** (journey.stet): no move, or run of moves, changes the terrain or anyone's report. Each leg in the log met what the terrain held, and what it did to the wagon came from that terrain alone. A move that's refused changes nothing.
-- **Only tested:** a number always gives the same world, every camp has a leg with firm crust and a fair wind, and every crossing can be made in time.
+- **Proved** (journey.stet): no move, or run of moves, changes the terrain or anyone's report. Each leg in the log met what the terrain held, and what it did to the wagon came from that terrain alone. The true map agrees with the terrain (maps.stet).
+- **Only tested** (editions.tests): a number gives the world that it gave in the first version, by fingerprints of 202 worlds, and moves do what they did then, in 60 of those. A page test opens a save from the first version.
+- **Only tested:** every camp has a leg with firm crust and a fair wind.
+- **Checked as each world is made:** it can be crossed in time. The search that decides this is only tested.
+
+### The page tells only what the crew could know
+
+That holds until the journal, which hides nothing.
+
+- **Proved** (secrets.stet): if the crew has done, heard and seen the same in two crossings whose worlds have equally many reports, they get the same counts, advice, map in camp and accusations of lying. It makes no difference what the unseen terrain holds, where an untraced story began, or whether a close look was really a lie.
+- **Proved** (journey.stet): a report is exposed as a lie just when it was traced to a claim of a close look, and the crew has seen that place to be otherwise. In a numbered world, it then really was a lie. The game doesn't reach the journal until the crossing has ended.
+- **Checked by the compiler** (app.stet): no screen but the journal calls the function that finds a story's true beginning. Outside the journal, the terrain is read only to make the world, to play a move, to expose a lie, for the map in camp and for the reckoning after a leg.
+- **Only tested:** that the order of the witnesses and the wording give nothing away, that the reckoning keeps to what was seen, and that no screen shows an unheard report or an untraced beginning, which it could read straight from the world. secrets.tests repeats twelve crossings, move by move, in worlds that differ in what the crew doesn't know.
+
+### A move changes only what it's for
+
+It's **proved** (journey.stet) that a refused move changes nothing, and that an allowed one costs its time, does what this table says, and changes nothing else. The crew can always sail any leg out of camp, and go on after it.
+
+| Move | All that it does |
+|-|-|
+| Ask | Adds the topic, and reports about it by people at this fire |
+| Says who? | Traces a report that you heard, just as far back as its history was passed on |
+| Doubt | Doubts all of one witness's voices, or trusts them again, and no other witness's |
+| Mend | Adds one timber |
+| Sail | Takes the wagon over the leg, logs it and begins its story |
+| Go on | Opens the journal, or else a full evening with one of its topics overheard |
+
+It's **only tested** that everyone at the fire who has a report gives it, and just when asking, tracing, doubting and mending are allowed.
 
 ### The rest
 
-It's also proved that firm crust never harms the wagon, that a dry well gives no water, and that a leg which leaves no water or no timbers ends the crossing. The exact costs of a leg, saving, and all that the page draws and says are only tested. One test plays 150 crossings in three ways, to check that asking beats not asking, and that checking sources beats counting voices.
+It's also proved that firm crust never harms the wagon, that a dry well gives no water, and that a leg which leaves no water or no timbers ends the crossing. The exact costs of a leg, the marks on the rumored map's mistakes, and saving are only tested. A crossing's number is checked when it's typed or loaded, and each saved move as it's replayed. One test plays 150 crossings in three ways, to check that asking beats not asking, and that checking sources beats counting voices.
 
 ## What was decided where the brief is silent
 
@@ -44,9 +73,10 @@ It's also proved that firm crust never harms the wagon, that a dry well gives no
 - A speaker can only trace a story as far as they were told. Pieces of a trail from different speakers join up.
 - A report that you haven't traced counts as a witness of its own. Ilse doesn't weigh age, distance or motive, since that's your job. Of equal legs, she picks the most northerly.
 - Doubting one voice doubts all the voices that turn out to share its source.
-- Each evening's loudest argument is overheard for nothing. Unspent time isn't carried over.
+- Each evening's loudest argument is overheard for nothing, which does let on that no other topic at that fire is more disputed. Unspent time isn't carried over.
 - The rumored map is Ilse's count, even where the crew later saw better. Her map in camp is corrected by what they saw.
-- A save is a crossing's number and its moves. So a change to how worlds are generated changes saved crossings too, and should come with a new storage key in game.stet.
+- A save is a crossing's number and its moves. So a change to how worlds are generated changes saved crossings too, and should come with a new storage key in game.stet. editions.tests is there to notice such a change, even one that comes from a new version of Stet's random numbers.
+- Tabs share one crossing. If a tab has missed the start of another number, its next move is dropped, and it catches up.
 
 ## The code
 
