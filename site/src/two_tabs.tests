@@ -29,3 +29,38 @@ test "a tab that missed a second try at the same salt doesn't sail from a camp i
   tab.click("Sail for Old Anchor")
   expect tab.texts(css("h1")) == ["Gull Stones"]
 }
+
+fn save(moves: Str, number: Int = 58) -> Text {
+  "\{\"seed\":{number},\"has_begun\":true,\"moves\":[{moves}]\}"
+}
+
+const damaging_moves = `{"sail":"widows_cairn"},"go_on",{"sail":"glass_hollow"},"go_on"`
+const wrecking_moves = damaging_moves + `,{"sail":"halfway_bell"},"go_on"`
+const not_begun: Text = `{"seed":1,"has_begun":false,"moves":[]}`
+
+// Each way to change the save, with a save whose screen offers it.
+const changes: List<(Text, List<Text>)> = [
+  (not_begun, ["Set out"]),
+  (save(""), ["Ask about the wind toward Tin Chapel"]),
+  (save(""), ["Says who, Caspar?"]),
+  (save(""), ["Doubt Caspar"]),
+  (save(""), ["Sail for Tin Chapel"]),
+  (save(""), ["Give up", "Turn back"]),
+  (save(`{"sail":"tin_chapel"}`), ["Make camp"]),
+  (save(damaging_moves), ["Mend a timber, 1 h 30 min"]),
+  (save(wrecking_moves), ["A new crossing"]),
+  (save(wrecking_moves), ["Cross this salt again"]),
+]
+
+test "a press changes the save only if the tab was showing it, and otherwise the tab catches up" {
+  set_time_limit(120s)
+  (shown, presses) = changes[each(0..changes.size)]
+  newest = each(shown, not_begun, save("", number: 7), save(`{"sail":"gull_stones"}`))
+  tab = open_tab("/")
+  tab.store(:local, "hearsay-crossing", shown)
+  tab.store(:local, "hearsay-crossing", newest, is_heard: false)
+  for label in presses { tab.click(label) }
+
+  expect (tab.stored(:local, "hearsay-crossing") != newest) == (shown == newest)
+  expect tab.texts(css("header, h1")) == open_tab("/").texts(css("header, h1"))
+}
