@@ -76,7 +76,7 @@ It's also proved that firm crust never harms the wagon, that a dry well gives no
 - Each evening's loudest argument is overheard for nothing, which does let on that no other topic at that fire is more disputed. Unspent time isn't carried over.
 - The rumored map is Ilse's count, even where the crew later saw better. Her map in camp is corrected by what they saw.
 - A save is a crossing's number and its moves. So a change to how worlds are generated changes saved crossings too, and should come with a new storage key in game.stet. editions.tests is there to notice such a change, even one that comes from a new version of Stet's random numbers.
-- Tabs share one crossing. If a tab has missed the start of another number, its next move is dropped, and it catches up.
+- Tabs share one crossing. If a tab has missed anything that another did, its next move, start or end of a crossing is dropped, and it catches up. Giving up is dropped too if another tab played on while the question was open.
 
 ## The code
 

@@ -4,11 +4,12 @@ import storage
 import ./rules/journey { Move, replay }
 import ./rules/world { Seed }
 
-data Saved { seed: Seed = 1, has_begun: Bool = false, moves: List<Move> = [] }
+pub data Saved { seed: Seed = 1, has_begun: Bool = false, moves: List<Move> = [] }
 Saved is Json
 
 live saved = storage.slot("hearsay-crossing", Saved {})
 
+pub live place = @saved.value
 pub live seed = @saved.value.seed
 pub live has_begun = @saved.value.has_begun
 live salt = world.generate(@seed)
@@ -17,27 +18,30 @@ pub live witnesses = @current.witnesses()
 pub live sailed = @current.log.map(passage => passage.leg)
 
 pub fn begin(number: Seed) {
-  @saved.set(Saved { seed: number, has_begun: true })
+  save(Saved { seed: number, has_begun: true })
   start_at_top()
 }
 
 pub fn leave() {
-  @saved.set(Saved {})
+  save(Saved {})
   start_at_top()
 }
 
 pub fn play(move: Move) {
-  if not @current.allows(move) { return }
-
-  // Another tab may have begun another crossing, without this one hearing of it.
-  number = @seed
-  @saved.change(it => if it.seed == number { it.moves.push(move) })
+  if @current.allows(move) { save(Saved { ..@place, moves: @place.moves + [move] }) }
 }
 
 // Plays a move that leads to another screen.
 pub fn turn_page(move: Move) {
   play(move)
   start_at_top()
+}
+
+// Another tab may have moved on without this one hearing of it. Then the player chose from a screen
+// that was out of date, so the choice is dropped and this tab catches up.
+fn save(next: Saved) {
+  shown = @place
+  @saved.change(it => if it == shown { it = next })
 }
 
 fn start_at_top() {

@@ -34,15 +34,17 @@ pub view TopBar() {
 action give_up() {
   skip if running
 
-  if await dialog.confirm(
+  asked_about = game.place
+  is_sure = await dialog.confirm(
     "Give up this crossing?",
     detail: "Its journal will never be written.",
     accept: "Turn back",
     decline: "Keep going",
     is_destructive: true,
-  ) {
-    game.leave()
-  }
+  )
+
+  // Another tab may have played on while the question was open.
+  if is_sure and game.place == asked_about { game.leave() }
 }
 
 view Gauge(label: Str, icon: icons.Drawing, amount: Int, most: Int) {
