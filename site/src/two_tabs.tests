@@ -64,3 +64,11 @@ test "a press changes the save only if the tab was showing it, and otherwise the
   expect (tab.stored(:local, "hearsay-crossing") != newest) == (shown == newest)
   expect tab.texts(css("header, h1")) == open_tab("/").texts(css("header, h1"))
 }
+
+test "a journal that gives way to a shorter one doesn't stay open at an evening that it lacks" {
+  tab = set_out()
+  travel(tab, clear_route)
+  tab.click("Sunken Gate")
+  tab.store(:local, "hearsay-crossing", save(wrecking_moves))
+  expect tab.texts(css(".matter h3")) == ["The well at Gull Stones was dry"]
+}
