@@ -72,3 +72,18 @@ test "a journal that gives way to a shorter one doesn't stay open at an evening 
   tab.store(:local, "hearsay-crossing", save(wrecking_moves))
   expect tab.texts(css(".matter h3")) == ["The well at Gull Stones was dry"]
 }
+
+test "whatever a tab was looking at, it catches up to just what a new tab would show" {
+  set_time_limit(120s)
+  (shown, label) =
+    each((save(""), "Ask about the wind toward Tin Chapel"), (save(wrecking_moves), "Glass Hollow"))
+  tab = open_tab("/")
+  tab.store(:local, "hearsay-crossing", shown)
+  tab.click(label)
+
+  // This route ends in a wreck too, by other camps.
+  legs = ["gull_stones", "old_anchor", "whalebone", "idle_mill", "sunken_gate", "reedmouth"]
+  moves = legs.flat_map(to => ["\{\"sail\":\"{to}\"\}", Text(`"go_on"`)])
+  tab.store(:local, "hearsay-crossing", save(moves[..each(0, 1, 2, moves.size)].join(",")))
+  expect tab.screen() == open_tab("/").screen()
+}
