@@ -42,6 +42,6 @@ view Crossing() {
   match game.current.phase {
     :camp => <Evening key="{game.seed} {game.current.wagon.camp.name}"/>
     :passage => if game.current.log.last() is some(latest) { <PassageStory passage={latest}/> }
-    :journal => <Journal/>
+    :journal => <Journal key={game.place}/>
   }
 }
