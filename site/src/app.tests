@@ -51,6 +51,21 @@ test "a reload doesn't take back a leg" {
   expect tab.has_text(css(".remark"), "would have made for Gull Stones")
 }
 
+test "Ilse doesn't blame witnesses whom nobody asked" {
+  tab = set_out()
+  travel(tab, ["Gull Stones"])
+  tab.click("Sail for Old Anchor")
+  expect tab.texts(css(".finding li")).all(line => line == "You never asked.")
+  expect tab.has_text(css(".remark"), "I’d have come this way too")
+  expect not tab.has_text(css(".remark"), "I can’t make them right")
+}
+
+test "a first fire at which everyone agrees isn't called an argument" {
+  tab = set_out(number: 404)
+  expect tab.count(css(".says-good")) == 0 or tab.count(css(".says-bad")) == 0
+  expect not tab.has_text(css(".first-hint"), "argument")
+}
+
 test "giving up asks first" {
   tab = set_out()
   tab.click("Give up")
