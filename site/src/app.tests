@@ -25,6 +25,7 @@ test "a calm and a dry well cost what the story says" {
   expect tab.has_text(css(".story"), "haul for an extra day")
   expect tab.has_text(css(".story"), "lands with a clack")
   expect tab.has_text(css(".remark"), "I’d have come this way too")
+  expect tab.has_text(css(".remark"), "I can’t make them right")
   expect tab.texts(css(".costs dd")) == ["0 → 2", "5 → 3", "still 4"]
   expect tab.count(css(".gusts")) == 0 and tab.count(css(".mud")) == 0
 

@@ -67,6 +67,13 @@ fn expect_evening(tab: BrowserTab, journey: Journey) {
   expect tab.count(css(".answer"))
     == cards.sum(card => card.voices.count(id => journey.notebook.traced.has(id)))
 
+  expect tab.count(css(".first-hint"), showing: "argument")
+    == if cards.all(card => card.condition == cards[0].condition) {
+      0
+    } else {
+      tab.count(css(".first-hint"))
+    }
+
   beginnings = cards
     .filter(card => journey.notebook.traced.has(card.source))
     .map(card => talk.reports[card.source])
@@ -95,7 +102,8 @@ fn cautions(journey: Journey, first: Report) -> List<Text> {
 }
 
 fn expect_passage(tab: BrowserTab, journey: Journey) {
-  seen = journey.log[journey.log.size - 1].seen()
+  passage = journey.log[journey.log.size - 1]
+  seen = passage.seen()
   ground = journey.world.terrain
   expect tab.texts(css(".finding h3")) == seen.map(
     topic => "The {topic.subject().name} was {adjective(topic.subject(), ground.condition(topic))}"
@@ -111,6 +119,11 @@ fn expect_passage(tab: BrowserTab, journey: Journey) {
   expect tab.count(css(".finding li .good")) == judged.size - wrong
   expect tab.count(css(".finding li"), showing: "That was a lie.")
     == judged.count(witness => journey.is_exposed(witness))
+
+  // Ilse blames the witnesses for a bad pick just when her count of them was wrong about the leg.
+  expect tab.has_text(css(".remark"), "I can’t make them right")
+    == (tab.has_text(css(".remark"), "I’d have come this way too")
+      and maps.errors(journey).any(topic => seen.has(topic)))
 }
 
 fn expect_journal(tab: BrowserTab, journey: Journey) {

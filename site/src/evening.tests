@@ -6,6 +6,7 @@ with test_tabs
 test "the evening opens on an argument that costs nothing" {
   tab = set_out()
   expect tab.is_visible("4 h till midnight") and tab.is_visible("“Is there water at Gull Stones?”")
+  expect tab.has_text(css(".first-hint"), "You’ve walked in on an argument.")
   expect tab.texts(css(".who")) == [
     "Mirren, water seller, says sweet",
     "Caspar, midwife, says dry",
