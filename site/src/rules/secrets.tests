@@ -81,7 +81,8 @@ fn expect_told_the_same(real: Journey, twin: Journey) {
   for i, passage in real.log {
     expect story.title(twin.log[i]) == story.title(passage)
     expect story.tell(twin.log[i]) == story.tell(passage)
-    expect story.navigators_remark(twin.log[i]) == story.navigators_remark(passage)
+    expect story.navigators_remark(twin.log[i], witnesses)
+      == story.navigators_remark(passage, witnesses)
   }
 }
 

@@ -31,6 +31,7 @@ pub view Evening() {
   asked = game.current.asked
   shown = asked.first_where(topic => topic == @chosen) else asked.last() else return
   salt = game.current.world
+  said = salt.talk(@here, shown).map(id => salt.rumors.reports[id])
 
   <main class="camp">
     <div class="arrival">
@@ -41,14 +42,14 @@ pub view Evening() {
     <div id="fire" class="fire">
       <NightScene
         company={salt.company(@here)}
-        said={salt.talk(@here, shown).map(id => salt.rumors.reports[id])}
+        said={said}
         minutes_left={game.current.minutes_left}
       />
       <Hours/>
       if game.current.log.is_empty() and game.current.asked.size == 1 {
         <p class="first-hint">
-          "You’ve walked in on an argument. Try “Says who?” on those who agree, or ask about another "
-          "leg. Sail when you’ve heard enough."
+          if said.any(report => report.condition != said[0].condition) { "You’ve walked in on an argument. " }
+          "Try “Says who?” on those who agree, or ask about another leg. Sail when you’ve heard enough."
         </p>
       }
       <Talk topic={shown}/>

@@ -16,7 +16,7 @@ pub view PassageStory(passage: Passage) {
         <p class="eyebrow">"Leg {passage.leg.to.stage}, from {passage.leg.from.label}"</p>
         <h1 id="heading" tabindex="-1">{story.title(passage)}</h1>
         <p class="story">{story.tell(passage).join(" ")}</p>
-        <p class="remark">{story.navigators_remark(passage)}</p>
+        <p class="remark">{story.navigators_remark(passage, game.witnesses)}</p>
         <dl class="costs">
           <Change label="Days gone" from={before.days} to={after.days}/>
           <Change label="Casks" from={before.water} to={after.water}/>

@@ -1,6 +1,8 @@
 // What the crew lives through on a leg. Each list has a line for each stage, so that a crossing
 // never repeats itself. Ilse is the navigator, Tobit the wright, and Pim the sail hand.
 import ../rules/journey { Passage }
+import ../rules/navigator
+import ../rules/notebook { Witness }
 
 const fair_winds: List<Text> = [
   "The sail fills with a thump, and the green shore drops astern. Pim whoops until her hat blows off.",
@@ -91,21 +93,35 @@ pub fn tell(passage: Passage) -> List<Text> {
   lines
 }
 
-pub fn navigators_remark(passage: Passage) -> Text {
+pub fn navigators_remark(passage: Passage, witnesses: [Witness]) -> Text {
   was_clear = passage.going.crust == :good and passage.going.wind == :good
   advised = passage.advised.to.label
   if passage.after.ending == :parched {
-    return "“We should have thought more about wells,” Ilse whispers."
+    return "“We should have thought more about water,” Ilse whispers."
   }
 
   match (passage.leg == passage.advised, was_clear) {
     (true, true) =>
       "This was the leg that Ilse picked, and she takes some trouble not to mention it."
-    (true, false) =>
+    (true, false) if was_misled(passage, witnesses) =>
       "“I’d have come this way too,” says Ilse. “I can count them. I can’t make them right.”"
+    (true, false) => "“I’d have come this way too,” says Ilse. “I knew of nothing better.”"
     (false, true) =>
       "“I’d have made for {advised},” says Ilse. “You must tell me what you heard that I didn’t.”"
     (false, false) =>
       "Ilse, who would have made for {advised}, sharpens her pencil for a long time."
   }
+}
+
+// Whether her count said the opposite of something that the leg showed.
+fn was_misled(passage: Passage, witnesses: [Witness]) -> Bool {
+  passage.seen().any(topic => {
+    met = match topic.subject() {
+      :crust => passage.going.crust
+      :wind => passage.going.wind
+      :well => passage.going.well
+    }
+
+    (navigator.tally(witnesses, topic).belief(), met) is (:good, :bad) | (:bad, :good)
+  })
 }
