@@ -1,6 +1,6 @@
 // These run in Chromium, since they need a real layout.
-import test_tabs { css }
-import ./helpers { set_out }
+import test_tabs { BrowserTab, css }
+import ./helpers { set_out, travel }
 
 with test_tabs
 
@@ -15,4 +15,31 @@ test "the zoom buttons don't cover the southern harbor's name on a small laptop"
   tab.resize(1024, 768)
   name = tab.bounding_box(css(".map text", text: "Reedmouth"))
   expect not tab.bounding_boxes(css(".map button")).any(button => button.overlaps(name))
+}
+
+// These include the narrowest width of each layout.
+const widths = [320, 340, 360, 480, 641, 768, 961, 1024, 1280, 1920]
+
+fn expect_nothing_covered(tab: BrowserTab) {
+  for width in widths {
+    tab.resize(width, 800)
+    buttons = tab.bounding_boxes(css("button"))
+    words = tab.bounding_boxes(css(".map text, .said p, .findings p, h1, h2, h3"))
+    for at, button in buttons {
+      expect (width, (buttons[..at] + words).filter(other => other.overlaps(button))) == (width, [])
+    }
+  }
+}
+
+test "at any width, no button covers another, a heading, an answer or a name on a map" {
+  set_time_limit(120s)
+  tab = set_out()
+  tab.click("Says who, Mirren?")
+  expect_nothing_covered(tab)
+  travel(tab, ["Widow’s Cairn", "Glass Hollow"])
+  expect_nothing_covered(tab)
+  tab.click("Sail for Halfway Bell")
+  expect_nothing_covered(tab)
+  tab.click("Open the journal")
+  expect_nothing_covered(tab)
 }
