@@ -1,5 +1,7 @@
 .map { overflow: hidden; border: 1px solid #cdbd9e; border-radius: 10px; background: #fbf5e6 }
-svg { display: block; width: 100% }
+
+/* The padding keeps the zoom buttons off the names. */
+svg { display: block; width: 100%; padding-bottom: 2.25rem; overflow: visible }
 
 .shore { fill: #d3d2a4; stroke: #ece4c6; stroke-width: 14; paint-order: stroke }
 .here { fill: #f5cd68 }
@@ -16,6 +18,3 @@ text {
 }
 
 .legend { fill: #b3a383; font-size: 14px; letter-spacing: 0.7em }
-
-/* On a small map, the zoom buttons would hide the southern harbor. */
-@media (width < 40rem) { svg { padding-bottom: 1.75rem; overflow: visible } }

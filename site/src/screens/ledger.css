@@ -9,4 +9,6 @@ h2, .total { text-align: center }
 @media (width < 44rem) {
   .trade, .traveler :global(svg) { display: none }
   .ledger :global(:is(th, td, th button)) { padding-inline: 0.1rem; font-size: 0.8rem }
+  .ledger :global(th button) { margin-inline: 0 }
+  .ledger :global(th:not([aria-sort="ascending"], [aria-sort="descending"]) svg) { display: none }
 }

@@ -49,3 +49,8 @@ button:hover:enabled { background: #39417a }
   .doubt { position: absolute; right: 0.4rem; bottom: 0.4rem }
   .findings { flex-basis: 100%; min-height: 2.4rem; align-content: center; padding-right: 4.6rem }
 }
+
+/* There's no room for both buttons beside the portrait. */
+@container (width < 19rem) {
+  .trace { grid-column: 1 / -1 }
+}
