@@ -1,6 +1,7 @@
 // Plays out the weeks before the journey, in which people saw things, lied, and passed it all on.
 import random { Rng }
 import ./chart { Condition, Topic }
+import ./dice
 import ./rumors { Report, Rumors, Sight }
 import ./terrain { Terrain }
 import ./travelers { Traveler }
@@ -29,7 +30,7 @@ pub fn spread(edit rng: Rng, terrain: Terrain, cast: [Traveler]) -> Rumors {
   claim every report in result.reports { plays_fair(report, terrain) }
 
   // A crook is a crook for the whole crossing, so catching one out is worth something later.
-  crooks = cast.filter(_ => rng.chance(crook_chance))
+  crooks = cast.filter(_ => dice.chance(edit rng, crook_chance))
   var rumors = Rumors()
   for topic in chart.all_topics() {
     invariant every report in rumors.reports { plays_fair(report, terrain) }
@@ -38,15 +39,15 @@ pub fn spread(edit rng: Rng, terrain: Terrain, cast: [Traveler]) -> Rumors {
     truth = terrain.condition(topic)
     liars = crooks.filter(
       crook => travelers.profits(crook.trade, topic.subject(), truth.opposite())
-        and rng.chance(lie_chance)
+        and dice.chance(edit rng, lie_chance)
     )
     for liar in liars { rumors.start(liar, topic, truth.opposite(), :lie) }
 
     var others = cast.filter(traveler => not liars.has(traveler))
     rng.shuffle(edit others)
-    lookers = rng.between(3, 4)
+    lookers = dice.between(edit rng, 3, 4)
     add_sightings(edit rng, edit rumors, others[..lookers], topic, truth)
-    pass_around(edit rng, edit rumors, first, others[lookers..others.size - rng.between(1, 3)])
+    pass_around(edit rng, edit rumors, first, others[lookers..others.size - dice.between(edit rng, 1, 3)])
   }
 
   rumors
@@ -67,12 +68,12 @@ fn add_sightings(
         and report.condition == truth)
   }
 
-  has_changed = rng.chance(storm_change_chance)
+  has_changed = dice.chance(edit rng, storm_change_chance)
   for looker in lookers {
-    sight = Sight.all[rng.weighted(sight_weights) else panic("the weights are positive")]
+    sight = Sight.all[dice.weighted(edit rng, sight_weights)]
     is_wrong = match sight {
       :close => false
-      :from_afar => rng.chance(mirage_chance)
+      :from_afar => dice.chance(edit rng, mirage_chance)
       :before_storm => has_changed
     }
 
@@ -95,7 +96,7 @@ fn pass_around(edit rng: Rng, edit rumors: Rumors, first: Size, hearers: [Travel
       :heard(_, _) => 5.0
     })
 
-    chosen = rng.weighted(weights) else panic("somebody has seen each thing")
-    rumors.pass_on(first + chosen, hearer, with_history: rng.chance(history_chance))
+    chosen = dice.weighted(edit rng, weights)
+    rumors.pass_on(first + chosen, hearer, with_history: dice.chance(edit rng, history_chance))
   }
 }

@@ -1,6 +1,7 @@
 // The salt as it really is. Nothing here changes a Terrain once it has been made.
 import random { Rng }
 import ./chart { Camp, Condition, Leg, Topic }
+import ./dice
 
 const bad_going_chance = 0.68
 const dry_well_chance = 0.45
@@ -15,10 +16,10 @@ pub fn Terrain.new(hazards: [Topic]) -> Terrain { Terrain { hazards: Set.of(haza
 // One leg out of every camp has both firm crust and a fair wind, so there's always something to
 // find.
 pub fn generate(edit rng: Rng) -> Terrain {
-  clear_legs = Camp.all.filter_map(camp => rng.choice(camp.legs()))
+  clear_legs = Camp.all.filter_map(camp => dice.choice(edit rng, camp.legs()))
   hazards = chart.all_topics().filter(topic => match topic {
-    :crust(leg) | :wind(leg) => not clear_legs.has(leg) and rng.chance(bad_going_chance)
-    :well(_) => rng.chance(dry_well_chance)
+    :crust(leg) | :wind(leg) => not clear_legs.has(leg) and dice.chance(edit rng, bad_going_chance)
+    :well(_) => dice.chance(edit rng, dry_well_chance)
   })
 
   Terrain(hazards)

@@ -24,6 +24,12 @@ pub type Verdict = right | outdated | mistaken | lie
 pub fn generate(seed: Seed) -> World {
   claim every report in result.rumors.reports { gossip.plays_fair(report, result.terrain) }
 
+  // These aren't promised to give the same answers in Stet's next release, so dice.stet has its own.
+  claim never uses Rng.chance
+  claim never uses Rng.between
+  claim never uses Rng.choice
+  claim never uses Rng.weighted
+
   var rng = random.new(seed)
   salt = crossable_terrain(edit rng)
   cast = travelers.generate(edit rng)
