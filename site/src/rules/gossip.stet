@@ -47,7 +47,12 @@ pub fn spread(edit rng: Rng, terrain: Terrain, cast: [Traveler]) -> Rumors {
     rng.shuffle(edit others)
     lookers = dice.between(edit rng, 3, 4)
     add_sightings(edit rng, edit rumors, others[..lookers], topic, truth)
-    pass_around(edit rng, edit rumors, first, others[lookers..others.size - dice.between(edit rng, 1, 3)])
+    pass_around(
+      edit rng,
+      edit rumors,
+      first,
+      others[lookers..others.size - dice.between(edit rng, 1, 3)],
+    )
   }
 
   rumors

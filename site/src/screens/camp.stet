@@ -48,7 +48,9 @@ pub view Evening() {
       <Hours/>
       if game.current.log.is_empty() and game.current.asked.size == 1 {
         <p class="first-hint">
-          if said.any(report => report.condition != said[0].condition) { "You’ve walked in on an argument. " }
+          if said.any(report => report.condition != said[0].condition) {
+            "You’ve walked in on an argument. "
+          }
           "Try “Says who?” on those who agree, or ask about another leg. Sail when you’ve heard enough."
         </p>
       }
