@@ -54,7 +54,16 @@ pub fn Camp.legs(self) -> List<Leg> {
 }
 
 // All that's worth asking about at this camp.
-pub fn Camp.topics(self) -> List<Topic> { @legs().flat_map(leg => leg.topics()) }
+pub fn Camp.topics(self) -> List<Topic> {
+  claim every topic: Topic {
+    result.has(topic) == match topic {
+      :crust(leg) | :wind(leg) => leg.from == self and @leads_to(leg.to)
+      :well(camp) => @leads_to(camp) and not camp.is_harbor()
+    }
+  }
+
+  @legs().flat_map(leg => leg.topics())
+}
 
 // A harbor always has water, so nobody talks about its well.
 pub fn Leg.topics(self) -> List<Topic> {

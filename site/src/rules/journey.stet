@@ -72,6 +72,12 @@ pub fn Journey.new(take world: World) -> Journey {
   claim result.phase == :camp and result.wagon == Wagon {} and result.log.is_empty()
   claim result.notebook.traced.is_empty() and result.notebook.doubted.is_empty()
 
+  // The first evening is a whole one, with the talk about one of its topics overheard.
+  claim result.minutes_left == evening_minutes
+  claim result.asked is [topic]
+    and Camp.last_grass.topics().has(topic)
+    and result.notebook.heard == result.world.talk(:last_grass, topic)
+
   var journey = Journey { world }
   journey.overhear()
   journey
@@ -88,6 +94,13 @@ pub fn replay(take world: World, moves: [Move]) -> Journey {
 }
 
 pub fn Move.minutes(self) -> Int {
+  // Nothing is learned or mended for free, and nothing takes more than an evening.
+  claim if self is :ask(_) | :trace(_) | :mend {
+    0 < result <= evening_minutes
+  } else {
+    result == 0
+  }
+
   match self {
     :ask(_) => asking_minutes
     :trace(_) => tracing_minutes
@@ -104,6 +117,21 @@ pub fn Journey.allows(self, move: Move) -> Bool {
   // Nothing is learned of a later evening's topics, or of a report that wasn't heard.
   claim if result and move is :ask(topic) { @wagon.camp.topics().has(topic) }
   claim if result and move is :trace(id) { @notebook.heard.has(id) }
+
+  // While there's time, the crew can ask or trace whatever they haven't, doubt, and mend any
+  // damage.
+  spec has_time = @phase == :camp and move.minutes() <= @minutes_left
+  claim if move is :ask(topic) and @wagon.camp.topics().has(topic) {
+    result == (has_time and not @asked.has(topic))
+  }
+
+  claim every id in @notebook.heard {
+    is_open = has_time and @wagon.camp.topics().has(@world.rumors.reports[id].topic)
+    (if move == :trace(id) { result == (is_open and not @notebook.traced.has(id)) })
+      and (if move is :judge(voice, _) and voice == id { result == is_open })
+  }
+
+  claim if move == :mend { result == (has_time and @wagon.hull < full_hull) }
 
   if @phase != :camp { return @phase == :passage and move == :go_on }
   if move.minutes() > @minutes_left { return false }

@@ -24,7 +24,8 @@ pub type Verdict = right | outdated | mistaken | lie
 pub fn generate(seed: Seed) -> World {
   claim every report in result.rumors.reports { gossip.plays_fair(report, result.terrain) }
 
-  // These aren't promised to give the same answers in Stet's next release, so dice.stet has its own.
+  // These aren't promised to give the same answers in Stet's next release, so dice.stet has its
+  // own.
   claim never uses Rng.chance
   claim never uses Rng.between
   claim never uses Rng.choice
@@ -53,6 +54,13 @@ pub fn World.talk(self, camp: Camp, topic: Topic) -> List<ReportId> {
     id < @rumors.reports.size
       and @rumors.reports[id].topic == topic
       and @company(camp).has(@rumors.reports[id].teller)
+  }
+
+  // Nobody at the fire keeps quiet about it.
+  claim every report in @rumors.reports {
+    if report.topic == topic and @company(camp).has(report.teller) {
+      any id in result { @rumors.reports[id].teller == report.teller }
+    }
   }
 
   @company(camp).filter_map(traveler => {
