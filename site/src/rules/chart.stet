@@ -90,4 +90,10 @@ pub fn Topic.destination(self) -> Camp {
 pub fn all_legs() -> List<Leg> { Camp.all.flat_map(camp => camp.legs()) }
 
 // Several legs lead to the same well, which is listed once.
-pub fn all_topics() -> List<Topic> { Set.of(Camp.all.flat_map(camp => camp.topics())).into_list() }
+pub fn all_topics() -> List<Topic> {
+  claim every topic: Topic {
+    result.has(topic) == any camp: Camp { camp.topics().has(topic) }
+  }
+
+  Set.of(Camp.all.flat_map(camp => camp.topics())).into_list()
+}

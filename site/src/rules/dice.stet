@@ -7,7 +7,9 @@ pub fn chance(edit rng: Rng, probability: F64) -> Bool { rng.float() < probabili
 // This includes both ends.
 pub fn between(edit rng: Rng, low: Size, high: Size) -> Int { low + rng.below(high - low + 1) }
 
-pub fn choice<T: Copy>(edit rng: Rng, items: [T]) -> T? {
+pub fn choice<T: Copy + Equal>(edit rng: Rng, items: [T]) -> T? {
+  claim if result is some(item) { items.has(item) } else { items.is_empty() }
+
   if items.is_empty() { none } else { items[rng.below(items.size)] }
 }
 

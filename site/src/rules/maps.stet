@@ -65,6 +65,14 @@ pub fn actual(terrain: Terrain) -> Beliefs {
 
 // Where the rumored map says the opposite of the truth.
 pub fn errors(journey: Journey) -> List<Topic> {
+  claim every topic: Topic {
+    result.has(topic)
+      == ((rumored(journey).get(topic), journey.world.terrain.condition(topic)) is (
+        some(:good),
+        :bad,
+      ) | (some(:bad), :good))
+  }
+
   rumored(journey)
     .filter((topic, belief) => belief == certain(journey.world.terrain.condition(topic).opposite()))
     .keys()

@@ -16,12 +16,27 @@ pub fn Terrain.new(hazards: [Topic]) -> Terrain { Terrain { hazards: Set.of(haza
 // One leg out of every camp has both firm crust and a fair wind, so there's always something to
 // find.
 pub fn generate(edit rng: Rng) -> Terrain {
-  clear_legs = Camp.all.filter_map(camp => dice.choice(edit rng, camp.legs()))
+  claim every camp in Camp.all {
+    camp.legs().is_empty() or any leg in camp.legs() {
+      result.condition(:crust(leg)) == :good and result.condition(:wind(leg)) == :good
+    }
+  }
+
+  var clear_legs = List<Leg>()
+  for at, camp in Camp.all {
+    invariant every done in Camp.all[..at] {
+      done.legs().is_empty() or any leg in done.legs() { clear_legs.has(leg) }
+    }
+
+    if dice.choice(edit rng, camp.legs()) is some(leg) { clear_legs.push(leg) }
+  }
+
   hazards = chart.all_topics().filter(topic => match topic {
     :crust(leg) | :wind(leg) => not clear_legs.has(leg) and dice.chance(edit rng, bad_going_chance)
     :well(_) => dice.chance(edit rng, dry_well_chance)
   })
 
+  prove every leg in clear_legs { not hazards.has(:crust(leg)) and not hazards.has(:wind(leg)) }
   Terrain(hazards)
 }
 

@@ -34,6 +34,18 @@ pub fn Wagon.after(self, to: Camp, going: Going) -> Wagon {
   // Nobody is left to plan a leg that they couldn't survive however well it went.
   claim if result.ending is none { result.water > 0 and result.hull > 0 }
 
+  // The crossing is lost only for want of timbers or water, and otherwise the wagon gets there.
+  claim (result.ending == :wrecked) == (result.hull == 0)
+  claim if result.ending == :parched { result.water == 0 }
+  claim result.ending is :wrecked | :parched
+    or (result.camp == to and (result.ending is not none) == to.is_harbor())
+
+  // The last leg's days count towards the promise.
+  claim result.days > @days
+  claim if result.ending is :in_time | :late {
+    (result.ending == :late) == (result.days > promised_days)
+  }
+
   taken = days_for(going)
   days = @days + taken
   hull = if going.crust == :bad { max(@hull - soft_crust_damage, 0) } else { @hull }
