@@ -17,6 +17,9 @@ import ./screens/welcome { Welcome }
 claim never uses rumors.Rumors.root except [Journal]
 claim never uses hindsight.stories except [Journal]
 
+// The screens get a fire's answers from the notebook, so they can't ask a question for nothing.
+claim never uses world.World.talk except [journey.replay]
+
 // Before the journal, the terrain is read only to make the world, to sail, and to tell what was
 // seen.
 claim never uses terrain.Terrain.condition except [

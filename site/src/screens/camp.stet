@@ -31,7 +31,9 @@ pub view Evening() {
   asked = game.current.asked
   shown = asked.first_where(topic => topic == @chosen) else asked.last() else return
   salt = game.current.world
-  said = salt.talk(@here, shown).map(id => salt.rumors.reports[id])
+  said = game.current.notebook.heard
+    .map(id => salt.rumors.reports[id])
+    .filter(report => report.topic == shown)
 
   <main class="camp">
     <div class="arrival">
