@@ -59,7 +59,6 @@ pub proof fn advice_gives_nothing_away(a: Journey, b: Journey) {
     same_risk(a.notebook, a.world.rumors, b.world.rumors, a.wagon, first)
     same_risk(a.notebook, a.world.rumors, b.world.rumors, a.wagon, second)
     prove a.wagon.camp.legs().has(first) and a.wagon.camp.legs().has(second)
-    prove navigator.is_preferred(a.notebook, b.world.rumors, a.wagon, second, first)
   }
 }
 
@@ -89,7 +88,6 @@ pub proof fn warnings_give_nothing_away(a: Journey, b: Journey, traveler: Travel
   claim a.has_caught(traveler) == b.has_caught(traveler)
 
   if a.has_caught(traveler) { also_caught(a, b, traveler) }
-  prove look_alike(b, a)
 
   // The same argument runs the other way.
   if b.has_caught(traveler) { also_caught(b, a, traveler) }
