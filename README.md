@@ -13,6 +13,11 @@ A crossing's number settles its terrain, its travelers and their talk, so a frie
 
 It's HTML and SVG, written in Stet. Stet's pages are experimental, and this one has only been tried in Chromium.
 
+## Questions for the owner
+
+- **Should Ilse ever pick a leg that her own count says would end the crossing?** She adds up weighted risks, so good news can outweigh a fatal warning: with one cask left, she may pick crust that's "soft 5–0". In random play she does so at one camp in 200, though another leg has nothing counted against it. Forbidding that would sound saner, but in 20,000 crossings it made her picks no safer.
+- **Should the overheard topic be the most disputed one?** That lets on that no other topic at the fire is more disputed, and the proofs of what the crew could know leave it out. At 20,000 first fires, the overheard thing was bad about as often as any other. A topic drawn by lot would hide that, but would be duller, and would change saved crossings.
+
 ## The rules that it keeps
 
 The proofs are about the code in site/src/rules, and about calls that return. They don't say that nothing panics. They reach the functions that the screens call, and stop there: what the page draws and says is only tested. For that, crossings.tests plays eight whole crossings, and compares their evenings, legs and journals with the proved rules.
@@ -29,14 +34,14 @@ The proofs are about the code in site/src/rules, and about calls that return. Th
 - **Proved** (notebook.stet): reports that are known to have passed through the same telling have one source, and stories that began apart never do. Every report that you heard is under its source's witness, no source has two witnesses, and no witness is made up.
 - **Proved** (journey.stet, navigator.stet): at any camp, each side of Ilse's count is the number of different known sources that say so and aren't doubted. Her advice is the leg out of camp with the least risk by those numbers, and the most northerly of equals. The log keeps that same advice.
 - **Proved** (maps.stet): the rumored map has just the topics that were asked or overheard, each for the side with more such sources.
-- **Only tested:** that her formula and its weights are sensible, since the claim uses the same ones.
+- **Only tested:** that her formula and its weights are sensible, since the claim uses the same ones. Also that nobody tells two stories about one thing: a source is a telling, so such a traveler would count twice.
 
 ### The real terrain never changes to suit your choice
 
-- **Proved** (journey.stet): no move, or run of moves, changes the terrain or anyone's report. Each leg in the log met what the terrain held, and what it did to the wagon came from that terrain alone. The true map agrees with the terrain (maps.stet).
+- **Proved** (journey.stet): no move, or run of moves, changes the terrain or anyone's report. Each leg in the log met what the terrain held, and what it did to the wagon came from that terrain alone. The true map has every leg and every camp's well, and agrees with the terrain (maps.stet, chart.stet).
+- **Proved** (terrain.stet): in any terrain that's drawn, every camp has a leg with firm crust and a fair wind.
 - **Only tested** (editions.tests): a number gives the world that it gave in the first version, by fingerprints of 202 worlds, and moves do what they did then, in 60 of those. A page test opens a save from the first version.
-- **Only tested:** every camp has a leg with firm crust and a fair wind.
-- **Checked as each world is made:** it can be crossed in time. The search that decides this is only tested.
+- **Checked as each world is made:** it can be crossed in time. The search that decides this, and gives the journal its fastest route, is only tested, against trying every route.
 
 ### The page tells only what the crew could know
 
@@ -44,7 +49,7 @@ That holds until the journal, which hides nothing.
 
 - **Proved** (secrets.stet): if the crew has done, heard and seen the same in two crossings whose worlds have equally many reports, they get the same counts, advice, map in camp and accusations of lying. It makes no difference what the unseen terrain holds, where an untraced story began, or whether a close look was really a lie.
 - **Proved** (journey.stet): a report is exposed as a lie just when it was traced to a claim of a close look, and the crew has seen that place to be otherwise. In a numbered world, it then really was a lie. The game doesn't reach the journal until the crossing has ended.
-- **Checked by the compiler** (app.stet): no screen but the journal calls the function that finds a story's true beginning. Outside the journal, the terrain is read only to make the world, to play a move, to expose a lie, for the map in camp and for the reckoning after a leg.
+- **Checked by the compiler** (app.stet): no screen but the journal calls the function that finds a story's true beginning, and none calls the one that gives a fire's answers, except by playing moves. Outside the journal, the terrain is read only to make the world, to play a move, to expose a lie, for the map in camp and for the reckoning after a leg.
 - **Only tested:** that the order of the witnesses and the wording give nothing away, that the reckoning keeps to what was seen, and that no screen shows an unheard report or an untraced beginning, which it could read straight from the world. secrets.tests repeats twelve crossings, move by move, in worlds that differ in what the crew doesn't know.
 
 ### A move changes only what it's for
@@ -60,11 +65,11 @@ It's **proved** (journey.stet) that a refused move changes nothing, and that an 
 | Sail | Takes the wagon over the leg, logs it and begins its story |
 | Go on | Opens the journal, or else a full evening with one of its topics overheard |
 
-It's **only tested** that everyone at the fire who has a report gives it, and just when asking, tracing, doubting and mending are allowed.
+It's also **proved** that everyone at the fire who has a report answers (world.stet), and that asking, tracing and mending take time. While there's enough, the crew can ask anything new about the legs ahead, trace any of tonight's untraced reports, and mend any damage. They can doubt tonight's voices at any hour. The exact minutes are **only tested**.
 
 ### The rest
 
-It's also proved that firm crust never harms the wagon, that a dry well gives no water, and that a leg which leaves no water or no timbers ends the crossing. The exact costs of a leg, the marks on the rumored map's mistakes, and saving are only tested. A crossing's number is checked when it's typed or loaded, and each saved move as it's replayed. One test plays 150 crossings in three ways, to check that asking beats not asking, and that checking sources beats counting voices.
+It's also proved that firm crust never harms the wagon, that a dry well gives no water, and that a leg which leaves no water or no timbers ends the crossing. Nothing else loses it, and an arrival is late just when it's past the promised day. The mistakes that the journal's maps are given to ring are just those where the count was the opposite of the truth. The exact costs of a leg, saving, tabs, and the layout from 320 px up are only tested. A crossing's number is checked when it's typed or loaded, and each saved move as it's replayed. One test plays 150 crossings in three ways, to check that asking beats not asking, and that checking sources beats counting voices.
 
 ## What was decided where the brief is silent
 
@@ -73,9 +78,9 @@ It's also proved that firm crust never harms the wagon, that a dry well gives no
 - A speaker can only trace a story as far as they were told. Pieces of a trail from different speakers join up.
 - A report that you haven't traced counts as a witness of its own. Ilse doesn't weigh age, distance or motive, since that's your job. Of equal legs, she picks the most northerly.
 - Doubting one voice doubts all the voices that turn out to share its source.
-- Each evening's loudest argument is overheard for nothing, which does let on that no other topic at that fire is more disputed. Unspent time isn't carried over.
+- Each evening's loudest argument is overheard for nothing. Unspent time isn't carried over.
 - The rumored map is Ilse's count, even where the crew later saw better. Her map in camp is corrected by what they saw.
-- A save is a crossing's number and its moves. So a change to how worlds are generated changes saved crossings too, and should come with a new storage key in game.stet. editions.tests is there to notice such a change, even one that comes from a new version of Stet's random numbers.
+- A save is a crossing's number and its moves. So a change to how worlds are generated changes saved crossings too, and should come with a new storage key in game.stet. editions.tests is there to notice such a change. Worlds are made only from the random calls that Stet promises to keep between releases (dice.stet).
 - Tabs share one crossing. If a tab has missed anything that another did, its next move, start or end of a crossing is dropped, and it catches up. Giving up is dropped too if another tab played on while the question was open.
 
 ## The code
