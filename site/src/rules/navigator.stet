@@ -3,6 +3,7 @@
 import ./chart { Condition, Leg, Subject, Topic }
 import ./notebook { Notebook, Witness }
 import ./rumors { Rumors }
+import ./terrain { Going }
 import ./wagon { Wagon, soft_crust_damage }
 
 part proofs/navigator
@@ -31,6 +32,10 @@ pub fn Tally.belief(self) -> Belief {
 // The chance of trouble in percent. It starts even, and one witness never makes it certain.
 fn Tally.fear(self) -> Int { 100 * (@bad + 1) / (@good + @bad + 2) }
 
+fn Tally.chance(self, condition: Condition) -> Int {
+  if condition == :bad { @fear() } else { 100 - @fear() }
+}
+
 // Whether the wagon is too short of timbers or water to shrug off this kind of trouble.
 pub fn is_pressing(subject: Subject, wagon: Wagon) -> Bool {
   match subject {
@@ -56,9 +61,30 @@ pub fn risk(witnesses: [Witness], wagon: Wagon, leg: Leg) -> Int {
   })
 }
 
+// The chance in percent that this leg ends the crossing, over the eight ways that it could go.
+fn danger(witnesses: [Witness], wagon: Wagon, leg: Leg) -> Int {
+  of_crust = tally(witnesses, :crust(leg))
+  of_wind = tally(witnesses, :wind(leg))
+  of_well = tally(witnesses, :well(leg.to))
+  millionths = Condition.all.sum(crust => Condition.all.sum(wind => Condition.all.sum(well => {
+    if not wagon.after(leg.to, Going { crust, wind, well }).is_lost() { return 0 }
+    of_crust.chance(crust) * of_wind.chance(wind) * of_well.chance(well)
+  })))
+
+  millionths / 10_000
+}
+
 // Of legs that look equally safe, she takes the most northerly.
 pub fn recommend(witnesses: [Witness], wagon: Wagon) -> Leg? {
   claim (result is none) == wagon.camp.legs().is_empty()
+
+  // However the risks are weighed, she never picks a leg when another is clearly safer.
+  claim if result is some(best) {
+    every leg in wagon.camp.legs() {
+      danger(witnesses, wagon, best) <= danger(witnesses, wagon, leg) + 5
+    }
+  }
+
   claim if result is some(best) {
     best.from == wagon.camp and wagon.camp.leads_to(best.to) and every leg in wagon.camp.legs() {
       risk(witnesses, wagon, best) <= risk(witnesses, wagon, leg)

@@ -20,6 +20,9 @@ pub data Wagon {
   ending: Ending? = none,
 }
 
+// A late arrival is still an arrival.
+pub fn Wagon.is_lost(self) -> Bool { @ending is :wrecked | :parched }
+
 // A leg takes a day, and another each for digging out and for hauling through a calm.
 pub fn days_for(going: Going) -> Int {
   1 + (if going.crust == :bad { 1 } else { 0 }) + (if going.wind == :bad { 1 } else { 0 })
@@ -39,6 +42,12 @@ pub fn Wagon.after(self, to: Camp, going: Going) -> Wagon {
   claim if result.ending == :parched { result.water == 0 }
   claim result.ending is :wrecked | :parched
     or (result.camp == to and (result.ending is not none) == to.is_harbor())
+
+  // The last cask is enough to reach a harbor or a sweet well, but not a dry one.
+  claim result.is_lost() == ((going.crust == :bad and @hull <= soft_crust_damage)
+    or @water < days_for(going)
+    or (@water == days_for(going) and going.well == :bad and not to.is_harbor())
+    or @hull == 0)
 
   // The last leg's days count towards the promise.
   claim result.days > @days
