@@ -32,9 +32,15 @@ The proofs are about the code in site/src/rules, and about calls that return. Th
 ### The navigator counts reports with a shared known source as one witness
 
 - **Proved** (notebook.stet): reports that are known to have passed through the same telling have one source, and stories that began apart never do. Every report that you heard is under its source's witness, no source has two witnesses, and no witness is made up.
-- **Proved** (journey.stet, navigator.stet): at any camp, each side of Ilse's count is the number of different known sources that say so and aren't doubted. Her advice is the leg out of camp with the least risk by those numbers, and the most northerly of equals. The log keeps that same advice.
+- **Proved** (journey.stet, navigator.stet): at any camp, each side of Ilse's count is the number of different known sources that say so and aren't doubted. A leg's risk and its danger take nothing from the witnesses but those numbers.
 - **Proved** (maps.stet): the rumored map has just the topics that were asked or overheard, each for the side with more such sources.
 - **Only tested:** that her formula and its weights are sensible, since the claim uses the same ones. Also that nobody tells two stories about one thing: a source is a telling, so such a traveler would count twice.
+
+### Ilse minds whether a leg would be the end of us
+
+- **Proved** (navigator.stet, journey.stet): she always has a pick in camp, and its danger is never more than 5 points above another leg's out of that camp. Of the legs that are that safe, it has the least risk, and is the most northerly of equals. The log keeps that same pick.
+- **Proved** (wagon.stet): just which crust, wind and well would lose the crossing, for any casks and timbers. Danger is worked out by that same rule.
+- **Only tested:** that the danger adds up those chances rightly, since the claims use the same function. It's compared with sums worked out by hand, for every number of casks and timbers. Also when she calls her pick a toss-up.
 
 ### The real terrain never changes to suit your choice
 
@@ -76,11 +82,13 @@ It's also proved that firm crust never harms the wagon, that a dry well gives no
 - Travelers repeat stories faithfully. Every error comes from the source: a mirage, a sighting from before the storm, or a lie.
 - A liar claims a close look, so tracing shows a motive but never a confession.
 - A speaker can only trace a story as far as they were told. Pieces of a trail from different speakers join up.
-- A report that you haven't traced counts as a witness of its own. Ilse doesn't weigh age, distance or motive, since that's your job. Of equal legs, she picks the most northerly.
+- A report that you haven't traced counts as a witness of its own. Ilse doesn't weigh age, distance or motive, since that's your job.
+- Ilse's chance of trouble for a crust, wind or well is 100 × (bad + 1) / (good + bad + 2) percent, rounded down. A leg's *risk* is a weighted sum of those chances. Its *danger* is the chance that it ends the crossing wrecked or parched, given tonight's casks and timbers, with those chances taken as independent. That's in whole percent, rounded down once, and isn't shown. Arriving late isn't a danger, and nor is reaching a harbor on the last cask.
+- She sets aside each leg whose danger is more than 5 points above the least. Of the rest, she picks the least risk, and the most northerly of equals. It's "a toss-up" only if another of the rest has the same risk.
 - Doubting one voice doubts all the voices that turn out to share its source.
 - Each evening's loudest argument is overheard for nothing. Unspent time isn't carried over.
 - The rumored map is Ilse's count, even where the crew later saw better. Her map in camp is corrected by what they saw.
-- A save is a crossing's number and its moves. So a change to how worlds are generated changes saved crossings too, and should come with a new storage key in game.stet. editions.tests is there to notice such a change. Worlds are made only from the random calls that Stet promises to keep between releases (dice.stet).
+- A save is a crossing's number and its moves. So Ilse's earlier picks are worked out by today's rule, and a change to how worlds are generated changes saved crossings too, and should come with a new storage key in game.stet. editions.tests is there to notice such a change. Worlds are made only from the random calls that Stet promises to keep between releases (dice.stet).
 - Tabs share one crossing. If a tab has missed anything that another did, its next move, start or end of a crossing is dropped, and it catches up. Giving up is dropped too if another tab played on while the question was open.
 
 ## The code

@@ -260,17 +260,23 @@ pub fn Journey.witnesses(self) -> List<Witness> {
 pub fn Journey.advice(self) -> Leg? {
   claim (result is none) == @wagon.camp.legs().is_empty()
 
-  // With each known source counted once, no leg looks safer, and none to the north looks as safe.
+  spec counted = @notebook.witnesses(@world.rumors)
+  claim if result is some(best) { not navigator.is_set_aside(counted, @wagon, best) }
+
+  // With each known source counted once, no leg that's left has less risk, and none to the north
+  // has as little.
   claim if result is some(best) {
     best.from == @wagon.camp and @wagon.camp.leads_to(best.to) and every leg in @wagon.camp.legs() {
-      navigator.is_preferred(@notebook, @world.rumors, @wagon, best, leg)
+      navigator.is_set_aside(counted, @wagon, leg)
+        or navigator.is_preferred(@notebook, @world.rumors, @wagon, best, leg)
     }
   }
 
   witnesses = @witnesses()
   pick = try navigator.recommend(witnesses, @wagon)
   prove every leg in @wagon.camp.legs() {
-    navigator.is_preferred(@notebook, @world.rumors, @wagon, pick, leg)
+    navigator.is_set_aside(witnesses, @wagon, leg)
+      or navigator.is_preferred(@notebook, @world.rumors, @wagon, pick, leg)
   } by {
     navigator.pick_is_preferred(witnesses, @notebook, @world.rumors, @wagon, pick, leg)
   }

@@ -8,6 +8,9 @@ import ./wagon { Wagon, soft_crust_damage }
 
 part proofs/navigator
 
+// How many points of danger she'll accept above the least, for a leg that's better in other ways.
+const danger_margin = 5
+
 // How many witnesses say that something is good, and how many that it's bad.
 pub data Tally { good: Int, bad: Int }
 pub type Belief = unknown | disputed | good | bad
@@ -74,6 +77,29 @@ fn danger(witnesses: [Witness], wagon: Wagon, leg: Leg) -> Int {
   millionths / 10_000
 }
 
+// Whether another leg out of camp is clearly safer.
+pub spec fn is_set_aside(witnesses: [Witness], wagon: Wagon, leg: Leg) -> Bool {
+  any other in wagon.camp.legs() {
+    danger(witnesses, wagon, leg) > danger(witnesses, wagon, other) + 5
+  }
+}
+
+// The legs out of camp that she doesn't set aside as too dangerous, from north to south.
+pub fn contenders(witnesses: [Witness], wagon: Wagon) -> List<Leg> {
+  claim result.is_empty() == wagon.camp.legs().is_empty()
+  claim every leg: Leg {
+    result.has(leg) == (wagon.camp.legs().has(leg) and not is_set_aside(witnesses, wagon, leg))
+  }
+
+  claim every later in 0..result.size {
+    every earlier in 0..later { result[earlier].to.lane < result[later].to.lane }
+  }
+
+  legs = wagon.camp.legs()
+  least = legs.map(leg => danger(witnesses, wagon, leg)).min() else return []
+  legs.filter(leg => danger(witnesses, wagon, leg) <= least + danger_margin)
+}
+
 // Of legs that look equally safe, she takes the most northerly.
 pub fn recommend(witnesses: [Witness], wagon: Wagon) -> Leg? {
   claim (result is none) == wagon.camp.legs().is_empty()
@@ -87,17 +113,20 @@ pub fn recommend(witnesses: [Witness], wagon: Wagon) -> Leg? {
 
   claim if result is some(best) {
     best.from == wagon.camp and wagon.camp.leads_to(best.to) and every leg in wagon.camp.legs() {
-      risk(witnesses, wagon, best) <= risk(witnesses, wagon, leg)
+      is_set_aside(witnesses, wagon, leg)
+        or risk(witnesses, wagon, best) <= risk(witnesses, wagon, leg)
     }
   }
 
   claim if result is some(best) {
     every leg in wagon.camp.legs() {
-      if leg.to.lane < best.to.lane { risk(witnesses, wagon, best) < risk(witnesses, wagon, leg) }
+      if leg.to.lane < best.to.lane and not is_set_aside(witnesses, wagon, leg) {
+        risk(witnesses, wagon, best) < risk(witnesses, wagon, leg)
+      }
     }
   }
 
-  wagon.camp.legs().min_by(leg => risk(witnesses, wagon, leg))
+  contenders(witnesses, wagon).min_by(leg => risk(witnesses, wagon, leg))
 }
 
 // However many voices a witness has, it adds exactly one to its side, and nothing to the other.
@@ -109,6 +138,12 @@ pub proof fn a_witness_counts_once(witnesses: [Witness], last: Witness) {
     == without.good + (if last.condition == :good { 1 } else { 0 })
   claim tally(witnesses, last.topic).bad
     == without.bad + (if last.condition == :bad { 1 } else { 0 })
+}
+
+// Nothing about the witnesses bears on a leg's danger but how many are on each side.
+pub proof fn danger_goes_by_the_count(a: [Witness], b: [Witness], wagon: Wagon) {
+  require every topic: Topic { tally(a, topic) == tally(b, topic) }
+  claim every leg: Leg { danger(a, wagon, leg) == danger(b, wagon, leg) }
 }
 
 pub spec fn counts_each_source_once(witnesses: [Witness], notes: Notebook, talk: Rumors) -> Bool {

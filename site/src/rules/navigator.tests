@@ -1,4 +1,6 @@
-import ./chart { Condition }
+import ./chart { Camp, Condition }
+import ./journey { Journey, Move }
+import ./world { Seed }
 
 const north = Leg { from: :gull_stones, to: :old_anchor }
 const south = Leg { from: :gull_stones, to: :three_poles }
@@ -41,7 +43,7 @@ test "a leg that all call bad never beats one that all call good" (
 }
 
 // The danger from each chance of trouble, worked out by hand for each state of the stores.
-fn danger_by_hand(stores: Wagon, to: chart.Camp, soft: Int, dead: Int, dry: Int) -> Int {
+fn danger_by_hand(stores: Wagon, to: Camp, soft: Int, dead: Int, dry: Int) -> Int {
   (firm, fair) = (100 - soft, 100 - dead)
   refilled = if to.is_harbor() { 100 } else { 100 - dry }
 
@@ -72,6 +74,34 @@ test "a leg's danger is the chance of wreck or thirst, whatever the stores and h
       }
     }
   }
+}
+
+// The danger of each leg out of the second camp, from north to south, and where she'd make for.
+fn second_evening(number: Seed, camp: Camp, moves: [Move]) -> (List<Int>, Camp?) {
+  var journey = Journey(world.generate(number))
+  expect journey.play(:sail(camp)) and journey.play(:go_on)
+  for move in moves { expect journey.play(move) }
+
+  (camp.legs().map(leg => danger(journey.witnesses(), journey.wagon, leg)), journey.advice()?.to)
+}
+
+test "a mended timber brings back a leg that she had set aside" {
+  ask: Move = :ask(:well(:three_poles))
+  expect second_evening(107, :tin_chapel, [ask]) == ([66, 50], :glass_hollow)
+  expect second_evening(107, :tin_chapel, [ask, :mend]) == ([4, 12], :three_poles)
+}
+
+test "a leg that's six points above the least danger is set aside, though its risk is the least" {
+  expect second_evening(8, :gull_stones, south.topics().map(topic => Move.ask(topic)))
+    == ([58, 64], :old_anchor)
+}
+
+test "a leg that's five points above the least danger can still be picked" {
+  moves: List<Move> = [
+    :ask(:crust(Leg { from: :widows_cairn, to: :old_anchor })),
+    :ask(:wind(Leg { from: :widows_cairn, to: :glass_hollow })),
+  ]
+  expect second_evening(104, :widows_cairn, moves) == ([33, 50, 28], :old_anchor)
 }
 
 expect recommend([], Wagon { camp: :reedmouth }) is none

@@ -56,6 +56,8 @@ pub proof fn advice_gives_nothing_away(a: Journey, b: Journey) {
   claim a.advice() == b.advice()
 
   if a.advice() is some(first) and b.advice() is some(second) {
+    same_counts(a.notebook, a.world.rumors, b.world.rumors)
+    navigator.danger_goes_by_the_count(a.witnesses(), b.witnesses(), a.wagon)
     same_risk(a.notebook, a.world.rumors, b.world.rumors, a.wagon, first)
     same_risk(a.notebook, a.world.rumors, b.world.rumors, a.wagon, second)
     prove a.wagon.camp.legs().has(first) and a.wagon.camp.legs().has(second)

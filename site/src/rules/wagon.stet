@@ -44,10 +44,11 @@ pub fn Wagon.after(self, to: Camp, going: Going) -> Wagon {
     or (result.camp == to and (result.ending is not none) == to.is_harbor())
 
   // The last cask is enough to reach a harbor or a sweet well, but not a dry one.
-  claim result.is_lost() == ((going.crust == :bad and @hull <= soft_crust_damage)
-    or @water < days_for(going)
-    or (@water == days_for(going) and going.well == :bad and not to.is_harbor())
-    or @hull == 0)
+  claim result.is_lost()
+    == ((going.crust == :bad and @hull <= soft_crust_damage)
+      or @water < days_for(going)
+      or (@water == days_for(going) and going.well == :bad and not to.is_harbor())
+      or @hull == 0)
 
   // The last leg's days count towards the promise.
   claim result.days > @days

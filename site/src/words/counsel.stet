@@ -29,5 +29,6 @@ pub fn explain(leg: Leg, witnesses: [Witness], stores: Wagon) -> Text {
 
 fn is_toss_up(leg: Leg, witnesses: [Witness], stores: Wagon) -> Bool {
   least = navigator.risk(witnesses, stores, leg)
-  leg.from.legs().count(other => navigator.risk(witnesses, stores, other) == least) > 1
+  rivals = navigator.contenders(witnesses, stores)
+  rivals.count(other => navigator.risk(witnesses, stores, other) == least) > 1
 }

@@ -12,7 +12,7 @@ pub proof fn pick_is_preferred(
   require every id in notes.heard { id < talk.reports.size }
   require counts_each_source_once(witnesses, notes, talk)
   require recommend(witnesses, wagon) == pick and wagon.camp.legs().has(other)
-  claim is_preferred(notes, talk, wagon, pick, other)
+  claim is_set_aside(witnesses, wagon, other) or is_preferred(notes, talk, wagon, pick, other)
 
   risk_goes_by_sources(witnesses, notes, talk, wagon, pick)
   risk_goes_by_sources(witnesses, notes, talk, wagon, other)
