@@ -39,8 +39,9 @@ The proofs are about the code in site/src/rules, and about calls that return. Th
 ### Ilse minds whether a leg would be the end of us
 
 - **Proved** (navigator.stet, journey.stet): she always has a pick in camp, and its danger is never more than 5 points above another leg's out of that camp. Of the legs that are that safe, it has the least risk, and is the most northerly of equals. The log keeps that same pick.
-- **Proved** (wagon.stet): just which crust, wind and well would lose the crossing, for any casks and timbers. Danger is worked out by that same rule.
-- **Only tested:** that the danger adds up those chances rightly, since the claims use the same function. It's compared with sums worked out by hand, for every number of casks and timbers. Also when she calls her pick a toss-up.
+- **Proved** (journey.stet): she warns exactly when her pick would lose the crossing, if whatever more of the known, undoubted sources call bad were bad, and all else were good.
+- **Proved** (wagon.stet): just which crust, wind and well would lose the crossing, for any casks and timbers. Her danger and her warning go by that same rule.
+- **Only tested:** that the danger adds up those chances rightly, since the claims use the same function. It's compared with sums worked out by hand, for every number of casks and timbers. Also when she calls her pick a toss-up, and that the page shows her pick and her warning after each move.
 
 ### The real terrain never changes to suit your choice
 
@@ -53,7 +54,7 @@ The proofs are about the code in site/src/rules, and about calls that return. Th
 
 That holds until the journal, which hides nothing.
 
-- **Proved** (secrets.stet): if the crew has done, heard and seen the same in two crossings whose worlds have equally many reports, they get the same counts, advice, map in camp and accusations of lying. It makes no difference what the unseen terrain holds, where an untraced story began, or whether a close look was really a lie.
+- **Proved** (secrets.stet): if the crew has done, heard and seen the same in two crossings whose worlds have equally many reports, they get the same counts, pick, warning, map in camp and accusations of lying. It makes no difference what the unseen terrain holds, where an untraced story began, or whether a close look was really a lie.
 - **Proved** (journey.stet): a report is exposed as a lie just when it was traced to a claim of a close look, and the crew has seen that place to be otherwise. In a numbered world, it then really was a lie. The game doesn't reach the journal until the crossing has ended.
 - **Checked by the compiler** (app.stet): no screen but the journal calls the function that finds a story's true beginning, and none calls the one that gives a fire's answers, except by playing moves. Outside the journal, the terrain is read only to make the world, to play a move, to expose a lie, for the map in camp and for the reckoning after a leg.
 - **Only tested:** that the order of the witnesses and the wording give nothing away, that the reckoning keeps to what was seen, and that no screen shows an unheard report or an untraced beginning, which it could read straight from the world. secrets.tests repeats twelve crossings, move by move, in worlds that differ in what the crew doesn't know.
@@ -85,6 +86,7 @@ It's also proved that firm crust never harms the wagon, that a dry well gives no
 - A report that you haven't traced counts as a witness of its own. Ilse doesn't weigh age, distance or motive, since that's your job.
 - Ilse's chance of trouble for a crust, wind or well is 100 × (bad + 1) / (good + bad + 2) percent, rounded down. A leg's *risk* is a weighted sum of those chances. Its *danger* is the chance that it ends the crossing wrecked or parched, given tonight's casks and timbers, with those chances taken as independent. That's in whole percent, rounded down once, and isn't shown. Arriving late isn't a danger, and nor is reaching a harbor on the last cask.
 - She sets aside each leg whose danger is more than 5 points above the least. Of the rest, she picks the least risk, and the most northerly of equals. It's "a toss-up" only if another of the rest has the same risk.
+- So she may pick a leg that her own count says would end the crossing, but only if no other is clearly safer, and then she ends her advice with a warning in bold. For that, whatever she counts bad is bad, and all else is good, even if it's split or has no witness.
 - Doubting one voice doubts all the voices that turn out to share its source.
 - Each evening's loudest argument is overheard for nothing. Unspent time isn't carried over.
 - The rumored map is Ilse's count, even where the crew later saw better. Her map in camp is corrected by what they saw.

@@ -144,6 +144,7 @@ test "the guide can be read in the middle of an evening" {
   tab.click("Ask about the wind toward Tin Chapel")
   tab.click("How to play")
   expect tab.has_text(css("dialog"), "A question takes 30 min")
+  expect tab.has_text(css("dialog"), "I’ll warn you when, by my count, even my pick")
   tab.click("Understood")
   expect tab.count(css("dialog")) == 0 and tab.is_visible("“Is there wind toward Tin Chapel?”")
 }

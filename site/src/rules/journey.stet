@@ -284,6 +284,28 @@ pub fn Journey.advice(self) -> Leg? {
   pick
 }
 
+// Whether Ilse warns that her own pick will be the end of the crossing.
+pub fn Journey.is_warned(self) -> Bool {
+  // Whatever more of the known sources call bad is taken to be bad, and all else to be good.
+  claim if @advice() is some(leg) {
+    every going: Going {
+      if @is_counted_as(:crust(leg), going.crust)
+          and @is_counted_as(:wind(leg), going.wind)
+          and @is_counted_as(:well(leg.to), going.well) {
+        result == @wagon.after(leg.to, going).is_lost()
+      }
+    }
+  } else {
+    not result
+  }
+
+  @advice() is some(pick) and navigator.looks_fatal(@witnesses(), @wagon, pick)
+}
+
+spec fn Journey.is_counted_as(self, topic: Topic, condition: Condition) -> Bool {
+  (condition == :bad) == (navigator.belief_by_sources(@notebook, @world.rumors, topic) == :bad)
+}
+
 // The crew has seen the crust and the wind of each leg that they set out on, and the well of each
 // camp that they reached.
 pub spec fn Journey.has_seen(self, topic: Topic) -> Bool {

@@ -32,6 +32,11 @@ pub fn Tally.belief(self) -> Belief {
   if @good == 0 { :unknown } else { :disputed }
 }
 
+// She expects the best of whatever is split or has no witness.
+fn Tally.expected(self) -> Condition {
+  if @belief() == :bad { :bad } else { :good }
+}
+
 // The chance of trouble in percent. It starts even, and one witness never makes it certain.
 fn Tally.fear(self) -> Int { 100 * (@bad + 1) / (@good + @bad + 2) }
 
@@ -127,6 +132,17 @@ pub fn recommend(witnesses: [Witness], wagon: Wagon) -> Leg? {
   }
 
   contenders(witnesses, wagon).min_by(leg => risk(witnesses, wagon, leg))
+}
+
+// Whether this leg would end the crossing if her count were right.
+pub fn looks_fatal(witnesses: [Witness], wagon: Wagon, leg: Leg) -> Bool {
+  going = Going {
+    crust: tally(witnesses, :crust(leg)).expected(),
+    wind: tally(witnesses, :wind(leg)).expected(),
+    well: tally(witnesses, :well(leg.to)).expected(),
+  }
+
+  wagon.after(leg.to, going).is_lost()
 }
 
 // However many voices a witness has, it adds exactly one to its side, and nothing to the other.

@@ -76,23 +76,25 @@ test "a leg's danger is the chance of wreck or thirst, whatever the stores and h
   }
 }
 
-// The danger of each leg out of the second camp, from north to south, and where she'd make for.
-fn second_evening(number: Seed, camp: Camp, moves: [Move]) -> (List<Int>, Camp?) {
+// Sails a route with no questions asked, and then makes these moves at its last camp. Returns the
+// danger of each leg out of there, from north to south, and where she'd make for.
+fn outlook(number: Seed, route: [Camp], moves: [Move]) -> (List<Int>, Camp?) {
   var journey = Journey(world.generate(number))
-  expect journey.play(:sail(camp)) and journey.play(:go_on)
+  for camp in route { expect journey.play(:sail(camp)) and journey.play(:go_on) }
   for move in moves { expect journey.play(move) }
 
-  (camp.legs().map(leg => danger(journey.witnesses(), journey.wagon, leg)), journey.advice()?.to)
+  dangers = journey.wagon.camp.legs().map(leg => danger(journey.witnesses(), journey.wagon, leg))
+  (dangers, journey.advice()?.to)
 }
 
 test "a mended timber brings back a leg that she had set aside" {
   ask: Move = :ask(:well(:three_poles))
-  expect second_evening(107, :tin_chapel, [ask]) == ([66, 50], :glass_hollow)
-  expect second_evening(107, :tin_chapel, [ask, :mend]) == ([4, 12], :three_poles)
+  expect outlook(107, [:tin_chapel], [ask]) == ([66, 50], :glass_hollow)
+  expect outlook(107, [:tin_chapel], [ask, :mend]) == ([4, 12], :three_poles)
 }
 
 test "a leg that's six points above the least danger is set aside, though its risk is the least" {
-  expect second_evening(8, :gull_stones, south.topics().map(topic => Move.ask(topic)))
+  expect outlook(8, [:gull_stones], south.topics().map(topic => Move.ask(topic)))
     == ([58, 64], :old_anchor)
 }
 
@@ -101,7 +103,35 @@ test "a leg that's five points above the least danger can still be picked" {
     :ask(:crust(Leg { from: :widows_cairn, to: :old_anchor })),
     :ask(:wind(Leg { from: :widows_cairn, to: :glass_hollow })),
   ]
-  expect second_evening(104, :widows_cairn, moves) == ([33, 50, 28], :old_anchor)
+  expect outlook(104, [:widows_cairn], moves) == ([33, 50, 28], :old_anchor)
+}
+
+test "she picks the less dangerous leg when the risks are equal, and when both look fatal" {
+  legs = Camp.tin_chapel.legs()
+  expect outlook(4, [:tin_chapel], [:ask(:wind(legs[0])), :ask(:wind(legs[1]))])
+    == ([57, 50], :glass_hollow)
+  expect outlook(4, [:tin_chapel], [:ask(:crust(legs[1]))]) == ([57, 66], :three_poles)
+}
+
+test "a doubted witness adds nothing to the danger" {
+  leg = Leg { from: :three_poles, to: :whalebone }
+  route: List<Camp> = [:gull_stones, :three_poles]
+  salt = world.generate(1)
+  odo = salt.talk(leg.from, :wind(leg))
+      .first_where(id => salt.rumors.reports[id].teller.name == :odo)
+    else panic("Odo speaks of that wind")
+  expect outlook(1, route, [:ask(:crust(leg))]) == ([85, 87, 87], :whalebone)
+  expect outlook(1, route, [:ask(:crust(leg)), :judge(odo, true)]) == ([83, 87, 87], :whalebone)
+}
+
+test "troubles can be fatal together, but a late arrival on the last cask isn't" {
+  (calm, dry) = (says(:wind(north), :bad), says(:well(north.to), :bad))
+  thirsty = Wagon { ..sound, water: 2, days: 8 }
+  expect looks_fatal([calm, dry], thirsty, north)
+  expect not looks_fatal([calm], thirsty, north) and not looks_fatal([dry], thirsty, north)
+
+  last = Leg { from: :low_beacon, to: :reedmouth }
+  expect not looks_fatal([says(:wind(last), :bad)], Wagon { ..thirsty, camp: last.from }, last)
 }
 
 expect recommend([], Wagon { camp: :reedmouth }) is none

@@ -64,6 +64,14 @@ pub proof fn advice_gives_nothing_away(a: Journey, b: Journey) {
   }
 }
 
+pub proof fn foreboding_gives_nothing_away(a: Journey, b: Journey) {
+  require look_alike(a, b)
+  claim a.is_warned() == b.is_warned()
+
+  advice_gives_nothing_away(a, b)
+  same_counts(a.notebook, a.world.rumors, b.world.rumors)
+}
+
 pub proof fn map_gives_nothing_away(a: Journey, b: Journey, topic: Topic) {
   require look_alike(a, b)
   claim maps.working(a).get(topic) == maps.working(b).get(topic)

@@ -18,6 +18,7 @@ h1 { font-size: 1.9rem; line-height: 1.15 }
 
 .counsel { display: grid; grid-template-columns: auto 1fr; align-items: center; gap: 0.7rem; min-height: 3.2rem; padding-inline: 0.4rem; line-height: 1.35 }
 .counsel b { color: var(--ember) }
+.counsel strong { font-style: normal; font-weight: 700 }
 .counsel :global(svg) { width: 2rem; height: 2rem; color: var(--ember); stroke-width: 1.3 }
 
 @media (width > 60rem) {

@@ -103,7 +103,11 @@ view Counsel() {
     <Icon name={icons.compass}/>
     <p>
       <b>"Ilse, your navigator: "</b>
-      <i>"“{counsel.explain(leg, game.witnesses, game.current.wagon)}”"</i>
+      <i>
+        "“{counsel.explain(leg, game.witnesses, game.current.wagon)}"
+        if game.current.is_warned() { " " <strong class="bad">{counsel.warning}</strong> }
+        "”"
+      </i>
     </p>
   </div>
 }

@@ -21,7 +21,9 @@ pub view Guide(on.close) {
       "You have {duration(evening_minutes)} at each fire. A question takes {duration(asking_minutes)}, "
       "asking “Says who?” takes {duration(tracing_minutes)}, and mending a timber takes "
       "{duration(mending_minutes)}. I count each voice as a witness until you show me that some share a "
-      "source, and then I count them as one. Tell me that you doubt a witness, and I’ll leave it out."
+      "source, and then I count them as one. Tell me that you doubt a witness, and I’ll leave it out. "
+      "I won’t pick a leg if another is clearly less likely to leave us wrecked or parched, and I’ll warn "
+      "you when, by my count, even my pick would be the end of us."
     </p>
     <h3>"Whom to believe"</h3>
     <p>

@@ -5,6 +5,9 @@ import ../rules/notebook { Witness }
 import ../rules/wagon { Wagon }
 import ./terms { belief_word, joined }
 
+pub const warning =
+  "If my count is right, that leg will be the end of us, but I know of none much safer."
+
 pub fn explain(leg: Leg, witnesses: [Witness], stores: Wagon) -> Text {
   var settled = List<Text>(), open = List<Text>()
   for topic in leg.topics() {
