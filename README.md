@@ -13,11 +13,6 @@ A crossing's number settles its terrain, its travelers and their talk, so a frie
 
 It's HTML and SVG, written in Stet. Stet's pages are experimental, and this one has only been tried in Chromium.
 
-## Questions for the owner
-
-- **Should Ilse ever pick a leg that her own count says would end the crossing?** She adds up weighted risks, so good news can outweigh a fatal warning: with one cask left, she may pick crust that's "soft 5–0". In random play she does so at one camp in 200, though another leg has nothing counted against it. Forbidding that would sound saner, but in 20,000 crossings it made her picks no safer.
-- **Should the overheard topic be the most disputed one?** That lets on that no other topic at the fire is more disputed, and the proofs of what the crew could know leave it out. At 20,000 first fires, the overheard thing was bad about as often as any other. A topic drawn by lot would hide that, but would be duller, and would change saved crossings.
-
 ## The rules that it keeps
 
 The proofs are about the code in site/src/rules, and about calls that return. They don't say that nothing panics. They reach the functions that the screens call, and stop there: what the page draws and says is only tested. For that, crossings.tests plays eight whole crossings, and compares their evenings, legs and journals with the proved rules.
@@ -52,7 +47,7 @@ The proofs are about the code in site/src/rules, and about calls that return. Th
 
 ### The page tells only what the crew could know
 
-That holds until the journal, which hides nothing.
+That holds until the journal, which hides nothing. The proofs leave out what's let on by which topic is overheard.
 
 - **Proved** (secrets.stet): if the crew has done, heard and seen the same in two crossings whose worlds have equally many reports, they get the same counts, pick, warning, map in camp and accusations of lying. It makes no difference what the unseen terrain holds, where an untraced story began, or whether a close look was really a lie.
 - **Proved** (journey.stet): a report is exposed as a lie just when it was traced to a claim of a close look, and the crew has seen that place to be otherwise. In a numbered world, it then really was a lie. The game doesn't reach the journal until the crossing has ended.
@@ -88,7 +83,8 @@ It's also proved that firm crust never harms the wagon, that a dry well gives no
 - She sets aside each leg whose danger is more than 5 points above the least. Of the rest, she picks the least risk, and the most northerly of equals. It's "a toss-up" only if another of the rest has the same risk.
 - So she may pick a leg that her own count says would end the crossing, but only if no other is clearly safer, and then she ends her advice with a warning in bold. For that, whatever she counts bad is bad, and all else is good, even if it's split or has no witness.
 - Doubting one voice doubts all the voices that turn out to share its source.
-- Each evening's loudest argument is overheard for nothing. Unspent time isn't carried over.
+- Each evening's loudest argument is overheard for nothing. That's the most disputed topic, since a crew would hear which argument is loudest. It lets on that no other topic at the fire is more disputed, and the proofs of what the crew could know leave that out.
+- Unspent time isn't carried over.
 - The rumored map is Ilse's count, even where the crew later saw better. Her map in camp is corrected by what they saw.
 - A save is a crossing's number and its moves. So Ilse's earlier picks are worked out by today's rule, and a change to how worlds are generated changes saved crossings too, and should come with a new storage key in game.stet. editions.tests is there to notice such a change. Worlds are made only from the random calls that Stet promises to keep between releases (dice.stet).
 - Tabs share one crossing. If a tab has missed anything that another did, its next move, start or end of a crossing is dropped, and it catches up. Giving up is dropped too if another tab played on while the question was open.
