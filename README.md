@@ -33,10 +33,10 @@ The proofs are about the code in site/src/rules, and about calls that return. Th
 
 ### Ilse minds whether a leg would be the end of us
 
-- **Proved** (navigator.stet, journey.stet): she always has a pick in camp, and its danger is never more than 5 points above another leg's out of that camp. Of the legs that are that safe, it has the least risk, and is the most northerly of equals. The log keeps that same pick.
+- **Proved** (navigator.stet, journey.stet): she has a pick wherever there's a leg to sail, and its danger is never more than 5 points above another leg's out of that camp. Of the legs that are that safe, it has the least risk, and is the most northerly of equals. The log keeps that same pick.
 - **Proved** (journey.stet): she warns exactly when her pick would lose the crossing, if whatever more of the known, undoubted sources call bad were bad, and all else were good.
 - **Proved** (wagon.stet): just which crust, wind and well would lose the crossing, for any casks and timbers. Her danger and her warning go by that same rule.
-- **Only tested:** that the danger adds up those chances rightly, since the claims use the same function. It's compared with sums worked out by hand, for every number of casks and timbers. Also when she calls her pick a toss-up, and that the page shows her pick and her warning after each move.
+- **Only tested:** that the danger adds up those chances rightly, since the claims use the same function. It's compared with a formula worked out by hand, for every number of casks and timbers and a sample of counts. Also when she calls her pick a toss-up, and that the page shows her pick and her warning after each kind of move.
 
 ### The real terrain never changes to suit your choice
 
