@@ -73,6 +73,15 @@ It's also **proved** that everyone at the fire who has a report answers (world.s
 
 It's also proved that firm crust never harms the wagon, that a dry well gives no water, and that a leg which leaves no water or no timbers ends the crossing. Nothing else loses it, and an arrival is late just when it's past the promised day. The mistakes that the journal's maps are given to ring are just those where the count was the opposite of the truth. The exact costs of a leg, saving, tabs, and the layout from 320 px up are only tested. A crossing's number is checked when it's typed or loaded, and each saved move as it's replayed. One test plays 150 crossings in three ways, to check that asking beats not asking, and that checking sources beats counting voices.
 
+## Belief, the book and wariness
+
+- **Believing** one of tonight's witnesses is free, and takes its topic *on trust*. Ilse's chance of trouble is then 5 percent if the witness says good, and 95 if bad. Her warning and her map in camp take it as believed. Her count, and so the rumored map, still has the other witnesses.
+- A topic has at most one believed witness, and it's never a doubted one. Believing a witness lifts its doubt. Doubting it ends the belief, and so does a trace that joins it to a doubted witness. A doubt or a belief that has been displaced doesn't come back.
+- **The book** lists everyone who has sat at one of the crew's fires, or been named in an answer. A story goes on the record of whoever began it, once it has been traced to them and the place has been seen. The book and its marks tell only what the crew could know.
+- **A caught liar** is marked in the book and beside all that they say. That changes no count.
+- **Being wary** of a traveler leaves out of the count each witness whose known source they are, and which says what profits their trade, unless it's believed. It never sets or clears a doubt. It lasts until it's turned off, and an evening keeps the wariness that it had when the crew sailed.
+- Nothing that's done on a later evening changes an earlier evening's count, belief or pick.
+
 ## What was decided where the brief is silent
 
 - Travelers repeat stories faithfully. Every error comes from the source: a mirage, a sighting from before the storm, or a lie.
