@@ -23,6 +23,7 @@ pub type Move =
   | mend
   | sail(Camp)
   | go_on
+  | believe(voice: ReportId, is_believed: Bool)
 
 // After each leg, the story of its passage is told before the next camp or the journal.
 pub type Phase = camp | passage | journal
@@ -118,8 +119,8 @@ pub fn Journey.allows(self, move: Move) -> Bool {
   claim if result and move is :ask(topic) { @wagon.camp.topics().has(topic) }
   claim if result and move is :trace(id) { @notebook.heard.has(id) }
 
-  // While there's time, the crew can ask or trace whatever they haven't, doubt, and mend any
-  // damage.
+  // While there's time, the crew can ask or trace whatever they haven't, doubt, believe, and mend
+  // any damage.
   spec has_time = @phase == :camp and move.minutes() <= @minutes_left
   claim if move is :ask(topic) and @wagon.camp.topics().has(topic) {
     result == (has_time and not @asked.has(topic))
@@ -128,7 +129,7 @@ pub fn Journey.allows(self, move: Move) -> Bool {
   claim every id in @notebook.heard {
     is_open = has_time and @wagon.camp.topics().has(@world.rumors.reports[id].topic)
     (if move == :trace(id) { result == (is_open and not @notebook.traced.has(id)) })
-      and (if move is :judge(voice, _) and voice == id { result == is_open })
+      and (if move is :judge(voice, _) | :believe(voice, _) and voice == id { result == is_open })
   }
 
   claim if move == :mend { result == (has_time and @wagon.hull < full_hull) }
@@ -139,7 +140,7 @@ pub fn Journey.allows(self, move: Move) -> Bool {
   match move {
     :ask(topic) => @wagon.camp.topics().has(topic) and not @asked.has(topic)
     :trace(id) => @was_heard_tonight(id) and not @notebook.traced.has(id)
-    :judge(voice, _) => @was_heard_tonight(voice)
+    :judge(voice, _) | :believe(voice, _) => @was_heard_tonight(voice)
     :mend => @wagon.hull < full_hull
     :sail(to) => @wagon.camp.leads_to(to)
     :go_on => false
@@ -238,8 +239,9 @@ pub fn Journey.play(edit self, move: Move) -> Bool {
   @minutes_left -= move.minutes()
   match move {
     :ask(topic) => @hear(topic)
-    :trace(id) => @notebook.trace(@world.rumors, id)
+    :trace(id) => @trace(id)
     :judge(voice, is_doubted) => @judge(voice, is_doubted)
+    :believe(voice, is_believed) => @believe(voice, is_believed)
     :mend => @wagon.hull += 1
     :sail(to) => @sail(to)
     :go_on => @go_on()
@@ -372,10 +374,27 @@ fn loudness(world: World, camp: Camp, topic: Topic) -> (Int, Int) {
   (min(hopeful, talk.size - hopeful), talk.size)
 }
 
+// Where a trace joins a believed witness to a doubted one, the doubt wins.
+fn Journey.trace(edit self, voice: ReportId) {
+  @notebook.trace(@world.rumors, voice)
+  joined = @notebook.witness_of(@world.rumors, voice)
+  if joined.is_believed and joined.is_doubted { @notebook.believed.swap_remove(joined.topic) }
+}
+
 fn Journey.judge(edit self, voice: ReportId, is_doubted: Bool) {
-  witness = @witnesses().first_where(other => other.voices.has(voice))
-    else panic("every voice that was heard has a witness")
+  witness = @notebook.witness_of(@world.rumors, voice)
+  if is_doubted and witness.is_believed { @notebook.believed.swap_remove(witness.topic) }
   @notebook.set_doubt(witness, is_doubted)
+}
+
+fn Journey.believe(edit self, voice: ReportId, is_believed: Bool) {
+  witness = @notebook.witness_of(@world.rumors, voice)
+  if is_believed {
+    @notebook.set_doubt(witness, false)
+    @notebook.believed[witness.topic] = voice
+  } else if witness.is_believed {
+    @notebook.believed.swap_remove(witness.topic)
+  }
 }
 
 fn Journey.sail(edit self, to: Camp) {

@@ -21,6 +21,7 @@ test "the last quarter of an hour buys a source but not a question, and doubt is
   expect not journey.play(:ask(unasked(journey)[0]))
   voice = journey.notebook.heard.last() else panic("much was heard")
   expect journey.play(:trace(voice)) and journey.minutes_left == 0
+  expect journey.play(:believe(voice, true))
   expect journey.play(:judge(voice, true)) and journey.play(:sail(:tin_chapel))
 }
 
@@ -32,6 +33,7 @@ test "only tonight's company can be questioned, and only about the legs ahead" {
   expect journey.play(:sail(:tin_chapel)) and not journey.play(:sail(:glass_hollow))
   expect journey.play(:go_on) and not journey.play(:go_on)
   expect not journey.play(:trace(voice))
+  expect not journey.play(:believe(voice, true))
 }
 
 test "a leg goes the same way whatever was asked, traced or doubted" (picks: [u8]) {

@@ -1,16 +1,10 @@
 // What each map shows. A topic that isn't on a map is unknown.
 import ./chart { Condition, Topic }
 import ./journey { Journey }
-import ./navigator { Belief }
+import ./navigator { Belief, certain }
 import ./terrain { Terrain }
 
 pub type Beliefs = Map<Topic, Belief>
-
-fn certain(condition: Condition) -> Belief {
-  claim (result == :good) == (condition == :good) and (result == :bad) == (condition == :bad)
-
-  if condition == :good { :good } else { :bad }
-}
 
 // The salt by the navigator's count alone.
 pub fn rumored(journey: Journey) -> Beliefs {

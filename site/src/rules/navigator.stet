@@ -11,14 +11,18 @@ part proofs/navigator
 // How many points of danger she'll accept above the least, for a leg that's better in other ways.
 const danger_margin = 5
 
-// How many witnesses say that something is good, and how many that it's bad.
-pub data Tally { good: Int, bad: Int }
+// How many witnesses say that something is good, how many that it's bad, and what the one that the
+// player believes says.
+pub data Tally { good: Int, bad: Int, on_trust: Condition? = none }
 pub type Belief = unknown | disputed | good | bad
 
 pub fn tally(witnesses: [Witness], topic: Topic) -> Tally {
   Tally {
     good: witnesses.count(witness => counts(witness, topic) and witness.condition == :good),
     bad: witnesses.count(witness => counts(witness, topic) and witness.condition == :bad),
+    on_trust: witnesses.first_where(
+      witness => witness.is_believed and witness.topic == topic
+    )?.condition,
   }
 }
 
@@ -26,19 +30,37 @@ fn counts(witness: Witness, topic: Topic) -> Bool {
   witness.topic == topic and not witness.is_doubted
 }
 
+pub fn certain(condition: Condition) -> Belief {
+  claim (result == :good) == (condition == :good) and (result == :bad) == (condition == :bad)
+
+  if condition == :good { :good } else { :bad }
+}
+
+// What her count alone says.
 pub fn Tally.belief(self) -> Belief {
   if @good > @bad { return :good }
   if @bad > @good { return :bad }
   if @good == 0 { :unknown } else { :disputed }
 }
 
+// What she steers by: the player's word, or else her count.
+pub fn Tally.outlook(self) -> Belief {
+  if @on_trust is some(condition) { certain(condition) } else { @belief() }
+}
+
 // She expects the best of whatever is split or has no witness.
 fn Tally.expected(self) -> Condition {
-  if @belief() == :bad { :bad } else { :good }
+  if @outlook() == :bad { :bad } else { :good }
 }
 
 // The chance of trouble in percent. It starts even, and one witness never makes it certain.
-fn Tally.fear(self) -> Int { 100 * (@bad + 1) / (@good + @bad + 2) }
+fn Tally.fear(self) -> Int {
+  match @on_trust {
+    some(:good) => 5
+    some(:bad) => 95
+    none => 100 * (@bad + 1) / (@good + @bad + 2)
+  }
+}
 
 fn Tally.chance(self, condition: Condition) -> Int {
   if condition == :bad { @fear() } else { 100 - @fear() }
@@ -134,7 +156,7 @@ pub fn recommend(witnesses: [Witness], wagon: Wagon) -> Leg? {
   contenders(witnesses, wagon).min_by(leg => risk(witnesses, wagon, leg))
 }
 
-// Whether this leg would end the crossing if her count were right.
+// Whether this leg would end the crossing if she and the player were right.
 pub fn looks_fatal(witnesses: [Witness], wagon: Wagon, leg: Leg) -> Bool {
   going = Going {
     crust: tally(witnesses, :crust(leg)).expected(),

@@ -1,5 +1,6 @@
 import ./chart { Camp, Condition }
 import ./journey { Journey, Move }
+import ./travelers { Name }
 import ./world { Seed }
 
 const north = Leg { from: :gull_stones, to: :old_anchor }
@@ -122,6 +123,33 @@ test "a doubted witness adds nothing to the danger" {
     else panic("Odo speaks of that wind")
   expect outlook(1, route, [:ask(:crust(leg))]) == ([85, 87, 87], :whalebone)
   expect outlook(1, route, [:ask(:crust(leg)), :judge(odo, true)]) == ([83, 87, 87], :whalebone)
+}
+
+fn believe(number: Seed, name: Name, leg: Leg) -> Move {
+  salt = world.generate(number)
+  voice = salt.talk(leg.from, :crust(leg))
+      .first_where(id => salt.rumors.reports[id].teller.name == name)
+    else panic("they speak of that crust")
+  :believe(voice, true)
+}
+
+test "a believed witness sets the risk, however many say otherwise" {
+  leg = Leg { from: :last_grass, to: :tin_chapel }
+  (name, expected) = each((Name.emeka, 165), (Name.quill, 435))
+  var journey = Journey(world.generate(93))
+  expect journey.play(believe(93, name, leg))
+  expect leg.from.legs().map(other => risk(journey.witnesses(), journey.wagon, other))
+    == [300, 300, expected]
+}
+
+test "a believed witness sets the danger too" {
+  legs = Camp.tin_chapel.legs()
+  ask: Move = :ask(:crust(legs[1]))
+  (anselm, vikram) = (believe(4, :anselm, legs[1]), believe(4, :vikram, legs[1]))
+  expect outlook(4, [:tin_chapel], [ask, anselm]) == ([57, 5], :glass_hollow)
+  expect outlook(4, [:tin_chapel], [ask, anselm, vikram]) == ([57, 95], :three_poles)
+  expect outlook(4, [:tin_chapel], [ask, vikram, believe(4, :dunya, legs[0])])
+    == ([95, 95], :three_poles)
 }
 
 test "troubles can be fatal together, but a late arrival on the last cask isn't" {

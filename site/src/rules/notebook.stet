@@ -8,6 +8,9 @@ pub data Notebook {
   // The reports of which it's known where their tellers got them.
   traced: Set<ReportId> = Set(),
   doubted: Set<ReportId> = Set(),
+
+  // For each topic that's taken on trust, one voice of the witness that's believed.
+  believed: Map<Topic, ReportId> = Map(),
 }
 
 // All the reports that were heard and are known to share a source. One that hasn't been traced is
@@ -18,6 +21,7 @@ pub data Witness {
   condition: Condition,
   voices: List<ReportId>,
   is_doubted: Bool,
+  is_believed: Bool = false,
 }
 
 pub spec fn Witness.repeats_source(self, rumors: Rumors) -> Bool {
@@ -104,6 +108,10 @@ pub fn Notebook.witnesses(self, rumors: Rumors) -> List<Witness> {
     witness.is_doubted == any id in witness.voices { @doubted.has(id) }
   }
 
+  claim every witness in result {
+    witness.is_believed == (@believed.get(witness.topic) is some(id) and witness.voices.has(id))
+  }
+
   var found = List<Witness>()
   for at, id in @heard {
     invariant every witness in found { witness.repeats_source(rumors) }
@@ -125,11 +133,21 @@ pub fn Notebook.witnesses(self, rumors: Rumors) -> List<Witness> {
   found
 }
 
+pub fn Notebook.witness_of(self, rumors: Rumors, voice: ReportId) -> Witness {
+  @witness(rumors, @source(rumors, voice))
+}
+
 fn Notebook.witness(self, rumors: Rumors, source: ReportId) -> Witness {
   report = rumors.reports[source]
   voices = @heard.filter(id => @source(rumors, id) == source)
-  is_doubted = voices.any(id => @doubted.has(id))
-  Witness { source, topic: report.topic, condition: report.condition, voices, is_doubted }
+  Witness {
+    source,
+    topic: report.topic,
+    condition: report.condition,
+    is_doubted: voices.any(id => @doubted.has(id)),
+    is_believed: @believed.get(report.topic) is some(voice) and voices.has(voice),
+    voices,
+  }
 }
 
 // Doubt is kept by voice, so that it follows a story when that's traced to an earlier source.
@@ -180,6 +198,17 @@ pub spec fn Notebook.sources_saying(
       and rumors.reports[source].topic == topic
       and rumors.reports[source].condition == condition
   )
+}
+
+// What the believed witness says about this topic, if there is one.
+pub spec fn Notebook.on_trust(self, rumors: Rumors, topic: Topic) -> Condition? {
+  require every id in @heard { id < rumors.reports.size }
+
+  if @believed.get(topic) is some(id) and @heard.has(id) and rumors.reports[id].topic == topic {
+    rumors.reports[id].condition
+  } else {
+    none
+  }
 }
 
 // Two reports that are known to have passed through the same mouth have one source, even if nobody
