@@ -24,6 +24,14 @@ pub fn travel(tab: BrowserTab, places: [Text]) {
 // The days gone, the casks and the timbers.
 pub fn stores(tab: BrowserTab) -> List<Text> { tab.texts(css(".gauge dd:not(.pips)")) }
 
+// What each asked topic's button reads, and then Ilse's pick.
+pub fn plans(tab: BrowserTab) -> List<Text> {
+  tab.texts(css(".standing")) + tab.texts(css(".advised h3"))
+}
+
+// The two sides of her count, for the topic that's shown.
+pub fn sides(tab: BrowserTab) -> List<Text> { tab.texts(css(".count b")) }
+
 // How many marks a map has for firm and soft crust, fair and dead wind, and sweet and dry wells.
 pub fn marks(tab: BrowserTab, map: Str) -> List<Int> {
   kinds = ["crust.good", "crust.bad", "wind.good", "wind.bad", "well.good", "well.bad"]

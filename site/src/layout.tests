@@ -43,3 +43,18 @@ test "at any width, no button covers another, a heading, an answer or a name on 
   tab.click("Open the journal")
   expect_nothing_covered(tab)
 }
+
+test "a leg that's all on trust keeps its buttons inside its card" {
+  tab = set_out(number: 93)
+  tab.click("Believe Emeka")
+  for topic in ["wind toward", "well at"] {
+    tab.click("Ask about the {topic} Tin Chapel")
+    tab.click(css(".witness:first-child .believe"))
+  }
+
+  for width in widths {
+    tab.resize(width, 800)
+    expect not tab.overflows_horizontally(css(".route:last-child .questions"))
+    expect not tab.overflows_horizontally(css(".routes"))
+  }
+}

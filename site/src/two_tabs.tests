@@ -44,6 +44,7 @@ const changes: List<(Text, List<Text>)> = [
   (save(""), ["Ask about the wind toward Tin Chapel"]),
   (save(""), ["Says who, Caspar?"]),
   (save(""), ["Doubt Caspar"]),
+  (save(""), ["Believe Caspar"]),
   (save(""), ["Sail for Tin Chapel"]),
   (save(""), ["Give up", "Turn back"]),
   (save(`{"sail":"tin_chapel"}`), ["Make camp"]),

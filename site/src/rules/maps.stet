@@ -17,7 +17,7 @@ pub fn rumored(journey: Journey) -> Beliefs {
   Map.of(journey.asked, topic => (topic, navigator.tally(witnesses, topic).belief()))
 }
 
-// The rumored map, corrected wherever the wagon has been.
+// What the navigator steers by, corrected wherever the wagon has been.
 pub fn working(journey: Journey) -> Beliefs {
   claim every topic: Topic {
     result.get(topic)
@@ -30,7 +30,8 @@ pub fn working(journey: Journey) -> Beliefs {
       }
   }
 
-  var beliefs = rumored(journey)
+  witnesses = journey.witnesses()
+  var beliefs = Map.of(journey.asked, topic => (topic, navigator.tally(witnesses, topic).outlook()))
   spec told = beliefs
   seen = journey.log.flat_map(passage => passage.seen())
   prove every topic: Topic { seen.has(topic) == journey.has_seen(topic) }

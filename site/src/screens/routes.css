@@ -33,6 +33,7 @@ h3 { font-size: 1.1rem; line-height: 1.2 }
   color: var(--ink);
   font-size: 0.92rem;
   line-height: 1.25;
+  white-space: normal;
 }
 
 .question:hover:enabled { background: #2f3663 }

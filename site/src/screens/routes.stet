@@ -61,7 +61,7 @@ view Question(topic: Topic, is_shown: Bool, on.choose) {
   >
     <span class="subject"><Icon name={icon_for(subject)}/>{subject.name}</span>
     if was_asked {
-      <b class="standing {tally.belief().name}">{standing}</b>
+      <b class="standing {tally.outlook().name}">{standing}</b>
     } else {
       <span class="faint">"ask, {asking_minutes} min"</span>
     }

@@ -16,9 +16,12 @@
 .who { font-size: 0.92rem }
 .answer { color: var(--faint); font-size: 0.95rem; font-style: italic; animation: appear 0.5s }
 
-button { border: 1px solid #5b6396; background: none; color: var(--ink) }
+button { border: 1px solid #5b6396; background: none; color: var(--ink); font-size: 0.92rem }
 button:hover:enabled { background: #39417a }
-.doubt { align-self: center; width: 4.6rem; border-color: transparent; color: var(--faint); box-shadow: none }
+.judgment { display: flex; align-self: center; gap: 0.15rem }
+.believe, .doubt { width: 4.3rem; padding-inline: 0; border-color: transparent; color: var(--faint); box-shadow: none }
+.believe[aria-pressed="true"] { border-color: var(--ember); color: var(--ember) }
+.believed { box-shadow: 0 0 0 1px var(--ember) }
 .doubt[aria-pressed="true"] { border-color: var(--ink); color: var(--ink) }
 .doubted { border-color: var(--rule); background: #1f2446 }
 .doubted .quote { color: var(--faint); text-decoration: line-through }
@@ -42,15 +45,12 @@ button:hover:enabled { background: #39417a }
 
 @keyframes appear { from { opacity: 0 } }
 
-@container (width < 30rem) {
-  .witness { position: relative; display: block }
-  .voice { grid-template-columns: auto 1fr; align-items: start }
-  .trace { grid-column: 2; justify-self: start; margin-top: 0.2rem }
-  .doubt { position: absolute; right: 0.4rem; bottom: 0.4rem }
-  .findings { flex-basis: 100%; min-height: 2.4rem; align-content: center; padding-right: 4.6rem }
-}
-
-/* There's no room for both buttons beside the portrait. */
-@container (width < 19rem) {
-  .trace { grid-column: 1 / -1 }
+/* The last voice's "Says who?" shares a line with the other buttons, if there's room. */
+@container (width < 35rem) {
+  .witness, .voice { display: flex; flex-wrap: wrap; align-items: start; gap: 0.2rem 0.6rem }
+  .witness { padding-block: 0.4rem }
+  .voices, .voice:last-child { display: contents }
+  .voice, .source, .findings { flex-basis: 100%; min-width: 0 }
+  .said { flex: 1 0 calc(100% - 45px - 0.6rem) }
+  .judgment { margin-left: auto }
 }

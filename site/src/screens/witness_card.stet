@@ -15,18 +15,28 @@ import ./clicks { is_deliberate }
 pub view WitnessCard(witness: Witness) {
   source = game.current.world.rumors.reports[witness.source].teller
 
-  <li class="witness says-{witness.condition.name}" class.doubted={witness.is_doubted}>
+  <li class="witness says-{witness.condition.name}" class.doubted={witness.is_doubted} class.believed={witness.is_believed}>
     <div class="voices">
       for id in witness.voices { <Voice id={id}/> }
     </div>
-    <button
-      class="small doubt"
-      aria-label="Doubt {source.name.label}"
-      aria-pressed={witness.is_doubted}
-      on.click={game.play(:judge(witness.voices[0], not witness.is_doubted))}
-    >
-      if witness.is_doubted { "Doubted" } else { "Doubt" }
-    </button>
+    <div class="judgment">
+      <button
+        class="small believe"
+        aria-label="Believe {source.name.label}"
+        aria-pressed={witness.is_believed}
+        on.click={game.play(:believe(witness.voices[0], not witness.is_believed))}
+      >
+        if witness.is_believed { "Believed" } else { "Believe" }
+      </button>
+      <button
+        class="small doubt"
+        aria-label="Doubt {source.name.label}"
+        aria-pressed={witness.is_doubted}
+        on.click={game.play(:judge(witness.voices[0], not witness.is_doubted))}
+      >
+        if witness.is_doubted { "Doubted" } else { "Doubt" }
+      </button>
+    </div>
     if witness.voices.any(id => game.current.notebook.traced.has(id)) {
       <Source witness={witness}/>
     }

@@ -5,21 +5,27 @@ import ../rules/notebook { Witness }
 import ../rules/wagon { Wagon }
 import ./terms { belief_word, joined }
 
-pub const warning =
-  "If my count is right, that leg will be the end of us, but I know of none much safer."
+pub fn warning(leg: Leg, witnesses: [Witness]) -> Text {
+  is_on_trust = leg.topics().any(topic => navigator.tally(witnesses, topic).on_trust is not none)
+  premise = if is_on_trust { "you and I are" } else { "my count is" }
+  "If {premise} right, that leg will be the end of us, but I know of none much safer."
+}
 
 pub fn explain(leg: Leg, witnesses: [Witness], stores: Wagon) -> Text {
-  var settled = List<Text>(), open = List<Text>()
+  var trusted = List<Text>(), settled = List<Text>(), open = List<Text>()
   for topic in leg.topics() {
-    (subject, belief) = (topic.subject(), navigator.tally(witnesses, topic).belief())
-    match belief {
-      :good | :bad => settled.push("the {subject.name} is {belief_word(subject, belief)}")
+    (subject, tally) = (topic.subject(), navigator.tally(witnesses, topic))
+    finding = "the {subject.name} is {belief_word(subject, tally.outlook())}"
+    match tally.outlook() {
+      :good | :bad if tally.on_trust is not none => trusted.push(finding)
+      :good | :bad => settled.push(finding)
       :unknown | :disputed => open.push(subject.name)
     }
   }
 
   var words = "I’d make for {leg.to.label}"
   words.add(if is_toss_up(leg, witnesses, stores) { ", but it’s a toss-up." } else { "." })
+  if not trusted.is_empty() { words.add(" On your word {joined(trusted)}.") }
   if not settled.is_empty() { words.add(" By my count {joined(settled)}.") }
   if not open.is_empty() { words.add(" I can only guess at the {joined(open)}.") }
   if navigator.is_pressing(:crust, stores) { words.add(" Soft crust would wreck us now.") }

@@ -21,6 +21,8 @@ pub fn belief_word(subject: Subject, belief: Belief) -> Str {
 }
 
 pub fn standing(subject: Subject, tally: Tally) -> Text {
+  if tally.on_trust is some(condition) { return "{adjective(subject, condition)}, on trust" }
+
   word = belief_word(subject, tally.belief())
   if tally.belief() == :unknown { return word }
   "{word} {max(tally.good, tally.bad)}–{min(tally.good, tally.bad)}"
