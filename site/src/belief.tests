@@ -90,3 +90,42 @@ test "a belief is saved and shared between tabs" {
   second.reload()
   expect plans(first) == ["firm, on trust", "Tin Chapel"] and plans(second) == plans(first)
 }
+
+test "the journal keeps her count, and marks and scores what was believed when the wagon sailed" {
+  tab = set_out(number: 4)
+  for _ in 0..2 { tab.click(css(".witness:first-child .believe")) }
+  travel(tab, ["Tin Chapel"])
+  tab.click("Ask about the crust toward Glass Hollow")
+  tab.click("Believe Anselm")
+  tab.click("Believe Vikram")
+  tab.click("Review the crust toward Three Poles: soft 3–2")
+  tab.click("Believe Dunya")
+  travel(tab, ["Three Poles"])
+  expect tab.texts(css("h1")) == ["The salt kept the wagon"]
+  expect tab.texts(css(".rumored figcaption")) == [
+    "You heard talk of 3 things. Ilse’s count had 2 right, 1 wrong and 0 undecided. You took 2 things on trust, and were right about 1.",
+  ]
+
+  // These are two thirds of the way from Tin Chapel to Three Poles, and to Glass Hollow.
+  expect tab.count(css(".map .trust")) == 2 and tab.is_visible("taken on trust")
+  for place in ["216 187", "221 261"] {
+    expect tab.count(css(".rumored [transform=\"translate({place})\"] > .trust")) == 1
+  }
+
+  expect tab.count(css(".on-trust")) == 0
+  tab.click("Tin Chapel")
+  expect tab.texts(css(".on-trust")) == List.filled(2, "You took it on trust that it was soft.")
+
+  tab.click("Cross this salt again")
+  travel(tab, ["Tin Chapel", "Three Poles"])
+  expect not tab.screen().contains("trust")
+}
+
+test "a belief that was right doesn't mend the rumored map" {
+  tab = set_out()
+  (name, right) = each(("Caspar", 1), ("Mirren", 0))
+  tab.click("Believe {name}")
+  travel(tab, ["Widow’s Cairn", "Glass Hollow", "Halfway Bell"])
+  expect tab.texts(css(".rumored .well.good + text")) == ["Gull Stones"]
+  expect tab.has_text(css(".rumored"), "You took 1 thing on trust, and were right about {right}.")
+}

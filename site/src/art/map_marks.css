@@ -7,6 +7,7 @@ rect, circle { fill: var(--panel); stroke: currentColor; stroke-width: 1.3 }
 .crust.disputed { stroke-width: 2; stroke-dasharray: 7 5 }
 .track { stroke: #f5cd68; stroke-width: 13 }
 .error { fill: none; stroke: #8d2bb8; stroke-width: 2.5 }
+.trust { stroke: #2c2520 }
 
 .wind.bad rect { fill: currentColor }
 .wind.bad path { stroke: var(--panel); stroke-width: 2 }

@@ -3,7 +3,7 @@ import extra/zoomable { Zoomable }
 import ../rules/chart { Camp, Leg, Topic }
 import ../rules/maps { Beliefs }
 import ../words/terms
-import ./map_marks { CrustLine, ErrorMark, Track, WellMark, WindMark }
+import ./map_marks { CrustLine, ErrorMark, Track, TrustMark, WellMark, WindMark }
 
 data Point { x: Int, y: Int }
 
@@ -41,7 +41,14 @@ fn caption(beliefs: Beliefs, topic: Topic) -> Text {
 }
 
 // `reached` is the wagon's last camp, so a leg that leaves from there was never finished.
-pub view SaltMap(label: Str, beliefs: Beliefs, sailed: [Leg], reached: Camp, errors: [Topic] = []) {
+pub view SaltMap(
+  label: Str,
+  beliefs: Beliefs,
+  sailed: [Leg],
+  reached: Camp,
+  errors: [Topic] = [],
+  trusted: [Topic] = [],
+) {
   track = sailed.map(leg => line(leg, percent: if leg.from == reached { 60 } else { 100 })).join("")
 
   <Zoomable label={label} most={4.0} class="map light">
@@ -63,6 +70,12 @@ pub view SaltMap(label: Str, beliefs: Beliefs, sailed: [Leg], reached: Camp, err
       }
       for camp in Camp.all { <Place camp={camp} beliefs={beliefs}/> }
       for i, topic in errors key i { <g transform={anchor(topic)}><ErrorMark/></g> }
+      for i, topic in trusted key i {
+        <g transform={anchor(topic)}>
+          <title>"{terms.topic_name(topic)}: taken on trust"</title>
+          <TrustMark/>
+        </g>
+      }
     </svg>
   </Zoomable>
 }

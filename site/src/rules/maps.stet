@@ -72,3 +72,13 @@ pub fn errors(journey: Journey) -> List<Topic> {
     .filter((topic, belief) => belief == certain(journey.world.terrain.condition(topic).opposite()))
     .keys()
 }
+
+// The topics that were taken on trust, each with what the believed witness said.
+pub fn trusted(journey: Journey) -> Map<Topic, Condition> {
+  claim every topic: Topic {
+    result.get(topic) == journey.notebook.on_trust(journey.world.rumors, topic)
+  }
+
+  believed = journey.witnesses().filter(witness => witness.is_believed)
+  Map.of(believed, witness => (witness.topic, witness.condition))
+}

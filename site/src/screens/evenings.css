@@ -5,6 +5,7 @@ h2 { font-size: 1.4rem; font-style: italic; text-align: center }
 
 .matter { margin: 0; padding: 0.8rem 1rem 0.4rem; border: 1px solid var(--rule); border-radius: 12px; background: var(--panel) }
 h3 { padding-bottom: 0.5rem; font-size: 1.05rem }
+.on-trust { margin-top: -0.3rem; padding-bottom: 0.5rem; font-size: 0.98rem; font-style: italic }
 li { display: grid; gap: 0.35rem; margin: 0; padding: 0.5rem 0; border-top: 1px solid var(--rule); font-size: 0.98rem }
 
 .verdict {

@@ -4,12 +4,12 @@ import widgets/tabs
 import ../art/lineage { Lineage }
 import ../art/subject_icon { icon_for }
 import ../game
-import ../rules/chart { Camp, Topic }
+import ../rules/chart { Camp, Condition, Topic }
 import ../rules/hindsight { Story }
 import ../words/sources
 import ../words/terms { adjective }
 
-pub view Evenings(stories: [Story]) {
+pub view Evenings(stories: [Story], trusted: Map<Topic, Condition>) {
   var chosen = Camp.last_grass
 
   <section class="evenings">
@@ -26,13 +26,13 @@ pub view Evenings(stories: [Story]) {
     <tabs.Panel id="evenings" class="topics">
       for topic in @chosen.topics().filter(topic => game.current.asked.has(topic))
           key terms.topic_name(topic) {
-        <Matter topic={topic} stories={stories.filter(story => story.witness.topic == topic)}/>
+        <Matter topic={topic} stories={stories.filter(story => story.witness.topic == topic)} on_trust={trusted.get(topic)}/>
       }
     </tabs.Panel>
   </section>
 }
 
-view Matter(topic: Topic, stories: [Story]) {
+view Matter(topic: Topic, stories: [Story], on_trust: Condition?) {
   truth = game.current.world.terrain.condition(topic)
 
   <div class="matter">
@@ -41,6 +41,11 @@ view Matter(topic: Topic, stories: [Story]) {
       " The {terms.topic_name(topic)} was "
       <span class={truth.name}>{adjective(topic.subject(), truth)}</span>
     </h3>
+    if on_trust is some(said) {
+      <div class="on-trust">
+        <Icon name={icons.diamond}/>" You took it on trust that it was {adjective(topic.subject(), said)}."
+      </div>
+    }
     <ul>
       for story in stories key story.witness.source {
         <li>

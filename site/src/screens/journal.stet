@@ -3,6 +3,7 @@ import ../art/map_marks { MapKey }
 import ../art/salt_map { SaltMap }
 import ../game
 import ../rules/best_route
+import ../rules/chart { Condition, Topic }
 import ../rules/hindsight
 import ../rules/maps
 import ../words/endings
@@ -12,6 +13,7 @@ import ./ledger { Ledger }
 
 pub view Journal() {
   live stories = hindsight.stories(game.current)
+  live trusted = maps.trusted(game.current)
 
   stores = game.current.wagon
   ending = stores.ending else return
@@ -22,8 +24,8 @@ pub view Journal() {
       <h1 id="heading" tabindex="-1">{endings.title(ending, stores)}</h1>
       <p class="epilogue">{endings.epilogue(ending, stores)}</p>
     </div>
-    <Maps/>
-    <Evenings stories={@stories}/>
+    <Maps trusted={@trusted}/>
+    <Evenings stories={@stories} trusted={@trusted}/>
     <Ledger cast={game.current.world.cast} stories={@stories}/>
     <div class="again">
       <button class="primary" on.click={game.leave()}>"A new crossing"</button>
@@ -32,13 +34,14 @@ pub view Journal() {
   </main>
 }
 
-view Maps() {
+view Maps(trusted: Map<Topic, Condition>) {
   live rumored = maps.rumored(game.current)
   live errors = maps.errors(game.current)
   live best = best_route.find(game.current.world.terrain)
 
   reached = game.current.wagon.camp
   settled = @rumored.count((_, belief) => belief is :good | :bad)
+  borne_out = trusted.count((topic, said) => said == game.current.world.terrain.condition(topic))
 
   <div class="maps">
     <figure class="rumored">
@@ -49,10 +52,14 @@ view Maps() {
         sailed={game.sailed}
         reached={reached}
         errors={@errors}
+        trusted={trusted.keys()}
       />
       <figcaption>
         "You heard talk of {@rumored.size.with_noun("thing", "things")}. Ilse’s count had "
         "{settled - @errors.size} right, {@errors.size} wrong and {@rumored.size - settled} undecided."
+        if trusted.size > 0 {
+          " You took {trusted.size.with_noun("thing", "things")} on trust, and were right about {borne_out}."
+        }
       </figcaption>
     </figure>
     <figure class="actual">
@@ -74,6 +81,6 @@ view Maps() {
         </figcaption>
       }
     </figure>
-    <div class="both"><MapKey has_errors={true}/></div>
+    <div class="both"><MapKey has_errors={true} has_trust={trusted.size > 0}/></div>
   </div>
 }
