@@ -1,6 +1,7 @@
 // The page's state. Only a crossing's number and its moves are kept, and the rest is replayed.
 import json { Json }
 import storage
+import ./rules/book
 import ./rules/journey { Move, replay }
 import ./rules/world { Seed }
 
@@ -15,6 +16,7 @@ pub live has_begun = @saved.value.has_begun
 live salt = world.generate(@seed)
 pub live current = replay(@salt, @saved.value.moves)
 pub live witnesses = @current.witnesses()
+pub live entries = book.entries(@current)
 pub live sailed = @current.log.map(passage => passage.leg)
 
 pub fn begin(number: Seed) {

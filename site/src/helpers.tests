@@ -21,6 +21,23 @@ pub fn travel(tab: BrowserTab, places: [Text]) {
   }
 }
 
+// In no. 14, this leaves the crew just after the first leg, with Caspar caught lying.
+pub fn catch_caspar() -> BrowserTab {
+  tab = set_out(number: 14)
+  for name in ["Zeno", "Emeka", "Rosalba"] { tab.click("Says who, {name}?") }
+
+  tab.click("Sail for Tin Chapel")
+  tab
+}
+
+// Each traveler's name, and how often they were right, were honestly wrong and lied.
+pub fn read_book(tab: BrowserTab) -> List<Text> {
+  tab.click("Travelers")
+  (names, figures) = (tab.texts(css(".book .name")), tab.texts(css(".book .figure")))
+  tab.click("Close")
+  List.filled_by(names.size, i => "{names[i]} {figures[3 * i..3 * i + 3].join(" ")}")
+}
+
 // The days gone, the casks and the timbers.
 pub fn stores(tab: BrowserTab) -> List<Text> { tab.texts(css(".gauge dd:not(.pips)")) }
 

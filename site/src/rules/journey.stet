@@ -352,6 +352,27 @@ pub fn Journey.has_caught(self, traveler: Traveler) -> Bool {
   )
 }
 
+// After a leg, the crew doesn't join the next fire until they go on.
+pub spec fn Journey.has_sat_with(self, traveler: Traveler) -> Bool {
+  (@phase == :camp and @world.company(@wagon.camp).has(traveler))
+    or any passage in @log { @world.company(passage.leg.from).has(traveler) }
+}
+
+pub spec fn Journey.knows_of(self, traveler: Traveler) -> Bool {
+  @has_sat_with(traveler)
+    or any id in @notebook.heard { @notebook.names(@world.rumors, id, traveler) }
+}
+
+// Everyone who has sat at one of the crew's fires, or been named in an answer.
+pub fn Journey.acquaintances(self) -> Set<Traveler> {
+  claim every traveler: Traveler { result.has(traveler) == @knows_of(traveler) }
+
+  tonight: List<Traveler> = if @phase == :camp { @world.company(@wagon.camp) } else { [] }
+  earlier = @log.flat_map(passage => @world.company(passage.leg.from))
+  named = @notebook.heard.flat_map(id => @notebook.tellers(@world.rumors, id))
+  Set.of(tonight + earlier + named)
+}
+
 fn Journey.was_heard_tonight(self, id: ReportId) -> Bool {
   @notebook.heard.has(id) and @wagon.camp.topics().has(@world.rumors.reports[id].topic)
 }

@@ -1,6 +1,7 @@
 // What the player has heard and traced, and how that sorts voices into witnesses.
 import ./chart { Condition, Topic }
 import ./rumors { ReportId, Rumors, Sight }
+import ./travelers { Traveler }
 
 pub data Notebook {
   heard: List<ReportId> = [],
@@ -69,6 +70,20 @@ pub fn Notebook.source(self, rumors: Rumors, id: ReportId) -> ReportId {
     @source(rumors, from)
   } else {
     id
+  }
+}
+
+// This report's teller, and everyone whom it's known to have passed through.
+pub fn Notebook.tellers(self, rumors: Rumors, id: ReportId) -> List<Traveler> {
+  require id < rumors.reports.size
+  claim every traveler: Traveler { result.has(traveler) == @names(rumors, id, traveler) }
+  decreases id
+
+  report = rumors.reports[id]
+  if @traced.has(id) and report.basis is :heard(from, _) {
+    @tellers(rumors, from) + [report.teller]
+  } else {
+    [report.teller]
   }
 }
 
@@ -171,6 +186,17 @@ pub spec fn Notebook.knows_path(self, rumors: Rumors, id: ReportId, earlier: Rep
     or (@traced.has(id)
       and rumors.reports[id].basis is :heard(from, _)
       and @knows_path(rumors, from, earlier))
+}
+
+// Whether this traveler is on the part of a report's trail that's known.
+pub spec fn Notebook.names(self, rumors: Rumors, id: ReportId, traveler: Traveler) -> Bool {
+  require id < rumors.reports.size
+  decreases id
+
+  rumors.reports[id].teller == traveler
+    or (@traced.has(id)
+      and rumors.reports[id].basis is :heard(from, _)
+      and @names(rumors, from, traveler))
 }
 
 // Whether something that was heard is known to come from this report, and none of that is doubted.

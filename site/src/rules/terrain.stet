@@ -1,6 +1,6 @@
 // The salt as it really is. Nothing here changes a Terrain once it has been made.
 import random { Rng }
-import ./chart { Camp, Condition, Leg, Topic }
+import ./chart { Camp, Condition, Leg, Subject, Topic }
 import ./dice
 
 const bad_going_chance = 0.68
@@ -10,6 +10,14 @@ pub type Terrain { hazards: Set<Topic> }
 
 // What a wagon meets on one leg.
 pub data Going { crust: Condition, wind: Condition, well: Condition }
+
+pub fn Going.condition(self, subject: Subject) -> Condition {
+  match subject {
+    :crust => @crust
+    :wind => @wind
+    :well => @well
+  }
+}
 
 pub fn Terrain.new(hazards: [Topic]) -> Terrain { Terrain { hazards: Set.of(hazards) } }
 

@@ -4,10 +4,19 @@ import widgets/dialog
 import ../game
 import ../rules/wagon { full_hull, full_water, promised_days }
 import ./guide { Guide }
+import ./travelers_book { TravelersBook }
 
 pub view TopBar() {
   var is_guide_open = false
+  var is_book_open = false
   live stores = game.current.wagon
+
+  // Another tab may end the crossing while the book is open.
+  task close_book {
+    run while game.current.phase == :journal
+
+    @is_book_open = false
+  }
 
   <header>
     <p class="name">"Hearsay Across the Salt " <small class="faint">"no. {game.seed}"</small></p>
@@ -22,6 +31,9 @@ pub view TopBar() {
       />
     </dl>
     <div class="actions">
+      if game.current.phase != :journal {
+        <button class="ghost small" on.click={@is_book_open = true}>"Travelers"</button>
+      }
       <button class="ghost small" on.click={@is_guide_open = true}>"How to play"</button>
       if game.current.phase != :journal {
         <button class="ghost small" on.click={give_up()}>"Give up"</button>
@@ -29,6 +41,7 @@ pub view TopBar() {
     </div>
   </header>
   if @is_guide_open { <Guide on.close={@is_guide_open = false}/> }
+  if @is_book_open { <TravelersBook on.close={@is_book_open = false}/> }
 }
 
 action give_up() {

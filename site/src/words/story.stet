@@ -116,12 +116,7 @@ pub fn navigators_remark(passage: Passage, witnesses: [Witness]) -> Text {
 // Whether her count said the opposite of something that the leg showed.
 fn was_misled(passage: Passage, witnesses: [Witness]) -> Bool {
   passage.seen().any(topic => {
-    met = match topic.subject() {
-      :crust => passage.going.crust
-      :wind => passage.going.wind
-      :well => passage.going.well
-    }
-
+    met = passage.going.condition(topic.subject())
     (navigator.tally(witnesses, topic).belief(), met) is (:good, :bad) | (:bad, :good)
   })
 }

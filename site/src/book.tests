@@ -1,0 +1,58 @@
+// Who is in the book of travelers, and what it says of them.
+import test_tabs { css, open_tab }
+import ./helpers { catch_caspar, read_book, set_out, travel }
+
+with test_tabs
+
+fn blank(names: [Text]) -> List<Text> { names.map(name => "{name} 0 0 0") }
+
+test "the book is free, and has everyone at the fire, even one who hasn't spoken" {
+  tab = set_out(number: 93)
+  expect read_book(tab) == blank(["Emeka", "Kesi", "Lazlo", "Quill", "Wren"])
+  expect tab.is_visible("4 h till midnight")
+  tab.click("Travelers")
+  expect tab.texts(css(".profile p"))[2..5]
+    == ["Lazlo the beekeeper", "Quill the plank seller", "Talk of soft crust sells planks."]
+}
+
+test "someone who has only been named is in the book, and no story counts till its place is seen" {
+  tab = set_out(number: 14)
+  expect not read_book(tab).has("Caspar 0 0 0")
+  for name in ["Zeno", "Emeka", "Rosalba"] { tab.click("Says who, {name}?") }
+  expect read_book(tab) == blank(["Caspar", "Dunya", "Emeka", "Rosalba", "Yusra", "Zeno"])
+}
+
+test "a story counts for whoever began it, and the next fire's company waits till camp is made" {
+  tab = catch_caspar()
+  var records: List<Text> = [
+    "Caspar 0 0 1", "Dunya 0 0 0", "Emeka 0 0 0", "Rosalba 0 1 0", "Yusra 0 0 0", "Zeno 1 0 0",
+  ]
+  expect read_book(tab) == records
+  tab.click("Make camp")
+  records.insert(3, "Quill 0 0 0")
+  expect read_book(tab) == records
+}
+
+test "a story counts once, however many repeat it" {
+  tab = set_out()
+  tab.click("Says who, Brida?")
+  tab.click("Sail for Gull Stones")
+  expect read_book(tab).filter(line => not line.ends_with("0 0 0")) == ["Sefu 0 0 1"]
+}
+
+test "with no tracing, every record is empty" {
+  tab = set_out(number: 14)
+  travel(tab, ["Tin Chapel"])
+  expect read_book(tab) == blank(["Caspar", "Dunya", "Emeka", "Quill", "Rosalba", "Yusra", "Zeno"])
+}
+
+test "the book closes when another tab reaches the journal" {
+  first = set_out()
+  second = open_tab("/")
+  first.click("Travelers")
+  expect first.count(css(".book")) == 1
+  travel(second, ["Widow’s Cairn", "Glass Hollow", "Halfway Bell"])
+  expect first.count(css(".book")) == 0
+  second.click("Cross this salt again")
+  expect first.count(css(".book")) == 0
+}

@@ -1,0 +1,9 @@
+.book { width: min(46rem, 100vw - 1.5rem); max-width: none; background: var(--panel); color: var(--ink); --border: var(--rule) }
+.book :global(:is(div, table, thead, tr, th, td)) { background: none }
+.book h2 { font-size: clamp(1.1rem, 5vw, 1.45rem) }
+.title { display: flex; align-items: center; justify-content: space-between; gap: 0.5rem; margin-bottom: 0.3rem }
+
+.profile { display: grid; grid-template-columns: auto minmax(0, 1fr); align-items: center; gap: 0.65rem; padding-block: 0.25rem; font-size: 1rem; font-weight: 400; line-height: 1.3; white-space: normal }
+.motive { font-size: 0.92rem; font-style: italic }
+.figure { color: var(--ink); font-size: 1rem; font-weight: 600 }
+.nought { color: var(--faint); font-weight: 400 }

@@ -1,0 +1,64 @@
+// The book of travelers, and the button that opens it.
+import fields
+import extra/data_table
+import widgets/dialog
+import ../art/portrait { Portrait }
+import ../game
+import ../rules/book { Entry }
+import ../words/sources
+
+data Row { name: Text, right: Int, honestly_wrong: Int, lies: Int }
+Row is fields.Fields
+
+pub view TravelersBook(on.close) {
+  live rows = game.entries.map(entry => Row {
+    name: entry.traveler.name.label,
+    right: entry.right,
+    honestly_wrong: entry.honestly_wrong,
+    lies: entry.lies,
+  })
+  live columns = [
+    data_table.column("name", "Traveler", sortable: false, cell_class: "wrap"),
+    data_table.column("right", "Right", sortable: false),
+    data_table.column("honestly_wrong", "Honestly wrong", sortable: false),
+    data_table.column("lies", "Lies", sortable: false),
+  ]
+  live table = data_table.table(@rows, row => row.name, @columns)
+
+  <dialog.Dialog class="book" aria-label="The book of travelers" on.close={on.close()}>
+    <div class="title">
+      <h2 tabindex="-1" autofocus>"The book of travelers"</h2>
+      <button class="primary small" on.click={on.close()}>"Close"</button>
+    </div>
+    <p class="faint">
+      "A story counts for whoever began it, once you’ve traced it to them and seen the place."
+    </p>
+    <data_table.Table table={@table} label="Records">
+      view cell(row, field) {
+        if field == "name"
+            and game.entries.first_where(other => other.traveler.name.label == row.name) is some(entry) {
+          <Profile entry={entry}/>
+        } else {
+          figure = @table.cell_text(row, field)
+          <span class="figure" class.nought={figure == "0"}>{figure}</span>
+        }
+      }
+    </data_table.Table>
+  </dialog.Dialog>
+}
+
+view Profile(entry: Entry) {
+  traveler = entry.traveler
+
+  <div class="profile">
+    <Portrait traveler={traveler}/>
+    <div>
+      <p>
+        <b class="name">{traveler.name.label}</b>" the {traveler.trade.label}"
+      </p>
+      if sources.motive(traveler.trade) is some(motive) {
+        <p class="faint motive">{motive}</p>
+      }
+    </div>
+  </div>
+}
