@@ -21,12 +21,13 @@ dd { font-weight: 600; white-space: nowrap }
 .pips .lit { color: var(--pip) }
 .lit :global(svg) { fill: currentColor }
 
-@media (width < 75rem) { .pips { display: none } }
+@media (width < 78rem) { .pips { display: none } }
 
-@media (width < 56rem) {
+@media (width < 64rem) {
   header { padding-inline: 0.75rem; column-gap: 0 }
   .name { font-size: 0.82rem }
   .name small { font-size: inherit }
+  .actions { margin-inline: -0.3rem }
   .actions button { padding-inline: 0.3rem; font-size: 0.82rem }
   dl { order: 1; width: 100%; justify-content: space-between; gap: 0.5rem; font-size: 0.88rem }
 }
