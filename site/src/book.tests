@@ -40,10 +40,33 @@ test "a story counts once, however many repeat it" {
   expect read_book(tab).filter(line => not line.ends_with("0 0 0")) == ["Sefu 0 0 1"]
 }
 
-test "with no tracing, every record is empty" {
+test "with no tracing, every record is empty and nobody is marked" {
   tab = set_out(number: 14)
   travel(tab, ["Tin Chapel"])
   expect read_book(tab) == blank(["Caspar", "Dunya", "Emeka", "Quill", "Rosalba", "Yusra", "Zeno"])
+  expect tab.count(css(".liar-mark, .liar-seal")) == 0
+  tab.click("Travelers")
+  expect tab.count(css(".liar-mark")) == 0
+}
+
+test "a caught liar is marked in the book and beside an untraced answer, which still counts" {
+  tab = catch_caspar()
+  expect tab.texts(css(".finding li", showing: "caught lying"))
+    == ["Wrong: Caspar caught lying, repeated by Emeka. That was a lie."]
+  tab.click("Travelers")
+  expect tab.texts(css(".profile p", showing: "caught lying"))
+    == ["Caspar the plank seller caught lying"]
+
+  tab.click("Close")
+  tab.click("Make camp")
+  expect tab.texts(css(".who", showing: "caught lying"))
+    == ["Caspar, plank seller, says soft caught lying"]
+  expect tab.count(css(".bubble .liar-seal")) == 1 and tab.is_visible("Says who, Caspar?")
+  expect tab.is_visible("Review the crust toward Glass Hollow: firm 3–2")
+
+  // He only repeated this story, and is marked all the same.
+  tab.click("Says who, Caspar?")
+  expect tab.count(css(".who .liar-mark")) == 1 and tab.count(css(".lineage .liar-seal")) == 1
 }
 
 test "the book closes when another tab reaches the journal" {

@@ -9,7 +9,7 @@ import ./rules/hindsight
 import ./rules/journey { Journey, Move }
 import ./rules/maps { Beliefs }
 import ./rules/navigator { Belief }
-import ./rules/rumors { Report }
+import ./rules/rumors { Report, ReportId }
 import ./rules/travelers { Name }
 import ./rules/wanderer { Luck, wander }
 import ./rules/world { Seed, Verdict }
@@ -81,11 +81,29 @@ fn expect_evening(tab: BrowserTab, journey: Journey) {
   expect tab.texts(css(".findings p", showing: "It began with")) == beginnings.map(
     first => "It began with {first.teller.name.label} the {first.teller.trade.label}."
   )
-  expect tab.texts(css(".caution")) == beginnings.flat_map(first => cautions(journey, first))
+  trails = cards.filter(card => card.voices.any(id => journey.notebook.traced.has(id)))
+  expect tab.texts(css(".caution")) == trails.flat_map(card => cautions(journey, card.source))
+
+  liars = cards
+    .flat_map(card => card.voices.map(id => talk.reports[id].teller))
+    .filter(teller => journey.has_caught(teller))
+  expect tab.texts(css(".who", showing: "caught lying")).map(line => Text(line.cut(',').0))
+    == liars.map(liar => Text(liar.name.label))
+  expect tab.count(css(".bubble .liar-seal")) == liars.size
+}
+
+fn cautions(journey: Journey, source: ReportId) -> List<Text> {
+  first = journey.world.rumors.reports[source]
+  var lines = if journey.notebook.traced.has(source) { weaknesses(first) } else { List<Text>() }
+  if journey.has_caught(first.teller) {
+    lines.push("You’ve caught {first.teller.name.label} lying before.")
+  }
+
+  lines
 }
 
 // A lie gets just the caution that an honest close look would.
-fn cautions(journey: Journey, first: Report) -> List<Text> {
+fn weaknesses(first: Report) -> List<Text> {
   var lines = List<Text>()
   if first.basis == :own(:sighting(:from_afar)) {
     lines.push("At that distance, it could be a mirage.")
@@ -93,10 +111,6 @@ fn cautions(journey: Journey, first: Report) -> List<Text> {
     lines.push("The storm may have changed it.")
   } else if travelers.profits(first.teller.trade, first.topic.subject(), first.condition) {
     lines.push(sources.motive(first.teller.trade) else panic("whoever profits has a motive"))
-  }
-
-  if journey.has_caught(first.teller) {
-    lines.push("You’ve caught {first.teller.name.label} lying before.")
   }
 
   lines
@@ -114,6 +128,9 @@ fn expect_passage(tab: BrowserTab, journey: Journey) {
   judged = journey.witnesses().filter(witness => seen.has(witness.topic))
   named = judged.flat_map(witness => witness.voices + [witness.source])
   expect names_shown(tab) == Set.of(named.map(id => journey.world.rumors.reports[id].teller.name))
+
+  credited = Set.of(named).into_list().map(id => journey.world.rumors.reports[id].teller)
+  expect tab.count(css(".liar-mark")) == credited.count(teller => journey.has_caught(teller))
 
   wrong = judged.count(witness => witness.condition != ground.condition(witness.topic))
   expect tab.count(css(".finding li .bad")) == wrong
@@ -143,6 +160,7 @@ fn expect_journal(tab: BrowserTab, journey: Journey) {
       expect lines[i].starts_with(
         "{story.verdict.name} {story.author.name.label} the {story.author.trade.label} {deed}"
       )
+      expect lines[i].contains("caught lying") == journey.has_caught(story.author)
     }
   }
 

@@ -1,6 +1,8 @@
 // A story's family tree: who told whom, from its source on the left to the people you heard it
 // from.
 import ../rules/rumors { ReportId, Rumors }
+import ../rules/travelers { Traveler }
+import ./liar_mark { LiarSeal }
 import ./portrait { Cameo }
 
 const column_width = 72
@@ -44,7 +46,7 @@ fn describe(talk: Rumors, nodes: [Node]) -> Text {
   }
 }
 
-pub view Lineage(talk: Rumors, source: ReportId, voices: [ReportId]) {
+pub view Lineage(talk: Rumors, source: ReportId, voices: [ReportId], liars: [Traveler]) {
   nodes = lay_out(talk, source, voices)
   width = (nodes.map(node => node.column).max() else 0) * column_width + 48
   height = (nodes[nodes.size - 1].row + 1) * row_height
@@ -70,6 +72,7 @@ pub view Lineage(talk: Rumors, source: ReportId, voices: [ReportId]) {
           />
         }
         <g transform="scale(0.58)"><Cameo traveler={teller}/></g>
+        if liars.has(teller) { <g transform="translate(13 -8) scale(0.62)"><LiarSeal/></g> }
         <text y="26">{teller.name.label}</text>
       </g>
     }

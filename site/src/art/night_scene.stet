@@ -5,6 +5,7 @@ import ../rules/journey { Minutes, evening_minutes }
 import ../rules/rumors { Report }
 import ../rules/travelers { Traveler }
 import ../words/terms { adjective }
+import ./liar_mark { LiarSeal }
 import ./portrait { Head, coat_hue }
 import ./sail_wagon { SailWagon }
 
@@ -17,7 +18,7 @@ fn star_path() -> Text {
 }
 
 // `said` has the answers to the question that's being shown.
-pub view NightScene(company: [Traveler], said: [Report], minutes_left: Minutes) {
+pub view NightScene(company: [Traveler], said: [Report], liars: [Traveler], minutes_left: Minutes) {
   early = F64(minutes_left) / F64(evening_minutes)
   names = terms.joined(company.map(traveler => Text(traveler.name.label)))
 
@@ -36,7 +37,7 @@ pub view NightScene(company: [Traveler], said: [Report], minutes_left: Minutes) 
     />
     for seat, traveler in company {
       <g transform="translate({seats[seat].0} {seats[seat].1})">
-        <Sitter traveler={traveler} said={said.first_where(report => report.teller == traveler)}/>
+        <Sitter traveler={traveler} said={said.first_where(report => report.teller == traveler)} is_liar={liars.has(traveler)}/>
       </g>
     }
     <g transform="translate(342 164)">
@@ -79,7 +80,7 @@ view Sky(early: F64) {
   <rect y="108" width="640" height="88" fill="#33365f"/>
 }
 
-view Sitter(traveler: Traveler, said: Report?) {
+view Sitter(traveler: Traveler, said: Report?, is_liar: Bool) {
   hue = coat_hue(traveler)
 
   <ellipse cy="42" rx="29" ry="5" fill="#14162c" opacity="0.5"/>
@@ -100,6 +101,7 @@ view Sitter(traveler: Traveler, said: Report?) {
         fill="currentColor"
       />
       <text y="-34.5">{word}</text>
+      if is_liar { <g transform="translate(33 -46)"><LiarSeal/></g> }
     </g>
   }
 }

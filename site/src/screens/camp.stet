@@ -45,6 +45,7 @@ pub view Evening() {
       <NightScene
         company={salt.company(@here)}
         said={said}
+        liars={game.liars}
         minutes_left={game.current.minutes_left}
       />
       <Hours/>

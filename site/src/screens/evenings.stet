@@ -1,6 +1,7 @@
 // The journal's pages for each evening, where every report is followed back to its beginning.
 import icons { Icon }
 import widgets/tabs
+import ../art/liar_mark { LiarMark }
 import ../art/lineage { Lineage }
 import ../art/subject_icon { icon_for }
 import ../game
@@ -52,6 +53,7 @@ view Matter(topic: Topic, stories: [Story], on_trust: Condition?) {
           <p>
             <span class="verdict {story.verdict.name}">{story.verdict.name}</span>
             " {beginning(story)}"
+            if game.liars.has(story.author) { <LiarMark/> }
             if story.was_traced { <span class="faint">" You traced this one."</span> }
           </p>
           if story.witness.voices != [story.witness.source] {
@@ -59,6 +61,7 @@ view Matter(topic: Topic, stories: [Story], on_trust: Condition?) {
               talk={game.current.world.rumors}
               source={story.witness.source}
               voices={story.witness.voices}
+              liars={game.liars}
             />
           }
         </li>

@@ -1,9 +1,11 @@
 // Last night's talk, held up against what the crew has now seen.
 import icons { Icon }
+import ../art/liar_mark { LiarMark }
 import ../art/subject_icon { icon_for }
 import ../game
 import ../rules/chart { Topic }
 import ../rules/notebook { Witness }
+import ../rules/rumors { ReportId }
 import ../words/terms { adjective }
 
 pub view Reckoning(seen: [Topic]) {
@@ -30,7 +32,7 @@ view Finding(topic: Topic) {
           } else {
             <b class="bad">"Wrong: "</b>
           }
-          {credit(witness)}
+          <Credit witness={witness}/>
           if game.current.is_exposed(witness) { <b>" That was a lie."</b> }
         </li>
       }
@@ -38,10 +40,20 @@ view Finding(topic: Topic) {
   </div>
 }
 
-fn credit(witness: Witness) -> Text {
-  reports = game.current.world.rumors.reports
-  source = reports[witness.source].teller.name.label
-  echoes =
-    witness.voices.filter(id => id != witness.source).map(id => Text(reports[id].teller.name.label))
-  if echoes.is_empty() { "{source}." } else { "{source}, repeated by {terms.joined(echoes)}." }
+view Credit(witness: Witness) {
+  echoes = witness.voices.filter(id => id != witness.source)
+
+  <Teller id={witness.source}/>
+  for at, id in echoes key id {
+    if at == 0 { ", repeated by " } else if at == echoes.size - 1 { " and " } else { ", " }
+    <Teller id={id}/>
+  }
+  "."
+}
+
+view Teller(id: ReportId) {
+  teller = game.current.world.rumors.reports[id].teller
+
+  {teller.name.label}
+  if game.liars.has(teller) { <LiarMark/> }
 }

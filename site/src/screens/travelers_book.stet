@@ -2,9 +2,10 @@
 import fields
 import extra/data_table
 import widgets/dialog
+import ../art/liar_mark { LiarMark }
 import ../art/portrait { Portrait }
 import ../game
-import ../rules/book { Entry }
+import ../rules/travelers { Traveler }
 import ../words/sources
 
 data Row { name: Text, right: Int, honestly_wrong: Int, lies: Int }
@@ -37,7 +38,7 @@ pub view TravelersBook(on.close) {
       view cell(row, field) {
         if field == "name"
             and game.entries.first_where(other => other.traveler.name.label == row.name) is some(entry) {
-          <Profile entry={entry}/>
+          <Profile traveler={entry.traveler}/>
         } else {
           figure = @table.cell_text(row, field)
           <span class="figure" class.nought={figure == "0"}>{figure}</span>
@@ -47,14 +48,13 @@ pub view TravelersBook(on.close) {
   </dialog.Dialog>
 }
 
-view Profile(entry: Entry) {
-  traveler = entry.traveler
-
+view Profile(traveler: Traveler) {
   <div class="profile">
     <Portrait traveler={traveler}/>
     <div>
       <p>
         <b class="name">{traveler.name.label}</b>" the {traveler.trade.label}"
+        if game.liars.has(traveler) { <LiarMark/> }
       </p>
       if sources.motive(traveler.trade) is some(motive) {
         <p class="faint motive">{motive}</p>

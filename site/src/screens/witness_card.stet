@@ -1,5 +1,6 @@
 // One witness: the voices that repeat it, and what's known of where it began.
 import icons { Icon }
+import ../art/liar_mark { LiarMark }
 import ../art/lineage { Lineage }
 import ../art/portrait { Portrait }
 import ../game
@@ -55,6 +56,7 @@ view Voice(id: ReportId) {
         <b>{teller.name.label}</b>
         <span class="faint">", {teller.trade.label}, says "</span>
         <b class={report.condition.name}>{adjective(subject, report.condition)}</b>
+        if game.liars.has(teller) { <LiarMark/> }
       </p>
       <p class="quote">"“{speech.statement(subject, report.condition, turn)}”"</p>
       if game.current.notebook.traced.has(id) {
@@ -80,7 +82,7 @@ view Source(witness: Witness) {
 
   <div class="source">
     if witness.voices != [witness.source] {
-      <Lineage talk={game.current.world.rumors} source={witness.source} voices={witness.voices}/>
+      <Lineage talk={game.current.world.rumors} source={witness.source} voices={witness.voices} liars={game.liars}/>
     }
     <div class="findings">
       if witness.voices.size > 1 {
@@ -96,11 +98,11 @@ view Source(witness: Witness) {
             <Caution text={motive}/>
           }
         }
-        if game.current.has_caught(report.teller) {
-          <Caution text="You’ve caught {name} lying before."/>
-        }
       } else {
         <p>"The trail goes back as far as {name}."</p>
+      }
+      if game.current.has_caught(report.teller) {
+        <Caution text="You’ve caught {name} lying before."/>
       }
     </div>
   </div>
