@@ -87,6 +87,9 @@ pub fn Topic.destination(self) -> Camp {
   }
 }
 
+// The stage of the camps at which this can be asked.
+pub fn Topic.evening(self) -> Int { @destination().stage - 1 }
+
 pub fn all_legs() -> List<Leg> { Camp.all.flat_map(camp => camp.legs()) }
 
 // Several legs lead to the same well, which is listed once.

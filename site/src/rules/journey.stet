@@ -5,7 +5,7 @@ import ./navigator
 import ./notebook { Notebook, Witness }
 import ./rumors { ReportId }
 import ./terrain { Going }
-import ./travelers { Traveler }
+import ./travelers { Name, Traveler }
 import ./wagon { Wagon, full_hull }
 import ./world { World }
 
@@ -24,6 +24,7 @@ pub type Move =
   | sail(Camp)
   | go_on
   | believe(voice: ReportId, is_believed: Bool)
+  | be_wary(name: Name, is_wary: Bool)
 
 // After each leg, the story of its passage is told before the next camp or the journal.
 pub type Phase = camp | passage | journal
@@ -141,6 +142,8 @@ pub fn Journey.allows(self, move: Move) -> Bool {
     :ask(topic) => @wagon.camp.topics().has(topic) and not @asked.has(topic)
     :trace(id) => @was_heard_tonight(id) and not @notebook.traced.has(id)
     :judge(voice, _) | :believe(voice, _) => @was_heard_tonight(voice)
+    :be_wary(name, _) =>
+      @acquaintances().any(other => other.name == name and other.trade.has_motive())
     :mend => @wagon.hull < full_hull
     :sail(to) => @wagon.camp.leads_to(to)
     :go_on => false
@@ -242,6 +245,7 @@ pub fn Journey.play(edit self, move: Move) -> Bool {
     :trace(id) => @trace(id)
     :judge(voice, is_doubted) => @judge(voice, is_doubted)
     :believe(voice, is_believed) => @believe(voice, is_believed)
+    :be_wary(name, is_wary) => @notebook.set_wariness(name, @wagon.camp.stage, is_wary)
     :mend => @wagon.hull += 1
     :sail(to) => @sail(to)
     :go_on => @go_on()
@@ -371,6 +375,10 @@ pub fn Journey.acquaintances(self) -> Set<Traveler> {
   earlier = @log.flat_map(passage => @world.company(passage.leg.from))
   named = @notebook.heard.flat_map(id => @notebook.tellers(@world.rumors, id))
   Set.of(tonight + earlier + named)
+}
+
+pub fn Journey.is_wary_of(self, name: Name) -> Bool {
+  @notebook.wary.has((name, @wagon.camp.stage))
 }
 
 fn Journey.was_heard_tonight(self, id: ReportId) -> Bool {

@@ -36,6 +36,14 @@ test "only tonight's company can be questioned, and only about the legs ahead" {
   expect not journey.play(:believe(voice, true))
 }
 
+test "the crew can be wary only in camp, of someone they know of who has a motive" {
+  var journey = Journey(world.generate(14))
+  expect not journey.play(:be_wary(:zeno, true)) and not journey.play(:be_wary(:caspar, true))
+  for voice in copy journey.notebook.heard { _ = journey.play(:trace(voice)) }
+  expect journey.play(:be_wary(:caspar, true))
+  expect journey.play(:sail(:tin_chapel)) and not journey.play(:be_wary(:caspar, false))
+}
+
 test "a leg goes the same way whatever was asked, traced or doubted" (picks: [u8]) {
   to = each(Camp.gull_stones, Camp.widows_cairn, Camp.tin_chapel)
   var journey = Journey(salt)

@@ -27,7 +27,7 @@ pub fn tally(witnesses: [Witness], topic: Topic) -> Tally {
 }
 
 fn counts(witness: Witness, topic: Topic) -> Bool {
-  witness.topic == topic and not witness.is_doubted
+  witness.topic == topic and not witness.is_doubted and not witness.is_suspect
 }
 
 pub fn certain(condition: Condition) -> Belief {

@@ -1,7 +1,7 @@
 // What the player has heard and traced, and how that sorts voices into witnesses.
-import ./chart { Condition, Topic }
-import ./rumors { ReportId, Rumors, Sight }
-import ./travelers { Traveler }
+import ./chart { Condition, Topic, last_stage }
+import ./rumors { Report, ReportId, Rumors, Sight }
+import ./travelers { Name, Traveler }
 
 pub data Notebook {
   heard: List<ReportId> = [],
@@ -12,6 +12,9 @@ pub data Notebook {
 
   // For each topic that's taken on trust, one voice of the witness that's believed.
   believed: Map<Topic, ReportId> = Map(),
+
+  // Whom the player is wary of, and on which evening.
+  wary: Set<(Name, Int)> = Set(),
 }
 
 // All the reports that were heard and are known to share a source. One that hasn't been traced is
@@ -23,6 +26,9 @@ pub data Witness {
   voices: List<ReportId>,
   is_doubted: Bool,
   is_believed: Bool = false,
+
+  // Whether wariness of its source leaves it out of the count.
+  is_suspect: Bool = false,
 }
 
 pub spec fn Witness.repeats_source(self, rumors: Rumors) -> Bool {
@@ -127,6 +133,10 @@ pub fn Notebook.witnesses(self, rumors: Rumors) -> List<Witness> {
     witness.is_believed == (@believed.get(witness.topic) is some(id) and witness.voices.has(id))
   }
 
+  claim every witness in result {
+    witness.is_suspect == (@suspects(rumors.reports[witness.source]) and not witness.is_believed)
+  }
+
   var found = List<Witness>()
   for at, id in @heard {
     invariant every witness in found { witness.repeats_source(rumors) }
@@ -155,12 +165,14 @@ pub fn Notebook.witness_of(self, rumors: Rumors, voice: ReportId) -> Witness {
 fn Notebook.witness(self, rumors: Rumors, source: ReportId) -> Witness {
   report = rumors.reports[source]
   voices = @heard.filter(id => @source(rumors, id) == source)
+  is_believed = @believed.get(report.topic) is some(voice) and voices.has(voice)
   Witness {
     source,
     topic: report.topic,
     condition: report.condition,
     is_doubted: voices.any(id => @doubted.has(id)),
-    is_believed: @believed.get(report.topic) is some(voice) and voices.has(voice),
+    is_believed,
+    is_suspect: @suspects(report) and not is_believed,
     voices,
   }
 }
@@ -175,6 +187,25 @@ pub fn Notebook.set_doubt(edit self, witness: Witness, is_doubted: Bool) {
   for id in witness.voices {
     if is_doubted { @doubted.add(id) } else { @doubted.swap_remove(id) }
   }
+}
+
+// Wariness holds from this evening to the last, so earlier ones keep what they had.
+pub fn Notebook.set_wariness(edit self, name: Name, tonight: Int, is_wary: Bool) {
+  claim identical(self, Notebook { ..old self, wary: @wary })
+  claim every entry: (Name, Int) {
+    @wary.has(entry)
+      == if entry.0 == name and tonight <= entry.1 < last_stage { is_wary } else { (old @wary).has(entry) }
+  }
+
+  for evening in tonight..last_stage {
+    if is_wary { @wary.add((name, evening)) } else { @wary.swap_remove((name, evening)) }
+  }
+}
+
+// Whether this report profits a teller of whom the player was wary on its evening.
+pub fn Notebook.suspects(self, report: Report) -> Bool {
+  travelers.profits(report.teller.trade, report.topic.subject(), report.condition)
+    and @wary.has((report.teller.name, report.topic.evening()))
 }
 
 // Whether every step from the report `earlier` down to the report `id` has been traced.

@@ -56,6 +56,10 @@ pub table profits(trade: Trade, subject: Subject, condition: Condition) -> Bool 
   _             | _      | _     => false
 }
 
+pub fn Trade.has_motive(self) -> Bool {
+  Subject.all.any(subject => profits(self, subject, :good) or profits(self, subject, :bad))
+}
+
 // One traveler of each trade, and no two with the same name.
 pub fn generate(edit rng: Rng) -> List<Traveler> {
   names = rng.sample(Name.all, Trade.all.size)

@@ -11,6 +11,7 @@ pub view Talk(topic: Topic) {
 
   tally = navigator.tally(@witnesses, topic)
   doubted = @witnesses.count(witness => witness.is_doubted)
+  suspect = @witnesses.count(witness => witness.is_suspect and not witness.is_doubted)
   voices = @witnesses.sum(witness => Int(witness.voices.size))
 
   <section class="talk" tabindex="-1" aria-label="Answers">
@@ -22,10 +23,17 @@ pub view Talk(topic: Topic) {
       ", "
       <b class="bad">"{tally.bad} for {adjective(topic.subject(), :bad)}"</b>
       "."
-      if doubted > 0 { " She leaves out the {doubted} that you doubt." }
+      if doubted + suspect > 0 { " She leaves out {left_out(doubted, suspect)}." }
     </p>
     <ul>
       for witness in @witnesses { <WitnessCard witness={witness}/> }
     </ul>
   </section>
+}
+
+fn left_out(doubted: Int, suspect: Int) -> Text {
+  var groups = List<Text>()
+  if doubted > 0 { groups.push("the {doubted} that you doubt") }
+  if suspect > 0 { groups.push("the {suspect} that you’re wary of") }
+  terms.joined(groups)
 }

@@ -5,5 +5,6 @@
 
 .profile { display: grid; grid-template-columns: auto minmax(0, 1fr); align-items: center; gap: 0.65rem; padding-block: 0.25rem; font-size: 1rem; font-weight: 400; line-height: 1.3; white-space: normal }
 .motive { font-size: 0.92rem; font-style: italic }
+.wary { width: fit-content; padding-block: 0.3rem; color: var(--ember); font-size: 0.95rem }
 .figure { color: var(--ink); font-size: 1rem; font-weight: 600 }
 .nought { color: var(--faint); font-weight: 400 }

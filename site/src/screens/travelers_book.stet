@@ -33,6 +33,9 @@ pub view TravelersBook(on.close) {
     </div>
     <p class="faint">
       "A story counts for whoever began it, once you’ve traced it to them and seen the place."
+      if game.current.phase == :camp {
+        " If you’re wary of someone, Ilse leaves out whatever comes from them and profits their trade."
+      }
     </p>
     <data_table.Table table={@table} label="Records">
       view cell(row, field) {
@@ -58,6 +61,17 @@ view Profile(traveler: Traveler) {
       </p>
       if sources.motive(traveler.trade) is some(motive) {
         <p class="faint motive">{motive}</p>
+      }
+      if game.current.allows(:be_wary(traveler.name, true)) {
+        <label class="wary">
+          <input
+            type="checkbox"
+            role="switch"
+            checked={game.current.is_wary_of(traveler.name)}
+            on.change={game.play(:be_wary(traveler.name, checked))}
+          />
+          "Be wary of {traveler.name.label}"
+        </label>
       }
     </div>
   </div>

@@ -23,8 +23,8 @@ button:hover:enabled { background: #39417a }
 .believe[aria-pressed="true"] { border-color: var(--ember); color: var(--ember) }
 .believed { box-shadow: 0 0 0 1px var(--ember) }
 .doubt[aria-pressed="true"] { border-color: var(--ink); color: var(--ink) }
-.doubted { border-color: var(--rule); background: #1f2446 }
-.doubted .quote { color: var(--faint); text-decoration: line-through }
+.doubted, .suspect { border-color: var(--rule); background: #1f2446 }
+:is(.doubted, .suspect) .quote { color: var(--faint); text-decoration: line-through }
 
 .source {
   grid-column: 1 / -1;
@@ -42,6 +42,7 @@ button:hover:enabled { background: #39417a }
 .findings { flex: 1 1 12rem; display: flex; flex-wrap: wrap; gap: 0 0.4rem }
 .echo { width: 100%; font-size: 1.05rem; font-weight: 600 }
 .caution { color: var(--ember) }
+.left-out { grid-column: 1 / -1; width: 100%; padding-bottom: 0.25rem; font-size: 0.92rem; line-height: 1.3 }
 
 @keyframes appear { from { opacity: 0 } }
 

@@ -16,7 +16,7 @@ import ./clicks { is_deliberate }
 pub view WitnessCard(witness: Witness) {
   source = game.current.world.rumors.reports[witness.source].teller
 
-  <li class="witness says-{witness.condition.name}" class.doubted={witness.is_doubted} class.believed={witness.is_believed}>
+  <li class="witness says-{witness.condition.name}" class.doubted={witness.is_doubted} class.believed={witness.is_believed} class.suspect={witness.is_suspect}>
     <div class="voices">
       for id in witness.voices { <Voice id={id}/> }
     </div>
@@ -40,6 +40,12 @@ pub view WitnessCard(witness: Witness) {
     </div>
     if witness.voices.any(id => game.current.notebook.traced.has(id)) {
       <Source witness={witness}/>
+    }
+    if witness.is_suspect {
+      <p class="left-out">
+        <b>"Left out: "</b>
+        "you’re wary of {source.name.label} the {source.trade.label}, who profits by this story."
+      </p>
     }
   </li>
 }

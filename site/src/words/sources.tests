@@ -26,3 +26,5 @@ test "an answer names just the tellers that the notebook learns of" {
     expect words.contains("saw it") == notes.traced.has(source)
   }
 }
+
+expect Trade.all.all(trade => trade.has_motive() == (motive(trade) is not none))
