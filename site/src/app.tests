@@ -96,7 +96,7 @@ test "a leg shows who was right, and a liar who was traced is remembered" {
     "You never asked.",
     "Right: Caspar.",
     "Right: Farid.",
-    "Wrong: Sefu caught lying, repeated by Mirren, Quill and Brida. That was a lie.",
+    "Wrong: Sefu known liar, repeated by Mirren, Quill and Brida. That was a lie.",
   ]
 
   tab.click("Make camp")

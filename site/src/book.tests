@@ -51,16 +51,16 @@ test "with no tracing, every record is empty and nobody is marked" {
 
 test "a caught liar is marked in the book and beside an untraced answer, which still counts" {
   tab = catch_caspar()
-  expect tab.texts(css(".finding li", showing: "caught lying"))
-    == ["Wrong: Caspar caught lying, repeated by Emeka. That was a lie."]
+  expect tab.texts(css(".finding li", showing: "known liar"))
+    == ["Wrong: Caspar known liar, repeated by Emeka. That was a lie."]
   tab.click("Travelers")
-  expect tab.texts(css(".profile p", showing: "caught lying"))
-    == ["Caspar the plank seller caught lying"]
+  expect tab.texts(css(".profile p", showing: "known liar"))
+    == ["Caspar the plank seller known liar"]
 
   tab.click("Close")
   tab.click("Make camp")
-  expect tab.texts(css(".who", showing: "caught lying"))
-    == ["Caspar, plank seller, says soft caught lying"]
+  expect tab.texts(css(".who", showing: "known liar"))
+    == ["Caspar, plank seller, says soft known liar"]
   expect tab.count(css(".bubble .liar-seal")) == 1 and tab.is_visible("Says who, Caspar?")
   expect tab.is_visible("Review the crust toward Glass Hollow: firm 3–2")
 

@@ -87,7 +87,7 @@ fn expect_evening(tab: BrowserTab, journey: Journey) {
   liars = cards
     .flat_map(card => card.voices.map(id => talk.reports[id].teller))
     .filter(teller => journey.has_caught(teller))
-  expect tab.texts(css(".who", showing: "caught lying")).map(line => Text(line.cut(',').0))
+  expect tab.texts(css(".who", showing: "known liar")).map(line => Text(line.cut(',').0))
     == liars.map(liar => Text(liar.name.label))
   expect tab.count(css(".bubble .liar-seal")) == liars.size
 }
@@ -160,7 +160,7 @@ fn expect_journal(tab: BrowserTab, journey: Journey) {
       expect lines[i].starts_with(
         "{story.verdict.name} {story.author.name.label} the {story.author.trade.label} {deed}"
       )
-      expect lines[i].contains("caught lying") == journey.has_caught(story.author)
+      expect lines[i].contains("known liar") == journey.has_caught(story.author)
     }
   }
 
