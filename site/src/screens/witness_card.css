@@ -53,5 +53,10 @@ button:hover:enabled { background: #39417a }
   .voices, .voice:last-child { display: contents }
   .voice, .source, .findings { flex-basis: 100%; min-width: 0 }
   .said { flex: 1 0 calc(100% - 45px - 0.6rem) }
-  .judgment { margin-left: auto }
+  .judgment { margin-inline: auto -0.3rem }
+}
+
+@container (width < 20rem) {
+  button { padding-inline: 0.3rem; font-size: 0.85rem }
+  .believe, .doubt { width: 3.7rem }
 }
