@@ -58,3 +58,38 @@ test "a leg that's all on trust keeps its buttons inside its card" {
     expect not tab.overflows_horizontally(css(".routes"))
   }
 }
+
+// The names on the map in this part of the page are 11 px or more, whole, and clear of each other.
+fn expect_readable_names(tab: BrowserTab, part: Str) {
+  for width in [320, 390, 480, 640, 667, 844] {
+    tab.resize(width, 800)
+    frame = tab.bounding_box(css("{part} .map"))
+    names = tab.bounding_boxes(css("{part} .map text"))
+    expect names.size == 21
+    for at, name in names {
+      // A line of text is about a tenth taller than its font's size.
+      expect name.height >= 12.0
+      expect frame.x <= name.x and name.x + name.width <= frame.x + frame.width
+      expect (width, names[..at].filter(other => other.overlaps(name))) == (width, [])
+    }
+  }
+}
+
+test "on a phone, held either way, a map's names can be read without zooming" {
+  set_time_limit(120s)
+  tab = set_out()
+  expect_readable_names(tab, ".plans")
+  travel(tab, ["Widow’s Cairn", "Glass Hollow", "Halfway Bell"])
+  expect_readable_names(tab, ".actual")
+}
+
+test "a finger can scroll the page from a map that fills a phone's screen" {
+  tab = set_out()
+  tab.resize(320, 640)
+  travel(tab, ["Widow’s Cairn", "Glass Hollow", "Halfway Bell"])
+  tab.finger_down(css(".rumored .map"), 150, 340)
+  top = tab.bounding_box(css("h1")).y
+  tab.finger_move(css(".rumored .map"), 150, 280)
+  tab.finger_up()
+  expect tab.bounding_box(css("h1")).y < top
+}

@@ -1,7 +1,7 @@
 .map { overflow: hidden; border: 1px solid #cdbd9e; border-radius: 10px; background: #fbf5e6 }
 
 /* The padding keeps the zoom buttons off the names. */
-svg { display: block; width: 100%; padding-bottom: 2.25rem; overflow: visible }
+svg { display: block; width: 100%; max-height: 45rem; padding-bottom: 2.25rem; overflow: visible }
 
 .shore { fill: #d3d2a4; stroke: #ece4c6; stroke-width: 14; paint-order: stroke }
 .here { fill: #f5cd68 }

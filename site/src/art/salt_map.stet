@@ -7,37 +7,60 @@ import ./map_marks { CrustLine, ErrorMark, Track, TrustMark, WellMark, WindMark 
 
 data Point { x: Int, y: Int }
 
-// The camps are nudged off their grid, so that the map looks surveyed by hand.
-fn position(camp: Camp) -> Point {
-  Point {
-    x: 44 + camp.stage * 101 + Int(camp) * 7 % 11,
-    y: 36 + camp.lane * 102 + Int(camp) * Int(camp) * 5 % 23,
-  }
+// On a phone the map is given a quarter turn, with north to the right, so that it needn't shrink.
+table Sheet | width: Int | height: Int {
+  wide | 700 | 330
+  tall | 320 | 700
 }
 
-fn along(leg: Leg, percent: Int) -> Point {
-  (from, to) = (position(leg.from), position(leg.to))
+fn Sheet.turned(self, point: Point) -> Point {
+  if self == :tall { Point { x: @width - point.y, y: point.x } } else { point }
+}
+
+// The camps are nudged off their grid, so that the map looks surveyed by hand.
+fn Sheet.position(self, camp: Camp) -> Point {
+  @turned(Point {
+    x: 44 + camp.stage * 101 + Int(camp) * 7 % 11,
+    y: 36 + camp.lane * 102 + Int(camp) * Int(camp) * 5 % 23,
+  })
+}
+
+fn Sheet.along(self, leg: Leg, percent: Int) -> Point {
+  (from, to) = (@position(leg.from), @position(leg.to))
   Point { x: from.x + (to.x - from.x) * percent / 100, y: from.y + (to.y - from.y) * percent / 100 }
 }
 
 // Slanting legs cross at their middles, so their marks sit to either side of that.
-fn anchor(topic: Topic) -> Text {
+fn Sheet.anchor(self, topic: Topic) -> Text {
   point = match topic {
-    :crust(leg) => along(leg, 66)
-    :wind(leg) => along(leg, 37)
-    :well(camp) => position(camp)
+    :crust(leg) => @along(leg, 66)
+    :wind(leg) => @along(leg, 37)
+    :well(camp) => @position(camp)
   }
 
   "translate({point.x} {point.y})"
 }
 
-fn line(leg: Leg, percent: Int = 100) -> Text {
-  (from, to) = (position(leg.from), along(leg, percent))
+fn Sheet.line(self, leg: Leg, percent: Int = 100) -> Text {
+  (from, to) = (@position(leg.from), @along(leg, percent))
   "M{from.x} {from.y}L{to.x} {to.y}"
 }
 
 fn caption(beliefs: Beliefs, topic: Topic) -> Text {
   "{terms.topic_name(topic)}: {terms.belief_word(topic.subject(), beliefs.get(topic) else :unknown)}"
+}
+
+fn sheet_for_window() -> Sheet {
+  if Window.matches_media("(max-width: 40rem)") { :tall } else { :wide }
+}
+
+var fitting_sheet = sheet_for_window()
+
+task follow_window {
+  loop {
+    await Window.wait_for(["resize"])
+    @fitting_sheet = sheet_for_window()
+  }
 }
 
 // `reached` is the wagon's last camp, so a leg that leaves from there was never finished.
@@ -49,39 +72,40 @@ pub view SaltMap(
   errors: [Topic] = [],
   trusted: [Topic] = [],
 ) {
-  track = sailed.map(leg => line(leg, percent: if leg.from == reached { 60 } else { 100 })).join("")
+  sheet = @fitting_sheet
+  track = sailed.map(leg => sheet.line(leg, percent: if leg.from == reached { 60 } else { 100 })).join("")
 
   <Zoomable label={label} most={4.0} class="map light">
-    <svg viewBox="0 0 700 330" role="img" aria-label={label}>
-      <Shores/>
+    <svg viewBox="0 0 {sheet.width} {sheet.height}" role="img" aria-label={label}>
+      <Shores sheet={sheet}/>
       <Track path={track}/>
-      <circle class="here" transform={anchor(:well(reached))} r="17"/>
+      <circle class="here" transform={sheet.anchor(:well(reached))} r="17"/>
       for leg in chart.all_legs() key (leg.from, leg.to) {
         <g>
           <title>{caption(beliefs, :crust(leg))}</title>
-          <CrustLine path={line(leg)} belief={beliefs.get(:crust(leg)) else :unknown}/>
+          <CrustLine path={sheet.line(leg)} belief={beliefs.get(:crust(leg)) else :unknown}/>
         </g>
       }
       for leg in chart.all_legs() key (leg.from, leg.to) {
-        <g transform={anchor(:wind(leg))}>
+        <g transform={sheet.anchor(:wind(leg))}>
           <title>{caption(beliefs, :wind(leg))}</title>
           <WindMark belief={beliefs.get(:wind(leg)) else :unknown}/>
         </g>
       }
-      for camp in Camp.all { <Place camp={camp} beliefs={beliefs}/> }
-      for i, topic in errors key i { <g transform={anchor(topic)}><ErrorMark/></g> }
+      for i, topic in errors key i { <g transform={sheet.anchor(topic)}><ErrorMark/></g> }
       for i, topic in trusted key i {
-        <g transform={anchor(topic)}>
+        <g transform={sheet.anchor(topic)}>
           <title>"{terms.topic_name(topic)}: taken on trust"</title>
           <TrustMark/>
         </g>
       }
+      for camp in Camp.all { <Place sheet={sheet} camp={camp} beliefs={beliefs}/> }
     </svg>
   </Zoomable>
 }
 
-view Place(camp: Camp, beliefs: Beliefs) {
-  <g transform={anchor(:well(camp))}>
+view Place(sheet: Sheet, camp: Camp, beliefs: Beliefs) {
+  <g transform={sheet.anchor(:well(camp))}>
     if camp.is_harbor() {
       <path d="M-10 8 V-2 l5 -5 l5 5 V-8 l5 -6 l5 6 V8Z" fill="#4a3528"/>
     } else {
@@ -92,16 +116,21 @@ view Place(camp: Camp, beliefs: Beliefs) {
   </g>
 }
 
-view Shores() {
-  <rect width="700" height="330" fill="#fbf5e6"/>
-  <path class="shore" d="M-20 -20 H84 Q96 30 62 66 T56 130 T60 200 T78 270 T110 350 V420 H-20Z"/>
-  <path
-    class="shore"
-    d="M720 -20 H620 Q650 10 642 50 T650 110 T644 170 T648 240 T600 350 V420 H720Z"
-  />
-  <g transform="translate(32 288)">
-    <path d="M0 -20 L4 -4 L16 0 L4 4 L0 18 L-4 4 L-16 0 L-4 -4Z" fill="#6c7044"/>
-    <text y="-25">"N"</text>
+// The shores run on past the sheet, to fill a frame that's wider than it is.
+view Shores(sheet: Sheet) {
+  angle = if sheet == :tall { 90 } else { 0 }
+  corner = sheet.turned(Point { x: 0, y: 0 })
+  north = sheet.turned(Point { x: 32, y: 259 })
+
+  <g transform="translate({corner.x} {corner.y}) rotate({angle})">
+    <rect width="700" height="330" fill="#fbf5e6"/>
+    <path class="shore" d="M-20 -240 H84 V-20 Q96 30 62 66 T56 130 T60 200 T78 270 T110 350 V560 H-20Z"/>
+    <path
+      class="shore"
+      d="M760 -240 H620 V-20 Q650 10 642 50 T650 110 T644 170 T648 240 T600 350 V560 H760Z"
+    />
+    <path transform="translate(32 288)" d="M0 -20 L4 -4 L16 0 L4 4 L0 18 L-4 4 L-16 0 L-4 -4Z" fill="#6c7044"/>
+    <text class="legend" x="350" y="312">"THE GREAT SALT"</text>
   </g>
-  <text class="legend" x="350" y="312">"THE GREAT SALT"</text>
+  <text x={north.x} y={north.y + 4}>"N"</text>
 }
