@@ -26,6 +26,7 @@ test "a perfect crossing is called one" {
   travel(tab, clear_route)
   expect tab.texts(css("h1")) == ["Port Amity, in 6 days"]
   expect tab.is_visible("Nobody could have crossed it faster.")
+  expect tab.count(css(".quickest")) == 0
   tab.click("A new crossing")
   expect tab.is_visible("Set out")
 }
@@ -37,6 +38,24 @@ test "a late crossing is shown the quick way" {
   expect tab.texts(css(".actual figcaption")) == [
     "It could be done in 6 days, by Widow’s Cairn, Old Anchor, Whalebone, Idle Mill, Sunken Gate and Port Amity.",
   ]
+}
+
+test "the true map draws the route that its caption names" {
+  (number, route) = each((58, late_route), (2, ["Tin Chapel", "Three Poles"]))
+  tab = set_out(number: number)
+  travel(tab, route)
+  expect tab.is_visible("quickest route") and tab.count(css(".rumored .quickest")) == 0
+  drawn = tab.attribute(css(".actual .quickest"), "d")
+  (_, some(named)) = tab.texts(css(".actual figcaption"))[0].cut_text(", by ")
+    else panic("the caption names a route")
+
+  // Sailing by those names leaves a track along the very same line.
+  tab.click("Cross this salt again")
+  travel(
+    tab,
+    named.replace(".", "").replace(" and ", ", ").split_text(", ").map(name => Text(name)),
+  )
+  expect tab.attribute(css(".actual .track"), "d") == drawn
 }
 
 test "the water can give out on the last leg" {

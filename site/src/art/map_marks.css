@@ -6,6 +6,8 @@ rect, circle { fill: var(--panel); stroke: currentColor; stroke-width: 1.3 }
 .crust.bad { stroke-width: 4.5; stroke-dasharray: 0.1 8 }
 .crust.disputed { stroke-width: 2; stroke-dasharray: 7 5 }
 .track { stroke: #f5cd68; stroke-width: 13 }
+.quickest { stroke: #2a72a3; stroke-width: 19 }
+.between-rails { stroke: #dcebf3; stroke-width: 15 }
 .error { fill: none; stroke: #8d2bb8; stroke-width: 2.5 }
 .trust { stroke: #2c2520 }
 

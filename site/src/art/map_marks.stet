@@ -5,6 +5,12 @@ pub view CrustLine(path: Str, belief: Belief) { <path class="crust {belief.name}
 
 pub view Track(path: Str) { <path class="track" d={path}/> }
 
+// Two rails, which leave the crust and the wagon's own track to be seen between them.
+pub view QuickestLine(path: Str) {
+  <path class="quickest" d={path}/>
+  <path class="between-rails" d={path}/>
+}
+
 pub view ErrorMark() { <circle class="error" r="13"/> }
 
 pub view TrustMark() { <path class="trust" d="M0 -17L17 0L0 17L-17 0Z"/> }
@@ -36,7 +42,7 @@ pub view WellMark(belief: Belief) {
 
 view QuestionMark() { <path d="M-2.3 -2 a2.3 2.3 0 1 1 2.3 2.3 v0.7 m0 3 v0.1"/> }
 
-pub view MapKey(has_errors: Bool = false, has_trust: Bool = false) {
+pub view MapKey(has_errors: Bool = false, has_trust: Bool = false, has_quickest: Bool = false) {
   <ul class="key" aria-label="Key to the map">
     <Entry label="firm"><CrustLine path="M-11 0h22" belief={:good}/></Entry>
     <Entry label="soft"><CrustLine path="M-8 0h18" belief={:bad}/></Entry>
@@ -48,6 +54,7 @@ pub view MapKey(has_errors: Bool = false, has_trust: Bool = false) {
       <CrustLine path="M-14 0h28" belief={:disputed}/><WindMark belief={:disputed}/>
     </Entry>
     <Entry label="you"><Track path="M-6 0h12"/></Entry>
+    if has_quickest { <Entry label="quickest route"><QuickestLine path="M-5 0h10"/></Entry> }
     if has_errors { <Entry label="where rumor was wrong"><ErrorMark/></Entry> }
     if has_trust { <Entry label="taken on trust"><g transform="scale(0.8)"><TrustMark/></g></Entry> }
   </ul>

@@ -3,7 +3,7 @@ import extra/zoomable { Zoomable }
 import ../rules/chart { Camp, Leg, Topic }
 import ../rules/maps { Beliefs }
 import ../words/terms
-import ./map_marks { CrustLine, ErrorMark, Track, TrustMark, WellMark, WindMark }
+import ./map_marks { CrustLine, ErrorMark, QuickestLine, Track, TrustMark, WellMark, WindMark }
 
 data Point { x: Int, y: Int }
 
@@ -71,6 +71,7 @@ pub view SaltMap(
   reached: Camp,
   errors: [Topic] = [],
   trusted: [Topic] = [],
+  quickest: [Leg] = [],
 ) {
   sheet = @fitting_sheet
   track = sailed.map(leg => sheet.line(leg, percent: if leg.from == reached { 60 } else { 100 })).join("")
@@ -78,6 +79,9 @@ pub view SaltMap(
   <Zoomable label={label} most={4.0} class="map light">
     <svg viewBox="0 0 {sheet.width} {sheet.height}" role="img" aria-label={label}>
       <Shores sheet={sheet}/>
+      if not quickest.is_empty() {
+        <QuickestLine path={quickest.map(leg => sheet.line(leg)).join("")}/>
+      }
       <Track path={track}/>
       <circle class="here" transform={sheet.anchor(:well(reached))} r="17"/>
       for leg in chart.all_legs() key (leg.from, leg.to) {

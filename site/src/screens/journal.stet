@@ -3,7 +3,7 @@ import ../art/map_marks { MapKey }
 import ../art/salt_map { SaltMap }
 import ../game
 import ../rules/best_route
-import ../rules/chart { Condition, Topic }
+import ../rules/chart { Condition, Leg, Topic }
 import ../rules/hindsight
 import ../rules/maps
 import ../words/endings
@@ -42,6 +42,8 @@ view Maps(trusted: Map<Topic, Condition>) {
   reached = game.current.wagon.camp
   settled = @rumored.count((_, belief) => belief is :good | :bad)
   borne_out = trusted.count((topic, said) => said == game.current.world.terrain.condition(topic))
+  was_quickest = game.current.wagon.ending == :in_time and game.current.wagon.days == @best?.days
+  quickest: List<Leg> = if not was_quickest and @best is some(route) { route.legs } else { [] }
 
   <div class="maps">
     <figure class="rumored">
@@ -70,10 +72,11 @@ view Maps(trusted: Map<Topic, Condition>) {
         sailed={game.sailed}
         reached={reached}
         errors={@errors}
+        quickest={quickest}
       />
       if @best is some(route) {
         <figcaption>
-          if game.current.wagon.ending == :in_time and game.current.wagon.days == route.days {
+          if was_quickest {
             "Nobody could have crossed it faster."
           } else {
             "It could be done in {route.days} days, by {terms.joined(route.legs.map(leg => Text(leg.to.label)))}."
@@ -81,6 +84,6 @@ view Maps(trusted: Map<Topic, Condition>) {
         </figcaption>
       }
     </figure>
-    <div class="both"><MapKey has_errors={true} has_trust={trusted.size > 0}/></div>
+    <div class="both"><MapKey has_errors={true} has_trust={trusted.size > 0} has_quickest={not quickest.is_empty()}/></div>
   </div>
 }
