@@ -145,6 +145,10 @@ test "the guide can be read in the middle of an evening" {
   tab.click("How to play")
   expect tab.has_text(css("dialog"), "A question takes 30 min")
   expect tab.has_text(css("dialog"), "I’ll warn you when, by my count, even my pick")
+  for words in ["Press “Believe”", "“Travelers” opens", "be wary of anyone with a motive"] {
+    expect tab.has_text(css("dialog"), words)
+  }
+
   tab.click("Understood")
   expect tab.count(css("dialog")) == 0 and tab.is_visible("“Is there wind toward Tin Chapel?”")
 }

@@ -1,5 +1,6 @@
 // The rules, in the navigator's words.
 import widgets/dialog
+import ../art/liar_mark { LiarMark }
 import ../rules/journey { asking_minutes, evening_minutes, mending_minutes, tracing_minutes }
 import ../rules/travelers { Trade }
 import ../rules/wagon { casks_from_a_well, promised_days, soft_crust_damage }
@@ -36,6 +37,20 @@ pub view Guide(on.close) {
         if sources.motive(trade) is some(motive) { <li>{motive}</li> }
       }
     </ul>
+    <h3>"On your word"</h3>
+    <p>
+      "Press “Believe” on a witness, and I’ll take that thing on trust, as all but certain, whatever my "
+      "count says. It’s free, and a second press takes it back. You can believe one witness on each "
+      "thing, and never one that you doubt, so a trace that joins the two ends the belief."
+    </p>
+    <h3>"The book of travelers"</h3>
+    <p>
+      "“Travelers” opens my book of everyone we’ve met or heard of. A story goes on the record of whoever "
+      "began it, once we’ve traced it to them and seen the place. Anyone we catch lying gets this mark:"
+      <LiarMark/>". I’ll still count them. But in camp you can be wary of anyone with a motive, and then "
+      "I leave out what profits their trade, if it comes from them as far as we know, unless you "
+      "believe it. That holds from tonight until you turn it off."
+    </p>
     <button class="primary" on.click={on.close()}>"Understood"</button>
   </dialog.Dialog>
 }
