@@ -3,7 +3,8 @@
 // world.
 import json { Json }
 import test_tabs { BrowserTab, css, open_tab, role }
-import ./helpers { marks }
+import ./helpers { marks, read_book }
+import ./rules/book
 import ./rules/chart { Subject, Topic }
 import ./rules/hindsight
 import ./rules/journey { Journey, Move }
@@ -65,6 +66,8 @@ fn expect_evening(tab: BrowserTab, journey: Journey) {
   expect names_shown(tab) == known_names(journey, shown)
 
   cards = witnesses.filter(witness => witness.topic == shown)
+  expect tab.count(css(".believed")) == cards.count(card => card.is_believed)
+  expect tab.count(css(".left-out")) == cards.count(card => card.is_suspect)
   expect tab.count(css(".answer"))
     == cards.sum(card => card.voices.count(id => journey.notebook.traced.has(id)))
 
@@ -138,6 +141,9 @@ fn expect_passage(tab: BrowserTab, journey: Journey) {
   expect tab.count(css(".finding li"), showing: "That was a lie.")
     == judged.count(witness => journey.is_exposed(witness))
 
+  expect read_book(tab) == book.entries(journey)
+    .map(entry => "{entry.traveler.name.label} {entry.right} {entry.honestly_wrong} {entry.lies}")
+
   // Ilse blames the witnesses for a bad pick just when her count of them was wrong about the leg.
   expect tab.has_text(css(".remark"), "I can’t make them right")
     == (tab.has_text(css(".remark"), "I’d have come this way too")
@@ -147,6 +153,7 @@ fn expect_passage(tab: BrowserTab, journey: Journey) {
 fn expect_journal(tab: BrowserTab, journey: Journey) {
   expect_map(tab, ".rumored .map", maps.rumored(journey))
   expect_map(tab, ".actual .map", maps.actual(journey.world.terrain))
+  expect tab.count(css(".rumored .trust")) == maps.trusted(journey).size
 
   stories = hindsight.stories(journey)
   for passage in journey.log {

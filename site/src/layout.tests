@@ -1,6 +1,6 @@
 // These run in Chromium, since they need a real layout.
 import test_tabs { BrowserTab, css }
-import ./helpers { set_out, travel }
+import ./helpers { catch_caspar, set_out, travel }
 
 with test_tabs
 
@@ -92,4 +92,23 @@ test "a finger can scroll the page from a map that fills a phone's screen" {
   tab.finger_move(css(".rumored .map"), 150, 280)
   tab.finger_up()
   expect tab.bounding_box(css("h1")).y < top
+}
+
+test "at any width, the book fits, and so does a liar's card that's left out" {
+  set_time_limit(120s)
+  tab = catch_caspar()
+  tab.click("Make camp")
+  tab.click("Travelers")
+  tab.click("Be wary of Caspar")
+  for width in widths {
+    tab.resize(width, 800)
+    book = tab.bounding_box(css(".book"))
+    expect 0.0 <= book.x and book.x + book.width <= F64(width)
+    for part in tab.bounding_boxes(css(".book :is(p, label, button, .figure, .liar-mark)")) {
+      expect book.x <= part.x and part.x + part.width <= book.x + book.width
+    }
+  }
+
+  tab.click("Close")
+  expect_nothing_covered(tab)
 }

@@ -2,6 +2,7 @@
 // moves in two worlds, and also compares the order of the witnesses and the words that are said.
 import ../words/sources
 import ../words/story
+import ./book
 import ./journey { replay }
 import ./rumors { Origin }
 import ./terrain { Terrain }
@@ -64,6 +65,7 @@ fn expect_told_the_same(real: Journey, twin: Journey) {
   expect twin.advice() == real.advice()
   expect twin.is_warned() == real.is_warned()
   expect maps.working(twin) == maps.working(real)
+  expect book.entries(twin) == book.entries(real)
   for witness in witnesses {
     expect twin.is_exposed(witness) == real.is_exposed(witness)
     expect twin.notebook.account(twin_talk, witness.source)
@@ -72,6 +74,7 @@ fn expect_told_the_same(real: Journey, twin: Journey) {
 
   for traveler in real.world.cast {
     expect twin.has_caught(traveler) == real.has_caught(traveler)
+    expect twin.allows(:be_wary(traveler.name, true)) == real.allows(:be_wary(traveler.name, true))
   }
 
   for id in real.notebook.heard { expect twin.allows(:trace(id)) == real.allows(:trace(id)) }
