@@ -54,9 +54,13 @@ pub view MapKey(has_errors: Bool = false, has_trust: Bool = false, has_quickest:
       <CrustLine path="M-14 0h28" belief={:disputed}/><WindMark belief={:disputed}/>
     </Entry>
     <Entry label="you"><Track path="M-6 0h12"/></Entry>
-    if has_quickest { <Entry label="quickest route"><QuickestLine path="M-5 0h10"/></Entry> }
+    if has_quickest {
+      <Entry label="quickest route"><QuickestLine path="M-5 0h10"/></Entry>
+    }
     if has_errors { <Entry label="where rumor was wrong"><ErrorMark/></Entry> }
-    if has_trust { <Entry label="taken on trust"><g transform="scale(0.8)"><TrustMark/></g></Entry> }
+    if has_trust {
+      <Entry label="taken on trust"><g transform="scale(0.8)"><TrustMark/></g></Entry>
+    }
   </ul>
 }
 

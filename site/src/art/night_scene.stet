@@ -37,7 +37,11 @@ pub view NightScene(company: [Traveler], said: [Report], liars: [Traveler], minu
     />
     for seat, traveler in company {
       <g transform="translate({seats[seat].0} {seats[seat].1})">
-        <Sitter traveler={traveler} said={said.first_where(report => report.teller == traveler)} is_liar={liars.has(traveler)}/>
+        <Sitter
+          traveler={traveler}
+          said={said.first_where(report => report.teller == traveler)}
+          is_liar={liars.has(traveler)}
+        />
       </g>
     }
     <g transform="translate(342 164)">

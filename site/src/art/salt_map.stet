@@ -9,8 +9,8 @@ data Point { x: Int, y: Int }
 
 // On a phone the map is given a quarter turn, with north to the right, so that it needn't shrink.
 table Sheet | width: Int | height: Int {
-  wide | 700 | 330
-  tall | 320 | 700
+  wide      | 700        | 330
+  tall      | 320        | 700
 }
 
 fn Sheet.turned(self, point: Point) -> Point {
@@ -74,7 +74,8 @@ pub view SaltMap(
   quickest: [Leg] = [],
 ) {
   sheet = @fitting_sheet
-  track = sailed.map(leg => sheet.line(leg, percent: if leg.from == reached { 60 } else { 100 })).join("")
+  track =
+    sailed.map(leg => sheet.line(leg, percent: if leg.from == reached { 60 } else { 100 })).join("")
 
   <Zoomable label={label} most={4.0} class="map light">
     <svg viewBox="0 0 {sheet.width} {sheet.height}" role="img" aria-label={label}>
@@ -128,12 +129,19 @@ view Shores(sheet: Sheet) {
 
   <g transform="translate({corner.x} {corner.y}) rotate({angle})">
     <rect width="700" height="330" fill="#fbf5e6"/>
-    <path class="shore" d="M-20 -240 H84 V-20 Q96 30 62 66 T56 130 T60 200 T78 270 T110 350 V560 H-20Z"/>
+    <path
+      class="shore"
+      d="M-20 -240 H84 V-20 Q96 30 62 66 T56 130 T60 200 T78 270 T110 350 V560 H-20Z"
+    />
     <path
       class="shore"
       d="M760 -240 H620 V-20 Q650 10 642 50 T650 110 T644 170 T648 240 T600 350 V560 H760Z"
     />
-    <path transform="translate(32 288)" d="M0 -20 L4 -4 L16 0 L4 4 L0 18 L-4 4 L-16 0 L-4 -4Z" fill="#6c7044"/>
+    <path
+      transform="translate(32 288)"
+      d="M0 -20 L4 -4 L16 0 L4 4 L0 18 L-4 4 L-16 0 L-4 -4Z"
+      fill="#6c7044"
+    />
     <text class="legend" x="350" y="312">"THE GREAT SALT"</text>
   </g>
   <text x={north.x} y={north.y + 4}>"N"</text>

@@ -13,7 +13,9 @@ pub fn entries(journey: Journey) -> List<Entry> {
   known.map(traveler => Entry {
     traveler,
     right: witnesses.count(witness => outcome(journey, witness, traveler) == :right),
-    honestly_wrong: witnesses.count(witness => outcome(journey, witness, traveler) == :honestly_wrong),
+    honestly_wrong: witnesses.count(
+      witness => outcome(journey, witness, traveler) == :honestly_wrong
+    ),
     lies: witnesses.count(witness => outcome(journey, witness, traveler) == :lie),
   })
 }

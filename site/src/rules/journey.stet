@@ -64,6 +64,16 @@ pub type Journey {
   }
   // Nothing is heard but the world's own reports.
   claim every id in @notebook.heard { id < @world.rumors.reports.size }
+  // Only what was heard is doubted or believed.
+  claim every id in @notebook.doubted { @notebook.heard.has(id) }
+  claim every topic, id in @notebook.believed {
+    @notebook.heard.has(id) and @world.rumors.reports[id].topic == topic
+  }
+  // No witness is both believed and doubted.
+  claim every id in @notebook.heard {
+    not (@notebook.doubted.has(id)
+      and @notebook.believes_source(@world.rumors, @notebook.source(@world.rumors, id)))
+  }
   // The journal, which hides nothing, stays shut until the crossing is over. No evening follows
   // that.
   claim if @phase == :journal { @wagon.ending is not none }
@@ -73,6 +83,7 @@ pub fn Journey.new(take world: World) -> Journey {
   claim identical(result.world, old world)
   claim result.phase == :camp and result.wagon == Wagon {} and result.log.is_empty()
   claim result.notebook.traced.is_empty() and result.notebook.doubted.is_empty()
+  claim result.notebook.believed.is_empty() and result.notebook.wary.is_empty()
 
   // The first evening is a whole one, with the talk about one of its topics overheard.
   claim result.minutes_left == evening_minutes
@@ -135,6 +146,14 @@ pub fn Journey.allows(self, move: Move) -> Bool {
 
   claim if move == :mend { result == (has_time and @wagon.hull < full_hull) }
 
+  // In camp, they can be wary of anyone in the book who has a motive.
+  claim if move is :be_wary(name, _) {
+    result
+      == (@phase == :camp and any traveler: Traveler {
+        @knows_of(traveler) and traveler.name == name and traveler.trade.has_motive()
+      })
+  }
+
   if @phase != :camp { return @phase == :passage and move == :go_on }
   if move.minutes() > @minutes_left { return false }
 
@@ -179,24 +198,41 @@ pub fn Journey.play(edit self, move: Move) -> Bool {
 
   claim if result and move is :trace(id) {
     identical(self, Journey { ..was, minutes_left: @minutes_left, notebook: @notebook })
-      and identical(@notebook, Notebook { ..was.notebook, traced: @notebook.traced })
+      and identical(@notebook, Notebook {
+        ..was.notebook,
+        traced: @notebook.traced,
+        believed: @notebook.believed,
+      })
       and every link: ReportId {
         @notebook.traced.has(link)
           == (was.notebook.traced.has(link) or @world.rumors.can_trace(id, link))
       }
   }
 
-  claim if result and move is :judge(voice, is_doubted) {
+  claim if result and move is :judge(_, _) | :believe(_, _) {
+    identical(self, Journey { ..was, notebook: @notebook }) and identical(@notebook, Notebook {
+      ..was.notebook,
+      doubted: @notebook.doubted,
+      believed: @notebook.believed,
+    })
+  }
+
+  claim if result and move is :judge(voice, is_doubted) { @has_set_doubt(was, voice, is_doubted) }
+  claim if result and move is :believe(voice, true) { @has_set_doubt(was, voice, false) }
+  claim if move is :believe(_, false) { identical(@notebook.doubted, was.notebook.doubted) }
+  claim if result {
+    every topic: Topic {
+      @notebook.believed.get(topic) == @believed_after(was, move, topic)
+    }
+  }
+
+  claim if result and move is :be_wary(name, is_wary) {
     identical(self, Journey { ..was, notebook: @notebook })
-      and identical(@notebook, Notebook { ..was.notebook, doubted: @notebook.doubted })
-      and every id in @notebook.heard {
-        @notebook.doubted.has(id)
-          == if was.notebook.source(@world.rumors, id)
-              == was.notebook.source(@world.rumors, voice) {
-                is_doubted
-              } else {
-                was.notebook.doubted.has(id)
-              }
+      and identical(@notebook, Notebook { ..was.notebook, wary: @notebook.wary })
+      and every entry: (Name, Int) {
+        is_switched = entry.0 == name and @wagon.camp.stage <= entry.1 < chart.last_stage
+        @notebook.wary.has(entry)
+          == if is_switched { is_wary } else { was.notebook.wary.has(entry) }
       }
   }
 
@@ -254,9 +290,47 @@ pub fn Journey.play(edit self, move: Move) -> Bool {
   true
 }
 
+// Since `was`, the doubt of all this witness's voices has been set so, and no other has changed.
+spec fn Journey.has_set_doubt(self, was: Journey, voice: ReportId, is_doubted: Bool) -> Bool {
+  (notes, talk) = (was.notebook, was.world.rumors)
+  notes.heard.has(voice) and every id in notes.heard {
+    is_same_witness = notes.source(talk, id) == notes.source(talk, voice)
+    @notebook.doubted.has(id) == if is_same_witness { is_doubted } else { notes.doubted.has(id) }
+  }
+}
+
+// The voice that should be believed on this topic, now that this move has been played in `was`. A
+// belief lasts until it's replaced or taken back, or its witness is doubted or joins one that is.
+spec fn Journey.believed_after(self, was: Journey, move: Move, topic: Topic) -> ReportId? {
+  talk = @world.rumors
+  if move is :believe(voice, true) and talk.reports.get(voice)?.topic == topic { return voice }
+
+  held = try was.notebook.believed.get(topic)
+  if not @notebook.heard.has(held) { return none }
+
+  source = @notebook.source(talk, held)
+  has_ended = match move {
+    :believe(voice, false) | :judge(voice, true) =>
+      @notebook.heard.has(voice) and @notebook.source(talk, voice) == source
+    :trace(_) => @notebook.doubts_source(talk, source)
+    else => false
+  }
+
+  if has_ended { none } else { held }
+}
+
 pub fn Journey.witnesses(self) -> List<Witness> {
   claim result == @notebook.witnesses(@world.rumors)
   claim navigator.counts_each_source_once(result, @notebook, @world.rumors)
+
+  // A topic has at most one believed witness, and it's never one that's left out of the count.
+  claim every at, witness in result {
+    if witness.is_believed {
+      not witness.is_doubted and not witness.is_suspect and every other_at, other in result {
+        other_at == at or other.topic != witness.topic or not other.is_believed
+      }
+    }
+  }
 
   found = @notebook.witnesses(@world.rumors)
   proof navigator.witnesses_count_sources(found, @notebook, @world.rumors)
@@ -292,7 +366,8 @@ pub fn Journey.advice(self) -> Leg? {
 
 // Whether Ilse warns that her own pick will be the end of the crossing.
 pub fn Journey.is_warned(self) -> Bool {
-  // Whatever more of the known sources call bad is taken to be bad, and all else to be good.
+  // What's on trust is taken as believed. Of the rest, whatever more of the counted sources call
+  // bad is taken to be bad, and all else to be good.
   claim if @advice() is some(leg) {
     every going: Going {
       if @is_counted_as(:crust(leg), going.crust)
@@ -309,7 +384,7 @@ pub fn Journey.is_warned(self) -> Bool {
 }
 
 spec fn Journey.is_counted_as(self, topic: Topic, condition: Condition) -> Bool {
-  (condition == :bad) == (navigator.belief_by_sources(@notebook, @world.rumors, topic) == :bad)
+  (condition == :bad) == (navigator.outlook_by_sources(@notebook, @world.rumors, topic) == :bad)
 }
 
 // The crew has seen the crust and the wind of each leg that they set out on, and the well of each
@@ -405,7 +480,15 @@ fn loudness(world: World, camp: Camp, topic: Topic) -> (Int, Int) {
 
 // Where a trace joins a believed witness to a doubted one, the doubt wins.
 fn Journey.trace(edit self, voice: ReportId) {
+  spec before = @notebook
   @notebook.trace(@world.rumors, voice)
+  prove every id in @notebook.heard {
+    now = @notebook.source(@world.rumors, id)
+    now == before.source(@world.rumors, id) or now == @notebook.source(@world.rumors, voice)
+  } by {
+    notebook.trace_moves_one_story(before, @notebook, @world.rumors, voice, id)
+  }
+
   joined = @notebook.witness_of(@world.rumors, voice)
   if joined.is_believed and joined.is_doubted { @notebook.believed.swap_remove(joined.topic) }
 }
@@ -417,6 +500,8 @@ fn Journey.judge(edit self, voice: ReportId, is_doubted: Bool) {
 }
 
 fn Journey.believe(edit self, voice: ReportId, is_believed: Bool) {
+  proved require @notebook.heard.has(voice)
+
   witness = @notebook.witness_of(@world.rumors, voice)
   if is_believed {
     @notebook.set_doubt(witness, false)

@@ -24,7 +24,7 @@ pub fn working(journey: Journey) -> Beliefs {
       == if journey.has_seen(topic) {
         some(certain(journey.world.terrain.condition(topic)))
       } else if journey.asked.has(topic) {
-        some(navigator.belief_by_sources(journey.notebook, journey.world.rumors, topic))
+        some(navigator.outlook_by_sources(journey.notebook, journey.world.rumors, topic))
       } else {
         none
       }

@@ -169,7 +169,7 @@ pub fn looks_fatal(witnesses: [Witness], wagon: Wagon, leg: Leg) -> Bool {
 
 // However many voices a witness has, it adds exactly one to its side, and nothing to the other.
 pub proof fn a_witness_counts_once(witnesses: [Witness], last: Witness) {
-  require witnesses.last() == last and not last.is_doubted
+  require witnesses.last() == last and not last.is_doubted and not last.is_suspect
 
   spec without = tally(witnesses[..witnesses.size - 1], last.topic)
   claim tally(witnesses, last.topic).good
@@ -178,7 +178,8 @@ pub proof fn a_witness_counts_once(witnesses: [Witness], last: Witness) {
     == without.bad + (if last.condition == :bad { 1 } else { 0 })
 }
 
-// Nothing about the witnesses bears on a leg's danger but how many are on each side.
+// Nothing about the witnesses bears on a leg's danger but how many are on each side, and what
+// the believed one says.
 pub proof fn danger_goes_by_the_count(a: [Witness], b: [Witness], wagon: Wagon) {
   require every topic: Topic { tally(a, topic) == tally(b, topic) }
   claim every leg: Leg { danger(a, wagon, leg) == danger(b, wagon, leg) }
@@ -190,6 +191,7 @@ pub spec fn counts_each_source_once(witnesses: [Witness], notes: Notebook, talk:
   every topic: Topic {
     tally(witnesses, topic).good == notes.sources_saying(talk, topic, :good)
       and tally(witnesses, topic).bad == notes.sources_saying(talk, topic, :bad)
+      and tally(witnesses, topic).on_trust == notes.on_trust(talk, topic)
   }
 }
 
@@ -204,6 +206,17 @@ pub spec fn belief_by_sources(notes: Notebook, talk: Rumors, topic: Topic) -> Be
   if good > bad { :good } else { :bad }
 }
 
+// The player's word comes before the count.
+pub spec fn outlook_by_sources(notes: Notebook, talk: Rumors, topic: Topic) -> Belief {
+  require every id in notes.heard { id < talk.reports.size }
+
+  match notes.on_trust(talk, topic) {
+    some(:good) => :good
+    some(:bad) => :bad
+    none => belief_by_sources(notes, talk, topic)
+  }
+}
+
 // A leg's risk, worked out from the notebook's sources with no list of witnesses.
 pub spec fn risk_by_sources(notes: Notebook, talk: Rumors, wagon: Wagon, leg: Leg) -> Int {
   opaque
@@ -213,8 +226,12 @@ pub spec fn risk_by_sources(notes: Notebook, talk: Rumors, wagon: Wagon, leg: Le
   leg.topics().sum(topic => {
     good = notes.sources_saying(talk, topic, :good)
     bad = notes.sources_saying(talk, topic, :bad)
-    weight(topic.subject(), is_pressing(topic.subject(), wagon))
-      * (100 * (bad + 1) / (good + bad + 2))
+    fear = match notes.on_trust(talk, topic) {
+      some(condition) => if condition == :good { 5 } else { 95 }
+      none => 100 * (bad + 1) / (good + bad + 2)
+    }
+
+    weight(topic.subject(), is_pressing(topic.subject(), wagon)) * fear
   })
 }
 

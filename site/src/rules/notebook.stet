@@ -159,6 +159,8 @@ pub fn Notebook.witnesses(self, rumors: Rumors) -> List<Witness> {
 }
 
 pub fn Notebook.witness_of(self, rumors: Rumors, voice: ReportId) -> Witness {
+  require voice < rumors.reports.size
+
   @witness(rumors, @source(rumors, voice))
 }
 
@@ -194,10 +196,23 @@ pub fn Notebook.set_wariness(edit self, name: Name, tonight: Int, is_wary: Bool)
   claim identical(self, Notebook { ..old self, wary: @wary })
   claim every entry: (Name, Int) {
     @wary.has(entry)
-      == if entry.0 == name and tonight <= entry.1 < last_stage { is_wary } else { (old @wary).has(entry) }
+      == if entry.0 == name and tonight <= entry.1 < last_stage {
+        is_wary
+      } else {
+        (old @wary).has(entry)
+      }
   }
 
   for evening in tonight..last_stage {
+    invariant every entry: (Name, Int) {
+      @wary.has(entry)
+        == if entry.0 == name and tonight <= entry.1 < evening {
+          is_wary
+        } else {
+          (old @wary).has(entry)
+        }
+    }
+
     if is_wary { @wary.add((name, evening)) } else { @wary.swap_remove((name, evening)) }
   }
 }
@@ -230,16 +245,34 @@ pub spec fn Notebook.names(self, rumors: Rumors, id: ReportId, traveler: Travele
       and @names(rumors, from, traveler))
 }
 
-// Whether something that was heard is known to come from this report, and none of that is doubted.
-pub spec fn Notebook.trusts_source(self, rumors: Rumors, source: Int) -> Bool {
+// Whether any voice that's known to come from this report is doubted.
+pub spec fn Notebook.doubts_source(self, rumors: Rumors, source: Int) -> Bool {
   require every id in @heard { id < rumors.reports.size }
 
-  (any id in @heard { @source(rumors, id) == source }) and every id in @heard {
-    if @source(rumors, id) == source { not @doubted.has(id) }
-  }
+  any id in @heard { @source(rumors, id) == source and @doubted.has(id) }
 }
 
-// How many trusted sources say this. It goes through the reports and not the voices, so repeating a
+// Whether the voice that's believed on this report's topic is known to come from it.
+pub spec fn Notebook.believes_source(self, rumors: Rumors, source: Int) -> Bool {
+  require every id in @heard { id < rumors.reports.size }
+
+  0 <= source < rumors.reports.size
+    and @believed.get(rumors.reports[source].topic) is some(id)
+    and @heard.has(id)
+    and @source(rumors, id) == source
+}
+
+// Whether something that was heard is known to come from this report, none of that is doubted, and
+// wariness doesn't leave it out.
+pub spec fn Notebook.counts_source(self, rumors: Rumors, source: Int) -> Bool {
+  require every id in @heard { id < rumors.reports.size }
+
+  (any id in @heard { @source(rumors, id) == source })
+    and not @doubts_source(rumors, source)
+    and (not @suspects(rumors.reports[source]) or @believes_source(rumors, source))
+}
+
+// How many counted sources say this. It goes through the reports and not the voices, so repeating a
 // story can't add to it.
 pub spec fn Notebook.sources_saying(
   self,
@@ -251,7 +284,7 @@ pub spec fn Notebook.sources_saying(
   claim result >= 0
 
   range_list(0, rumors.reports.size).count(
-    source => @trusts_source(rumors, source)
+    source => @counts_source(rumors, source)
       and rumors.reports[source].topic == topic
       and rumors.reports[source].condition == condition
   )
@@ -286,5 +319,44 @@ pub proof fn shared_teller_means_one_source(
     shared_teller_means_one_source(notebook, rumors, from, b, shared)
   } else if b != shared and rumors.reports[b].basis is :heard(from, _) {
     shared_teller_means_one_source(notebook, rumors, a, from, shared)
+  }
+}
+
+// After `voice` is traced, any report has the source that it had, or else the same one as `voice`.
+pub proof fn trace_moves_one_story(
+  before: Notebook,
+  after: Notebook,
+  rumors: Rumors,
+  voice: ReportId,
+  id: ReportId,
+) {
+  require voice < rumors.reports.size and id < rumors.reports.size
+  require every link: ReportId {
+    after.traced.has(link) == (before.traced.has(link) or rumors.can_trace(voice, link))
+  }
+
+  claim after.source(rumors, id) == before.source(rumors, id)
+    or after.source(rumors, id) == after.source(rumors, voice)
+  decreases id
+
+  if rumors.can_trace(voice, id) {
+    trail_has_one_source(after, rumors, voice, id)
+  } else if rumors.reports[id].basis is :heard(from, _) {
+    trace_moves_one_story(before, after, rumors, voice, from)
+  }
+}
+
+proof fn trail_has_one_source(notes: Notebook, rumors: Rumors, voice: ReportId, id: ReportId) {
+  require voice < rumors.reports.size and id < rumors.reports.size and rumors.can_trace(voice, id)
+  require every link: ReportId {
+    if rumors.can_trace(voice, link) { notes.traced.has(link) }
+  }
+
+  claim notes.source(rumors, id) == notes.source(rumors, voice)
+  decreases voice
+
+  if voice != id and rumors.reports[voice].basis is :heard(from, true) {
+    prove rumors.can_trace(voice, voice)
+    trail_has_one_source(notes, rumors, from, id)
   }
 }

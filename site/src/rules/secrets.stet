@@ -56,11 +56,23 @@ pub proof fn advice_gives_nothing_away(a: Journey, b: Journey) {
   claim a.advice() == b.advice()
 
   if a.advice() is some(first) and b.advice() is some(second) {
-    same_counts(a.notebook, a.world.rumors, b.world.rumors)
+    prove every topic: Topic {
+      navigator.tally(a.witnesses(), topic) == navigator.tally(b.witnesses(), topic)
+    } by {
+      tally_gives_nothing_away(a, b, topic)
+    }
+
     navigator.danger_goes_by_the_count(a.witnesses(), b.witnesses(), a.wagon)
     same_risk(a.notebook, a.world.rumors, b.world.rumors, a.wagon, first)
     same_risk(a.notebook, a.world.rumors, b.world.rumors, a.wagon, second)
     prove a.wagon.camp.legs().has(first) and a.wagon.camp.legs().has(second)
+
+    // Neither pick is set aside in the other crossing, so each is at least as good as the other.
+    prove not navigator.is_set_aside(a.witnesses(), a.wagon, second)
+      and not navigator.is_set_aside(b.witnesses(), b.wagon, first)
+    prove navigator.is_preferred(a.notebook, a.world.rumors, a.wagon, first, second)
+    prove navigator.is_preferred(b.notebook, b.world.rumors, b.wagon, second, first)
+    prove first.to.lane == second.to.lane
   }
 }
 
@@ -150,6 +162,8 @@ proof fn same_counts(notes: Notebook, a: Rumors, b: Rumors) {
     same_count(notes, a, b, topic, :good)
     same_count(notes, a, b, topic, :bad)  // Each side is counted apart.
   }
+
+  claim every topic: Topic { notes.on_trust(a, topic) == notes.on_trust(b, topic) }
 }
 
 proof fn same_risk(notes: Notebook, a: Rumors, b: Rumors, stores: Wagon, leg: Leg) {

@@ -106,7 +106,9 @@ view Counsel() {
       <b>"Ilse, your navigator: "</b>
       <i>
         "“{counsel.explain(leg, game.witnesses, game.current.wagon)}"
-        if game.current.is_warned() { " " <strong class="bad">{counsel.warning(leg, game.witnesses)}</strong> }
+        if game.current.is_warned() {
+          " " <strong class="bad">{counsel.warning(leg, game.witnesses)}</strong>
+        }
         "”"
       </i>
     </p>

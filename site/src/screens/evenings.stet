@@ -27,7 +27,11 @@ pub view Evenings(stories: [Story], trusted: Map<Topic, Condition>) {
     <tabs.Panel id="evenings" class="topics">
       for topic in @chosen.topics().filter(topic => game.current.asked.has(topic))
           key terms.topic_name(topic) {
-        <Matter topic={topic} stories={stories.filter(story => story.witness.topic == topic)} on_trust={trusted.get(topic)}/>
+        <Matter
+          topic={topic}
+          stories={stories.filter(story => story.witness.topic == topic)}
+          on_trust={trusted.get(topic)}
+        />
       }
     </tabs.Panel>
   </section>
@@ -44,7 +48,8 @@ view Matter(topic: Topic, stories: [Story], on_trust: Condition?) {
     </h3>
     if on_trust is some(said) {
       <div class="on-trust">
-        <Icon name={icons.diamond}/>" You took it on trust that it was {adjective(topic.subject(), said)}."
+        <Icon name={icons.diamond}/>
+        " You took it on trust that it was {adjective(topic.subject(), said)}."
       </div>
     }
     <ul>

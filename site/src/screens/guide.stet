@@ -47,7 +47,8 @@ pub view Guide(on.close) {
     <p>
       "“Travelers” opens my book of everyone we’ve met or heard of. A story goes on the record of whoever "
       "began it, once we’ve traced it to them and seen the place. Anyone we catch lying gets this mark:"
-      <LiarMark/>". I’ll still count them. But in camp you can be wary of anyone with a motive, and then "
+      <LiarMark/>
+      ". I’ll still count them. But in camp you can be wary of anyone with a motive, and then "
       "I leave out what profits their trade, if it comes from them as far as we know, unless you "
       "believe it. That holds from tonight until you turn it off."
     </p>

@@ -84,6 +84,12 @@ view Maps(trusted: Map<Topic, Condition>) {
         </figcaption>
       }
     </figure>
-    <div class="both"><MapKey has_errors={true} has_trust={trusted.size > 0} has_quickest={not quickest.is_empty()}/></div>
+    <div class="both">
+      <MapKey
+        has_errors={true}
+        has_trust={trusted.size > 0}
+        has_quickest={not quickest.is_empty()}
+      />
+    </div>
   </div>
 }

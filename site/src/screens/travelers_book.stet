@@ -18,6 +18,7 @@ pub view TravelersBook(on.close) {
     honestly_wrong: entry.honestly_wrong,
     lies: entry.lies,
   })
+
   live columns = [
     data_table.column("name", "Traveler", sortable: false, cell_class: "wrap"),
     data_table.column("right", "Right", sortable: false),
@@ -40,7 +41,8 @@ pub view TravelersBook(on.close) {
     <data_table.Table table={@table} label="Records">
       view cell(row, field) {
         if field == "name"
-            and game.entries.first_where(other => other.traveler.name.label == row.name) is some(entry) {
+            and game.entries.first_where(other => other.traveler.name.label == row.name)
+              is some(entry) {
           <Profile traveler={entry.traveler}/>
         } else {
           figure = @table.cell_text(row, field)

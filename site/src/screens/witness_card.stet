@@ -16,7 +16,12 @@ import ./clicks { is_deliberate }
 pub view WitnessCard(witness: Witness) {
   source = game.current.world.rumors.reports[witness.source].teller
 
-  <li class="witness says-{witness.condition.name}" class.doubted={witness.is_doubted} class.believed={witness.is_believed} class.suspect={witness.is_suspect}>
+  <li
+    class="witness says-{witness.condition.name}"
+    class.doubted={witness.is_doubted}
+    class.believed={witness.is_believed}
+    class.suspect={witness.is_suspect}
+  >
     <div class="voices">
       for id in witness.voices { <Voice id={id}/> }
     </div>
@@ -88,7 +93,12 @@ view Source(witness: Witness) {
 
   <div class="source">
     if witness.voices != [witness.source] {
-      <Lineage talk={game.current.world.rumors} source={witness.source} voices={witness.voices} liars={game.liars}/>
+      <Lineage
+        talk={game.current.world.rumors}
+        source={witness.source}
+        voices={witness.voices}
+        liars={game.liars}
+      />
     }
     <div class="findings">
       if witness.voices.size > 1 {

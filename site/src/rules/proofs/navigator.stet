@@ -36,6 +36,10 @@ pub proof fn witnesses_count_sources(witnesses: [Witness], notes: Notebook, talk
   claim counts_each_source_once(witnesses, notes, talk)
 
   prove every topic: Topic {
+    tally(witnesses, topic).on_trust == notes.on_trust(talk, topic)
+  }
+
+  prove every topic: Topic {
     tally(witnesses, topic).good == notes.sources_saying(talk, topic, :good)
       and tally(witnesses, topic).bad == notes.sources_saying(talk, topic, :bad)
   } by {
@@ -60,7 +64,7 @@ proof fn side_counts_sources(
   count_same(
     range_list(0, talk.reports.size),
     source => is_counted(witnesses, source, topic, condition),
-    source => notes.trusts_source(talk, source)
+    source => notes.counts_source(talk, source)
       and talk.reports[source].topic == topic
       and talk.reports[source].condition == condition,
   )
