@@ -1,4 +1,5 @@
 // What the crew hasn't learned makes no difference to what they're told. Nothing here runs.
+import ./book { Outcome }
 import ./chart { Condition, Leg, Topic }
 import ./journey { Journey }
 import ./maps
@@ -113,6 +114,55 @@ pub proof fn warnings_give_nothing_away(a: Journey, b: Journey, traveler: Travel
 
   // The same argument runs the other way.
   if b.has_caught(traveler) { also_caught(b, a, traveler) }
+}
+
+// The two can be swapped, so their books have the same entries.
+pub proof fn book_gives_nothing_away(a: Journey, b: Journey) {
+  require look_alike(a, b)
+  require every traveler: Traveler { a.has_sat_with(traveler) == b.has_sat_with(traveler) }
+  claim every entry in book.entries(a) { book.entries(b).has(entry) } by {
+    also_known(a, b, entry.traveler)
+    prove every kind: Outcome {
+      book.stories_on_record(a, entry.traveler, kind)
+        == book.stories_on_record(b, entry.traveler, kind)
+    } by {
+      same_record(a, b, entry.traveler, kind)
+    }
+  }
+}
+
+proof fn also_known(a: Journey, b: Journey, traveler: Traveler) {
+  require look_alike(a, b) and a.has_sat_with(traveler) == b.has_sat_with(traveler)
+  claim a.knows_of(traveler) == b.knows_of(traveler)
+
+  prove every id in a.notebook.heard {
+    a.notebook.names(a.world.rumors, id, traveler) == a.notebook.names(b.world.rumors, id, traveler)
+  } by {
+    same_names(a.notebook, a.world.rumors, b.world.rumors, id, traveler)
+  }
+}
+
+proof fn same_names(notes: Notebook, a: Rumors, b: Rumors, id: ReportId, traveler: Traveler) {
+  require sound_alike(notes, a, b) and says_same(a, b, id)
+  claim notes.names(a, id, traveler) == notes.names(b, id, traveler)
+  decreases id
+
+  if notes.traced.has(id) and a.reports[id].basis is :heard(from, _) {
+    same_names(notes, a, b, from, traveler)
+  }
+}
+
+proof fn same_record(a: Journey, b: Journey, traveler: Traveler, kind: Outcome) {
+  require look_alike(a, b)
+  claim book.stories_on_record(a, traveler, kind) == book.stories_on_record(b, traveler, kind)
+
+  prove every id in a.notebook.heard {
+    first = a.notebook.source(a.world.rumors, id)
+    first == b.notebook.source(b.world.rumors, id)
+      and book.outcome_by_source(a, first, traveler) == book.outcome_by_source(b, first, traveler)
+  } by {
+    same_source(a.notebook, a.world.rumors, b.world.rumors, id)
+  }
 }
 
 proof fn also_caught(a: Journey, b: Journey, traveler: Traveler) {

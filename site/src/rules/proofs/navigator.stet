@@ -60,40 +60,46 @@ proof fn side_counts_sources(
   claim witnesses.count(witness => counts(witness, topic) and witness.condition == condition)
     == notes.sources_saying(talk, topic, condition)
 
-  count_by_source(witnesses, talk.reports.size, topic, condition)
+  count_by_source(
+    witnesses,
+    talk.reports.size,
+    witness => counts(witness, topic) and witness.condition == condition,
+  )
   count_same(
     range_list(0, talk.reports.size),
-    source => is_counted(witnesses, source, topic, condition),
+    source => is_source(
+      witnesses,
+      source,
+      witness => counts(witness, topic) and witness.condition == condition,
+    ),
     source => notes.counts_source(talk, source)
       and talk.reports[source].topic == topic
       and talk.reports[source].condition == condition,
   )
 }
 
-spec fn is_counted(witnesses: [Witness], source: Int, topic: Topic, condition: Condition) -> Bool {
-  any witness in witnesses {
-    witness.source == source and counts(witness, topic) and witness.condition == condition
-  }
+pub spec fn is_source(witnesses: [Witness], source: Int, counted: fn(Witness) -> Bool) -> Bool {
+  any witness in witnesses { witness.source == source and counted(witness) }
 }
 
 // If no two witnesses share a source, to count witnesses is to count their sources.
-proof fn count_by_source(witnesses: [Witness], reports: Int, topic: Topic, condition: Condition) {
+pub proof fn count_by_source(witnesses: [Witness], reports: Int, counted: fn(Witness) -> Bool) {
   require reports >= 0 and every witness in witnesses { witness.source < reports }
   require every later in 0..witnesses.size {
     every earlier in 0..later { witnesses[earlier].source != witnesses[later].source }
   }
 
-  claim witnesses.count(witness => counts(witness, topic) and witness.condition == condition)
-    == range_list(0, reports).count(source => is_counted(witnesses, source, topic, condition))
+  claim witnesses.count(counted)
+    == range_list(0, reports).count(source => is_source(witnesses, source, counted))
   decreases witnesses.size
 
   last = witnesses.last() else return
   rest = witnesses[..witnesses.size - 1]
-  count_by_source(rest, reports, topic, condition)
+  count_by_source(rest, reports, counted)
   count_differs_at(
     range_list(0, reports),
     last.source,
-    source => is_counted(witnesses, source, topic, condition),
-    source => is_counted(rest, source, topic, condition),
+    source => is_source(witnesses, source, counted),
+    source => is_source(rest, source, counted),
   )
 }
