@@ -356,7 +356,6 @@ proof fn trail_has_one_source(notes: Notebook, rumors: Rumors, voice: ReportId, 
   decreases voice
 
   if voice != id and rumors.reports[voice].basis is :heard(from, true) {
-    prove rumors.can_trace(voice, voice)
     trail_has_one_source(notes, rumors, from, id)
   }
 }

@@ -73,7 +73,6 @@ pub proof fn advice_gives_nothing_away(a: Journey, b: Journey) {
       and not navigator.is_set_aside(b.witnesses(), b.wagon, first)
     prove navigator.is_preferred(a.notebook, a.world.rumors, a.wagon, first, second)
     prove navigator.is_preferred(b.notebook, b.world.rumors, b.wagon, second, first)
-    prove first.to.lane == second.to.lane
   }
 }
 

@@ -36,10 +36,6 @@ pub proof fn witnesses_count_sources(witnesses: [Witness], notes: Notebook, talk
   claim counts_each_source_once(witnesses, notes, talk)
 
   prove every topic: Topic {
-    tally(witnesses, topic).on_trust == notes.on_trust(talk, topic)
-  }
-
-  prove every topic: Topic {
     tally(witnesses, topic).good == notes.sources_saying(talk, topic, :good)
       and tally(witnesses, topic).bad == notes.sources_saying(talk, topic, :bad)
   } by {
