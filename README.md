@@ -2,7 +2,7 @@
 
 Sail a wagon over salt flats using only travelers' reports, where three people agreeing may all be repeating the same mistaken stranger. You have six legs to go, and eight days to get the medicine across.
 
-At each camp, spend four hours **asking** about the crust, the wind and the wells ahead, asking a speaker **"Says who?"**, or mending the wagon. **Doubt** any witness, and Ilse, your navigator, leaves it out of her count. Then **sail**. At the end, a journal sets the rumored map beside the true one, and shows where every story began.
+At each camp, spend four hours **asking** about the crust, the wind and the wells ahead, asking a speaker **"Says who?"**, or mending the wagon. **Doubt** any witness, and Ilse, your navigator, leaves it out of her count. **Believe** one, and she steers by it. **Travelers** opens a book with everyone's record, where you can **be wary** of those with a motive to lie. Then **sail**. At the end, a journal sets the rumored map beside the true one, and shows where every story began.
 
 A crossing's number settles its terrain, its travelers and their talk, so a friend can try the same one. Your place is saved in the browser.
 
@@ -15,7 +15,7 @@ It's HTML and SVG, written in Stet. Stet's pages are experimental, and this one 
 
 ## The rules that it keeps
 
-The proofs are about the code in site/src/rules, and about calls that return. They don't say that nothing panics. They reach the functions that the screens call, and stop there: what the page draws and says is only tested. For that, crossings.tests plays eight whole crossings, and compares their evenings, legs and journals with the proved rules.
+The proofs are about the code in site/src/rules, and about calls that return. They don't say that nothing panics. They reach the functions that the screens call, and stop there: what the page draws and says is only tested. For that, crossings.tests plays eight whole crossings, and compares their evenings, legs and journals with the proved rules. And on_paper.tests plays forty, comparing every count, belief and record after each move with a plain model.
 
 ### Every report leads back to one sighting or one lie by a named traveler
 
@@ -27,16 +27,31 @@ The proofs are about the code in site/src/rules, and about calls that return. Th
 ### The navigator counts reports with a shared known source as one witness
 
 - **Proved** (notebook.stet): reports that are known to have passed through the same telling have one source, and stories that began apart never do. Every report that you heard is under its source's witness, no source has two witnesses, and no witness is made up.
-- **Proved** (journey.stet, navigator.stet): at any camp, each side of Ilse's count is the number of different known sources that say so and aren't doubted. A leg's risk and its danger take nothing from the witnesses but those numbers.
+- **Proved** (journey.stet, navigator.stet): at any camp, each side of Ilse's count is the number of different known sources that say so, and aren't doubted or left out by wariness. A leg's risk and its danger take nothing from the witnesses but those numbers, and what a believed one says.
 - **Proved** (maps.stet): the rumored map has just the topics that were asked or overheard, each for the side with more such sources.
 - **Only tested:** that her formula and its weights are sensible, since the claim uses the same ones. Also that nobody tells two stories about one thing: a source is a telling, so such a traveler would count twice.
 
 ### Ilse minds whether a leg would be the end of us
 
 - **Proved** (navigator.stet, journey.stet): she has a pick wherever there's a leg to sail, and its danger is never more than 5 points above another leg's out of that camp. Of the legs that are that safe, it has the least risk, and is the most northerly of equals. The log keeps that same pick.
-- **Proved** (journey.stet): she warns exactly when her pick would lose the crossing, if whatever more of the known, undoubted sources call bad were bad, and all else were good.
+- **Proved** (journey.stet): she warns exactly when her pick would lose the crossing, if what's on trust were as believed, whatever else more of the counted sources call bad were bad, and the rest were good.
 - **Proved** (wagon.stet): just which crust, wind and well would lose the crossing, for any casks and timbers. Her danger and her warning go by that same rule.
 - **Only tested:** that the danger adds up those chances rightly, since the claims use the same function. It's compared with a formula worked out by hand, for every number of casks and timbers and a sample of counts. Also when she calls her pick a toss-up, and that the page shows her pick and her warning after each kind of move.
+
+### A topic has at most one believed witness, and it's never a doubted one
+
+- **Proved** (journey.stet): that holds after any run of moves, and wariness never leaves that witness out. A belief lasts until it's replaced or taken back, or its witness is doubted or joined to one that is.
+- **Proved** (journey.stet, maps.stet): the risk that she picks by takes 5 or 95 percent for what's on trust. Her map in camp has what was seen, or else what's believed, or else her count. The journal is given just the topics on trust, with what was believed of each.
+- **Only tested:** the danger of a leg that's on trust, and how many beliefs the journal calls right.
+
+### A later evening never changes an earlier one
+
+- **Proved** (bygones.stet): neither sailing nor any later move changes the count or the belief on one of that evening's topics, or a pick that's in the log.
+
+### The book keeps a fair record
+
+- **Proved** (book.stet): it lists just those who have sat at the crew's fires or are on the known part of a trail, once each and alphabetically. Each figure is the number of that traveler's own stories that were traced to their beginning, are about a place that was seen, and turned out that way. A traveler has a lie on record just when one of theirs has been exposed.
+- **Only tested:** that the mark is drawn beside what those travelers say.
 
 ### The real terrain never changes to suit your choice
 
@@ -49,7 +64,7 @@ The proofs are about the code in site/src/rules, and about calls that return. Th
 
 That holds until the journal, which hides nothing. The proofs leave out what's let on by which topic is overheard.
 
-- **Proved** (secrets.stet): if the crew has done, heard and seen the same in two crossings whose worlds have equally many reports, they get the same counts, pick, warning, map in camp and accusations of lying. It makes no difference what the unseen terrain holds, where an untraced story began, or whether a close look was really a lie.
+- **Proved** (secrets.stet): if the crew has done, heard and seen the same in two crossings whose worlds have equally many reports, they get the same counts, pick, warning, map in camp and accusations of lying. It makes no difference what the unseen terrain holds, where an untraced story began, or whether a close look was really a lie. If they've also sat with the same people, their books have the same entries.
 - **Proved** (journey.stet): a report is exposed as a lie just when it was traced to a claim of a close look, and the crew has seen that place to be otherwise. In a numbered world, it then really was a lie. The game doesn't reach the journal until the crossing has ended.
 - **Checked by the compiler** (app.stet): no screen but the journal calls the function that finds a story's true beginning, and none calls the one that gives a fire's answers, except by playing moves. Outside the journal, the terrain is read only to make the world, to play a move, to expose a lie, for the map in camp and for the reckoning after a leg.
 - **Only tested:** that the order of the witnesses and the wording give nothing away, that the reckoning keeps to what was seen, and that no screen shows an unheard report or an untraced beginning, which it could read straight from the world. secrets.tests repeats twelve crossings, move by move, in worlds that differ in what the crew doesn't know.
@@ -61,13 +76,15 @@ It's **proved** (journey.stet) that a refused move changes nothing, and that an 
 | Move | All that it does |
 |-|-|
 | Ask | Adds the topic, and reports about it by people at this fire |
-| Says who? | Traces a report that you heard, just as far back as its history was passed on |
-| Doubt | Doubts all of one witness's voices, or trusts them again, and no other witness's |
+| Says who? | Traces a report that you heard, just as far back as its history was passed on, and ends a belief that this joins to a doubt |
+| Doubt | Doubts all of one witness's voices, which ends any belief in it, or lifts that doubt, and no other witness's |
+| Believe | Makes one witness the believed one on its topic and lifts its doubt, or ends the belief in it |
+| Be wary | Turns wariness of one traveler on or off, for this evening and the later ones |
 | Mend | Adds one timber |
 | Sail | Takes the wagon over the leg, logs it and begins its story |
 | Go on | Opens the journal, or else a full evening with one of its topics overheard |
 
-It's also **proved** that everyone at the fire who has a report answers (world.stet), and that asking, tracing and mending take time. While there's enough, the crew can ask anything new about the legs ahead, trace any of tonight's untraced reports, and mend any damage. They can doubt tonight's voices at any hour. The exact minutes are **only tested**.
+It's also **proved** that everyone at the fire who has a report answers (world.stet), and that asking, tracing and mending take time. While there's enough, the crew can ask anything new about the legs ahead, trace any of tonight's untraced reports, and mend any damage. At any hour in camp, they can doubt or believe tonight's voices, and be wary of just those in the book who have a motive. The exact minutes are **only tested**.
 
 ### The rest
 
@@ -87,14 +104,21 @@ It's also proved that firm crust never harms the wagon, that a dry well gives no
 - Travelers repeat stories faithfully. Every error comes from the source: a mirage, a sighting from before the storm, or a lie.
 - A liar claims a close look, so tracing shows a motive but never a confession.
 - A speaker can only trace a story as far as they were told. Pieces of a trail from different speakers join up.
-- A report that you haven't traced counts as a witness of its own. Ilse doesn't weigh age, distance or motive, since that's your job.
-- Ilse's chance of trouble for a crust, wind or well is 100 × (bad + 1) / (good + bad + 2) percent, rounded down. A leg's *risk* is a weighted sum of those chances. Its *danger* is the chance that it ends the crossing wrecked or parched, given tonight's casks and timbers, with those chances taken as independent. That's in whole percent, rounded down once, and isn't shown. Arriving late isn't a danger, and nor is reaching a harbor on the last cask.
+- A report that you haven't traced counts as a witness of its own. Ilse doesn't weigh age, distance or motive by herself, since that's your job.
+- Ilse's chance of trouble for a crust, wind or well that isn't on trust is 100 × (bad + 1) / (good + bad + 2) percent, rounded down. A leg's *risk* is a weighted sum of those chances. Its *danger* is the chance that it ends the crossing wrecked or parched, given tonight's casks and timbers, with those chances taken as independent. That's in whole percent, rounded down once, and isn't shown. Arriving late isn't a danger, and nor is reaching a harbor on the last cask.
 - She sets aside each leg whose danger is more than 5 points above the least. Of the rest, she picks the least risk, and the most northerly of equals. It's "a toss-up" only if another of the rest has the same risk.
-- So she may pick a leg that her own count says would end the crossing, but only if no other is clearly safer, and then she ends her advice with a warning in bold. For that, whatever she counts bad is bad, and all else is good, even if it's split or has no witness.
+- So she may pick a leg that her own count says would end the crossing, but only if no other is clearly safer, and then she ends her advice with a warning in bold. For that, what's on trust is as believed, whatever else she counts bad is bad, and the rest is good, even if it's split or has no witness.
 - Doubting one voice doubts all the voices that turn out to share its source.
 - Each evening's loudest argument is overheard for nothing. That's the most disputed topic, since a crew would hear which argument is loudest. It lets on that no other topic at the fire is more disputed, and the proofs of what the crew could know leave that out.
 - Unspent time isn't carried over.
 - The rumored map is Ilse's count, even where the crew later saw better. Her map in camp is corrected by what they saw.
+- The journal marks a topic that was on trust with a diamond, on the rumored map and on its evening's page. It scores every belief that the crew sailed with, even about a leg that they didn't take.
+- Ilse's remark after a leg goes by her count, so she never blames you for a belief that was wrong.
+- A caught liar's mark is a mask, with the words "known liar" where there's room. It's in the book, on their answers and their speech bubbles, in the reckoning after a leg, in the pictures of who told whom, and on their stories in the journal. It's there even when they only repeat a story.
+- A witness that's both doubted and left out by wariness is numbered with the doubted ones, and its card shows both.
+- After a leg the book has no switches, and the journal has its ledger in place of the book.
+- In a window of 640 px or less, the map is given a quarter turn, so that the wagon sails down the page and north is to the right. Its names are then at least 11 px.
+- The quickest route isn't drawn when you matched it, since the journal doesn't name it then.
 - A save is a crossing's number and its moves. So Ilse's earlier picks are worked out by today's rule, and a change to how worlds are generated changes saved crossings too, and should come with a new storage key in game.stet. editions.tests is there to notice such a change. Worlds are made only from the random calls that Stet promises to keep between releases (dice.stet).
 - Tabs share one crossing. If a tab has missed anything that another did, its next move, start or end of a crossing is dropped, and it catches up. Giving up is dropped too if another tab played on while the question was open.
 
