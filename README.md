@@ -2,7 +2,7 @@
 
 Sail a wagon over salt flats using only travelers' reports, where three people agreeing may all be repeating the same mistaken stranger. You have six legs to go, and eight days to get the medicine across.
 
-At each camp, spend four hours **asking** about the crust, the wind and the wells ahead, asking a speaker **"Says who?"**, or mending the wagon. **Doubt** any witness, and Ilse, your navigator, leaves it out of her count. **Believe** one, and she steers by it. **Travelers** opens a book with everyone's record, where you can **be wary** of those with a motive to lie. Then **sail**. At the end, a journal sets the rumored map beside the true one, and shows where every story began.
+At each camp, spend four hours **asking** about the crust, the wind and the wells ahead, asking a speaker **"Says who?"**, or mending the wagon. **Doubt** any witness, and Ilse, your navigator, leaves it out of her count. **Believe** one, and she steers by it. **Travelers** opens a book with everyone's record and how much of the talk leads back to them, where you can **be wary** of those with a motive to lie. Then **sail**. At the end, a journal sets the rumored map beside the true one, and shows where every story began.
 
 A crossing's number settles its terrain, its travelers and their talk, so a friend can try the same one. Your place is saved in the browser.
 
@@ -12,6 +12,10 @@ A crossing's number settles its terrain, its travelers and their talk, so a frie
     stet release                      # writes the site to site/dist
 
 It's HTML and SVG, written in Stet. Stet's pages are experimental, and this one has only been tried in Chromium.
+
+## An open question
+
+**Should "Heard" in the book count reports that haven't been traced to their beginning?** Today it doesn't. The ticket counts the reports that "lead back to" a traveler, and doesn't say that the crew must know it. But the page tells only what the crew could know, and counting them would answer "Says who?" for nothing: no. 93 would name Quill before a question was asked. So the book's figure can be lower than the journal's "Heard", and its line can name someone other than the journal's first. The ticket's six cases come out the same either way.
 
 ## The rules that it keeps
 
@@ -95,6 +99,8 @@ It's also proved that firm crust never harms the wagon, that a dry well gives no
 - **Believing** one of tonight's witnesses is free, and takes its topic *on trust*. Ilse's chance of trouble is then 5 percent if the witness says good, and 95 if bad. Her warning and her map in camp take it as believed. Her count, and so the rumored map, still has the other witnesses.
 - A topic has at most one believed witness, and it's never a doubted one. Believing a witness lifts its doubt. Doubting it ends the belief, and so does a trace that joins it to a doubted witness. A doubt or a belief that has been displaced doesn't come back.
 - **The book** lists everyone who has sat at one of the crew's fires, or been named in an answer. A story goes on the record of whoever began it, once it has been traced to them and the place has been seen. The book and its marks tell only what the crew could know.
+- **"Heard"** in the book is how many of this crossing's reports have been traced to a sighting or a lie of that traveler's. Each voice is a report, and tonight's count too, whether or not the place has been seen. A voice needn't be asked itself, if others' answers give its whole trail. One whose trail is untraced or stops short counts for nobody, so a report adds to one figure at most, and never to that of someone who only passed it on. Doubt, belief and wariness make no difference to the figure, and it changes no record, count, pick or warning.
+- **A line above the list** names the traveler whose "Heard" is at least 3 and higher than everyone else's, if there is one.
 - **A caught liar** is marked in the book and beside all that they say. That changes no count.
 - **Being wary** of a traveler leaves out of the count each witness whose known source they are, and which says what profits their trade, unless it's believed. It never sets or clears a doubt. It lasts until it's turned off, and an evening keeps the wariness that it had when the crew sailed.
 - Nothing that's done on a later evening changes an earlier evening's count, belief or pick.
