@@ -3,7 +3,7 @@
 // world.
 import json { Json }
 import test_tabs { BrowserTab, css, open_tab, role }
-import ./helpers { marks, read_book }
+import ./helpers { marks, read_book, read_heard }
 import ./rules/book
 import ./rules/chart { Subject, Topic }
 import ./rules/hindsight
@@ -93,6 +93,13 @@ fn expect_evening(tab: BrowserTab, journey: Journey) {
   expect tab.texts(css(".who", showing: "known liar")).map(line => Text(line.cut(',').0))
     == liars.map(liar => Text(liar.name.label))
   expect tab.count(css(".bubble .liar-seal")) == liars.size
+  expect_heard(tab, journey)
+}
+
+fn expect_heard(tab: BrowserTab, journey: Journey) {
+  expect read_heard(tab) == book.entries(journey)
+    .filter(entry => entry.heard > 0)
+    .map(entry => "{entry.traveler.name.label} {entry.heard}")
 }
 
 fn cautions(journey: Journey, source: ReportId) -> List<Text> {
@@ -143,6 +150,7 @@ fn expect_passage(tab: BrowserTab, journey: Journey) {
 
   expect read_book(tab) == book.entries(journey)
     .map(entry => "{entry.traveler.name.label} {entry.right} {entry.honestly_wrong} {entry.lies}")
+  expect_heard(tab, journey)
 
   // Ilse blames the witnesses for a bad pick just when her count of them was wrong about the leg.
   expect tab.has_text(css(".remark"), "I can’t make them right")

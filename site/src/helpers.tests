@@ -35,7 +35,17 @@ pub fn read_book(tab: BrowserTab) -> List<Text> {
   tab.click("Travelers")
   (names, figures) = (tab.texts(css(".book .name")), tab.texts(css(".book .figure")))
   tab.click("Close")
-  List.filled_by(names.size, i => "{names[i]} {figures[3 * i..3 * i + 3].join(" ")}")
+  List.filled_by(names.size, i => "{names[i]} {figures[4 * i..4 * i + 3].join(" ")}")
+}
+
+// The name and the figure of each traveler whose "Heard" isn't 0.
+pub fn read_heard(tab: BrowserTab) -> List<Text> {
+  tab.click("Travelers")
+  (names, figures) = (tab.texts(css(".book .name")), tab.texts(css(".book .figure")))
+  tab.click("Close")
+  List
+    .filled_by(names.size, i => "{names[i]} {figures[4 * i + 3]}")
+    .filter(line => not line.ends_with(" 0"))
 }
 
 // The days gone, the casks and the timbers.

@@ -18,7 +18,7 @@ test "the zoom buttons don't cover the southern harbor's name on a small laptop"
 }
 
 // These include the narrowest width of each layout.
-const widths = [320, 340, 360, 480, 641, 768, 961, 1024, 1280, 1920]
+const widths = [320, 340, 360, 480, 641, 768, 769, 961, 1024, 1280, 1920]
 
 fn expect_nothing_covered(tab: BrowserTab) {
   for width in widths {
@@ -111,4 +111,19 @@ test "at any width, the book fits, and so does a liar's card that's left out" {
 
   tab.click("Close")
   expect_nothing_covered(tab)
+}
+
+test "at any width, a traveler's four figures are side by side, and under the other travelers'" {
+  set_time_limit(120s)
+  tab = catch_caspar()
+  tab.click("Travelers")
+  for width in widths {
+    tab.resize(width, 800)
+    figures = tab.bounding_boxes(css(".book .figure"))
+    expect figures.size == 24 and not tab.overflows_horizontally(css(".book"))
+    for at, figure in figures {
+      expect (width, figure.y) == (width, figures[at - at % 4].y)
+      expect (figure.x - figures[at % 4].x).abs() < 1.0
+    }
+  }
 }

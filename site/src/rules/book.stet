@@ -9,7 +9,7 @@ part proofs/book
 
 pub type Outcome = right | honestly_wrong | lie
 
-pub data Entry { traveler: Traveler, right: Int, honestly_wrong: Int, lies: Int }
+pub data Entry { traveler: Traveler, right: Int, honestly_wrong: Int, lies: Int, heard: Int }
 
 pub fn entries(journey: Journey) -> List<Entry> {
   // It lists just those whom the crew knows of, once each and alphabetically.
@@ -27,11 +27,17 @@ pub fn entries(journey: Journey) -> List<Entry> {
   claim every entry in result { is_true_record(journey, entry) }
 
   witnesses = journey.witnesses()
+  authors = journey.notebook.heard.map(id => journey.notebook.author(journey.world.rumors, id))
   known = journey.acquaintances().into_list().sorted_by(traveler => traveler.name.label)
-  known.map(traveler => entry_for(journey, witnesses, traveler))
+  known.map(traveler => entry_for(journey, witnesses, authors, traveler))
 }
 
-fn entry_for(journey: Journey, witnesses: [Witness], traveler: Traveler) -> Entry {
+fn entry_for(
+  journey: Journey,
+  witnesses: [Witness],
+  authors: [Traveler?],
+  traveler: Traveler,
+) -> Entry {
   proved require witnesses == journey.notebook.witnesses(journey.world.rumors)
   claim result.traveler == traveler and is_true_record(journey, result)
 
@@ -46,6 +52,7 @@ fn entry_for(journey: Journey, witnesses: [Witness], traveler: Traveler) -> Entr
       witness => outcome(journey, witness, traveler) == :honestly_wrong
     ),
     lies: witnesses.count(witness => outcome(journey, witness, traveler) == :lie),
+    heard: authors.count(author => author == traveler),
   }
 }
 

@@ -79,6 +79,14 @@ pub fn Notebook.source(self, rumors: Rumors, id: ReportId) -> ReportId {
   }
 }
 
+// Whose sighting or lie this report began as, if it has been traced that far.
+pub fn Notebook.author(self, rumors: Rumors, id: ReportId) -> Traveler? {
+  require id < rumors.reports.size
+
+  first = @source(rumors, id)
+  if @traced.has(first) { rumors.reports[first].teller } else { none }
+}
+
 // This report's teller, and everyone whom it's known to have passed through.
 pub fn Notebook.tellers(self, rumors: Rumors, id: ReportId) -> List<Traveler> {
   require id < rumors.reports.size

@@ -69,6 +69,14 @@ fn Paper.count(self, game: Journey, topic: Topic) -> Tally {
   line
 }
 
+// Whether the report began with this traveler, and the crew has been told of every step since.
+fn leads_back_to(game: Journey, id: ReportId, name: Name) -> Bool {
+  talk = game.world.rumors
+  first = talk.root(id)
+  talk.reports[first].teller.name == name
+    and talk.trail(id, first).all(link => game.notebook.traced.has(link))
+}
+
 fn Paper.records(self, game: Journey) -> List<Entry> {
   reports = game.world.rumors.reports
   seen = game.log.flat_map(passage => passage.seen())
@@ -83,6 +91,7 @@ fn Paper.records(self, game: Journey) -> List<Entry> {
       right: own.count(verdict => verdict == :right),
       honestly_wrong: own.count(verdict => verdict is :outdated | :mistaken),
       lies: own.count(verdict => verdict == :lie),
+      heard: game.notebook.heard.count(id => leads_back_to(game, id, name)),
     }
   })
 }

@@ -8,3 +8,9 @@
 .wary { width: fit-content; padding-block: 0.3rem; color: var(--ember); font-size: 0.95rem }
 .figure { color: var(--ink); font-size: 1rem; font-weight: 600 }
 .nought { color: var(--faint); font-weight: 400 }
+
+/* On a narrow screen each row is a card, which would stack four figures. This keeps them side by side. */
+@media (width <= 48rem) {
+  .book :global(tbody td:not(:first-child)) { display: grid; flex: auto; width: auto; padding-inline: 0 }
+  .book :global(tbody td::before) { position: static; width: auto; margin: 0 }
+}

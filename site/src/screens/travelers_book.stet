@@ -8,7 +8,7 @@ import ../game
 import ../rules/travelers { Traveler }
 import ../words/sources
 
-data Row { name: Text, right: Int, honestly_wrong: Int, lies: Int }
+data Row { name: Text, right: Int, honestly_wrong: Int, lies: Int, heard: Int }
 Row is fields.Fields
 
 pub view TravelersBook(on.close) {
@@ -17,6 +17,7 @@ pub view TravelersBook(on.close) {
     right: entry.right,
     honestly_wrong: entry.honestly_wrong,
     lies: entry.lies,
+    heard: entry.heard,
   })
 
   live columns = [
@@ -24,6 +25,7 @@ pub view TravelersBook(on.close) {
     data_table.column("right", "Right", sortable: false),
     data_table.column("honestly_wrong", "Honestly wrong", sortable: false),
     data_table.column("lies", "Lies", sortable: false),
+    data_table.column("heard", "Heard", sortable: false),
   ]
   live table = data_table.table(@rows, row => row.name, @columns)
 
@@ -33,7 +35,8 @@ pub view TravelersBook(on.close) {
       <button class="primary small" on.click={on.close()}>"Close"</button>
     </div>
     <p class="faint">
-      "A story counts for whoever began it, once you’ve traced it to them and seen the place."
+      "A story goes on the record of whoever began it, once you’ve traced it to them and seen the place. "
+      "“Heard” counts every voice that you’ve traced to a story of theirs, seen or not."
       if game.current.phase == :camp {
         " If you’re wary of someone, Ilse leaves out whatever comes from them and profits their trade."
       }

@@ -1,0 +1,96 @@
+// How much of the talk the book says leads back to each traveler.
+import test_tabs { BrowserTab, css }
+import ./helpers { read_book, read_heard, set_out, travel }
+
+with test_tabs
+
+fn trace_voices(tab: BrowserTab, names: [Text]) {
+  for name in names { tab.click("Says who, {name}?") }
+}
+
+fn trace_to_quill() -> BrowserTab {
+  tab = set_out(number: 93)
+  trace_voices(tab, ["Lazlo", "Emeka"])
+  tab
+}
+
+test "each voice counts for whoever began its story, and not for those who repeated it" {
+  tab = trace_to_quill()
+  expect read_heard(tab) == ["Emeka 1", "Quill 3"]
+  expect read_book(tab) == ["Emeka 0 0 0", "Kesi 0 0 0", "Lazlo 0 0 0", "Quill 0 0 0", "Wren 0 0 0"]
+  expect tab.is_visible("Review the crust toward Tin Chapel: split 1–1")
+  expect tab.is_visible("3 h 30 min till midnight")
+
+  tab.click("Travelers")
+  expect tab.texts(css(".book thead th"))
+    == ["Traveler", "Right", "Honestly wrong", "Lies", "Heard"]
+  expect tab.has_text(css(".book"), "“Heard” counts every voice that you’ve traced")
+}
+
+test "the talk can lead back to someone who isn't at the fire" {
+  tab = trace_to_quill()
+  tab.click("Ask about the wind toward Gull Stones")
+  trace_voices(tab, ["Wren", "Kesi", "Quill"])
+  expect read_heard(tab) == ["Emeka 1", "Quill 3", "Ulla 5"]
+}
+
+test "doubt, belief, wariness and a reload make no difference to what was heard" {
+  tab = trace_to_quill()
+  tab.click("Doubt Quill")
+  tab.click("Believe Emeka")
+  tab.click("Travelers")
+  tab.click("Be wary of Quill")
+  tab.click("Close")
+  expect read_heard(tab) == ["Emeka 1", "Quill 3"]
+  tab.reload()
+  expect read_heard(tab) == ["Emeka 1", "Quill 3"]
+}
+
+test "the figures are there after a leg, and take in every evening" {
+  tab = set_out(number: 4)
+  trace_voices(tab, ["Wren", "Hanno", "Yusra", "Caspar"])
+  expect read_heard(tab) == ["Anselm 1", "Caspar 1", "Jorun 3"]
+  tab.click("Sail for Widow’s Cairn")
+  expect read_heard(tab) == ["Anselm 1", "Caspar 1", "Jorun 3"]
+  expect read_book(tab).has("Anselm 0 0 1")
+  tab.click("Make camp")
+  trace_voices(tab, ["Dunya", "Lazlo", "Anselm"])
+  expect read_heard(tab) == ["Anselm 1", "Caspar 1", "Hanno 2", "Jorun 6"]
+}
+
+test "a second question can bring two travelers level" {
+  tab = set_out(number: 2)
+  trace_voices(tab, ["Odo", "Hanno"])
+  expect read_heard(tab) == ["Mirren 3", "Nuala 2"]
+  tab.click("Ask about the well at Tin Chapel")
+  trace_voices(tab, ["Mirren", "Hanno", "Wren"])
+  expect read_heard(tab) == ["Mirren 3", "Nuala 3", "Sefu 1", "Zeno 2"]
+}
+
+test "the talk may be spread so thin that nobody has 3" {
+  tab = set_out(number: 21)
+  trace_voices(tab, ["Caspar", "Ulla", "Hanno"])
+  expect read_heard(tab) == ["Hanno 1", "Jorun 2", "Quill 1"]
+}
+
+test "the book doesn't give away where an untraced report began, even once the place is seen" {
+  // Three of these four voices began with Quill.
+  tab = set_out(number: 93)
+  expect read_heard(tab) == []
+  trace_voices(tab, ["Quill"])
+  expect read_heard(tab) == ["Quill 1"]
+  travel(tab, ["Tin Chapel"])
+  expect read_heard(tab) == ["Quill 1"]
+}
+
+test "a trail that stops short counts for nobody, until another answer finishes it" {
+  tab = trace_to_quill()
+  tab.click("Ask about the wind toward Gull Stones")
+  trace_voices(tab, ["Wren"])
+  expect tab.is_visible("The trail goes back as far as Lazlo.")
+  expect read_heard(tab) == ["Emeka 1", "Quill 3"]
+
+  // Only Quill's voice is still untraced after this.
+  trace_voices(tab, ["Kesi"])
+  expect read_heard(tab) == ["Emeka 1", "Quill 3", "Ulla 4"]
+}
