@@ -3,7 +3,7 @@
 // world.
 import json { Json }
 import test_tabs { BrowserTab, css, open_tab, role }
-import ./helpers { marks, read_book, read_heard }
+import ./helpers { line_naming, marks, read_book, read_heard }
 import ./rules/book
 import ./rules/chart { Subject, Topic }
 import ./rules/hindsight
@@ -97,9 +97,12 @@ fn expect_evening(tab: BrowserTab, journey: Journey) {
 }
 
 fn expect_heard(tab: BrowserTab, journey: Journey) {
-  expect read_heard(tab) == book.entries(journey)
+  entries = book.entries(journey)
+  var lines = entries
     .filter(entry => entry.heard > 0)
     .map(entry => "{entry.traveler.name.label} {entry.heard}")
+  if book.most_heard(entries) is some(traveler) { lines.push(line_naming(traveler.name.label)) }
+  expect read_heard(tab) == lines
 }
 
 fn cautions(journey: Journey, source: ReportId) -> List<Text> {

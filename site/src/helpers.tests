@@ -38,14 +38,19 @@ pub fn read_book(tab: BrowserTab) -> List<Text> {
   List.filled_by(names.size, i => "{names[i]} {figures[4 * i..4 * i + 3].join(" ")}")
 }
 
-// The name and the figure of each traveler whose "Heard" isn't 0.
+// The name and the figure of each traveler whose "Heard" isn't 0, and then any line above the list.
 pub fn read_heard(tab: BrowserTab) -> List<Text> {
   tab.click("Travelers")
+  above = tab.texts(css(".book .most-heard"))
   (names, figures) = (tab.texts(css(".book .name")), tab.texts(css(".book .figure")))
   tab.click("Close")
   List
     .filled_by(names.size, i => "{names[i]} {figures[4 * i + 3]}")
-    .filter(line => not line.ends_with(" 0"))
+    .filter(line => not line.ends_with(" 0")) + above
+}
+
+pub fn line_naming(name: Str) -> Text {
+  "More of the talk leads back to {name} than to anyone else."
 }
 
 // The days gone, the casks and the timbers.

@@ -7,6 +7,8 @@ import ./travelers { Traveler }
 
 part proofs/book
 
+const fewest_to_stand_out = 3
+
 pub type Outcome = right | honestly_wrong | lie
 
 pub data Entry { traveler: Traveler, right: Int, honestly_wrong: Int, lies: Int, heard: Int }
@@ -30,6 +32,13 @@ pub fn entries(journey: Journey) -> List<Entry> {
   authors = journey.notebook.heard.map(id => journey.notebook.author(journey.world.rumors, id))
   known = journey.acquaintances().into_list().sorted_by(traveler => traveler.name.label)
   known.map(traveler => entry_for(journey, witnesses, authors, traveler))
+}
+
+// The traveler to whom more of the talk leads back than to anyone else, if there's enough of it.
+pub fn most_heard(book: [Entry]) -> Traveler? {
+  top = try book.max_by(entry => entry.heard)
+  is_alone = book.all(other => other.traveler == top.traveler or other.heard < top.heard)
+  if is_alone and top.heard >= fewest_to_stand_out { top.traveler } else { none }
 }
 
 fn entry_for(

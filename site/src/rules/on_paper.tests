@@ -106,6 +106,10 @@ test "after every move, each evening's count and belief, and the book, are as th
     paper.note(game, move)
     witnesses = game.witnesses()
     for topic, line in paper.lines { expect navigator.tally(witnesses, topic) == line }
-    expect book.entries(game) == paper.records(game)
+    (entries, records) = (book.entries(game), paper.records(game))
+    expect entries == records
+    ranked = records.sorted_by(entry => -entry.heard)
+    stands_out = ranked[0].heard >= 3 and ranked[0].heard > ranked[1].heard
+    expect book.most_heard(entries) == if stands_out { ranked[0].traveler } else { none }
   }
 }

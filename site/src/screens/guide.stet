@@ -52,6 +52,10 @@ pub view Guide(on.close) {
       "I leave out what profits their trade, if it comes from them as far as we know, unless you "
       "believe it. That holds from tonight until you turn it off."
     </p>
+    <p>
+      "Under “Heard” I note how many reports we’ve traced to each traveler’s own stories, so one story "
+      "told by three people is 3. If someone stands out, I’ll say so above the list."
+    </p>
     <button class="primary" on.click={on.close()}>"Understood"</button>
   </dialog.Dialog>
 }

@@ -2,6 +2,8 @@
 .book :global(:is(div, table, thead, tr, th, td)) { background: none }
 .book h2 { font-size: clamp(1.1rem, 5vw, 1.45rem) }
 .title { display: flex; align-items: center; justify-content: space-between; gap: 0.5rem; margin-bottom: 0.3rem }
+.book .most-heard { margin-block: 0.6rem; padding: 0.4rem 0.7rem; border-radius: 8px; background: #f6c5661f; color: var(--ink) }
+.most-heard b { color: var(--ember) }
 
 .profile { display: grid; grid-template-columns: auto minmax(0, 1fr); align-items: center; gap: 0.65rem; padding-block: 0.25rem; font-size: 1rem; font-weight: 400; line-height: 1.3; white-space: normal }
 .motive { font-size: 0.92rem; font-style: italic }

@@ -5,6 +5,7 @@ import widgets/dialog
 import ../art/liar_mark { LiarMark }
 import ../art/portrait { Portrait }
 import ../game
+import ../rules/book
 import ../rules/travelers { Traveler }
 import ../words/sources
 
@@ -36,11 +37,16 @@ pub view TravelersBook(on.close) {
     </div>
     <p class="faint">
       "A story goes on the record of whoever began it, once you’ve traced it to them and seen the place. "
-      "“Heard” counts every voice that you’ve traced to a story of theirs, seen or not."
+      "“Heard” counts every voice that you’ve traced to a story of theirs, even if the place is unseen."
       if game.current.phase == :camp {
         " If you’re wary of someone, Ilse leaves out whatever comes from them and profits their trade."
       }
     </p>
+    if book.most_heard(game.entries) is some(traveler) {
+      <p class="most-heard">
+        "More of the talk leads back to " <b>{traveler.name.label}</b> " than to anyone else."
+      </p>
+    }
     <data_table.Table table={@table} label="Records">
       view cell(row, field) {
         if field == "name"
