@@ -1,5 +1,8 @@
 .book { width: min(46rem, 100vw - 1.5rem); max-width: none; background: var(--panel); color: var(--ink); --border: var(--rule) }
 .book :global(:is(div, table, thead, tr, th, td)) { background: none }
+
+/* The table shades a row that is pointed at, a little past its ends, in a color that is not the book’s. */
+.book :global(:is(tr, td)) { box-shadow: none }
 .book h2 { font-size: clamp(1.1rem, 5vw, 1.45rem) }
 .title { display: flex; align-items: center; justify-content: space-between; gap: 0.5rem; margin-bottom: 0.3rem }
 .book .most-heard { margin-block: 0.6rem; padding: 0.4rem 0.7rem; border-radius: 8px; background: #f6c5661f; color: var(--ink) }
