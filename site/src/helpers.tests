@@ -45,8 +45,9 @@ pub fn read_heard(tab: BrowserTab) -> List<Text> {
   (names, figures) = (tab.texts(css(".book .name")), tab.texts(css(".book .figure")))
   tab.click("Close")
   List
-    .filled_by(names.size, i => "{names[i]} {figures[4 * i + 3]}")
-    .filter(line => not line.ends_with(" 0")) + above
+      .filled_by(names.size, i => "{names[i]} {figures[4 * i + 3]}")
+      .filter(line => not line.ends_with(" 0"))
+    + above
 }
 
 pub fn line_naming(name: Str) -> Text {

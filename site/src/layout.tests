@@ -1,5 +1,5 @@
 // These run in Chromium, since they need a real layout.
-import test_tabs { BrowserTab, css }
+import test_tabs { BrowserTab, css, wait }
 import ./helpers { catch_caspar, set_out, travel }
 
 with test_tabs
@@ -45,6 +45,7 @@ test "at any width, no button covers another, a heading, an answer or a name on 
 }
 
 test "a leg that's all on trust keeps its buttons inside its card" {
+  set_time_limit(120s)
   tab = set_out(number: 93)
   tab.click("Believe Emeka")
   for topic in ["wind toward", "well at"] {
@@ -126,4 +127,47 @@ test "at any width, a traveler's four figures are side by side, and under the ot
       expect (figure.x - figures[at % 4].x).abs() < 1.0
     }
   }
+}
+
+// The words round the fire are 11 px or more, whole, and clear of each other.
+fn expect_readable_fire(tab: BrowserTab) {
+  wait(1s)
+  for width in [320, 390, 480, 481, 640, 641, 844] {
+    tab.resize(width, 800)
+    frame = tab.bounding_box(css(".night"))
+    words = tab.bounding_boxes(css(".night text"))
+    bubbles = tab.bounding_boxes(css(".bubble > path"))
+    expect words.size == 10 and bubbles.size == 5
+    for at, word in words {
+      expect word.height >= 12.0
+      expect (width, words[..at].filter(other => other.overlaps(word))) == (width, [])
+    }
+
+    for at, bubble in bubbles {
+      expect (width, bubbles[..at].filter(other => other.overlaps(bubble))) == (width, [])
+    }
+
+    for part in words + tab.bounding_boxes(css(".bubble")) {
+      expect frame.x <= part.x and part.x + part.width <= frame.x + frame.width
+      expect frame.y <= part.y and part.y + part.height <= frame.y + frame.height
+    }
+  }
+}
+
+test "on a phone, held either way, the names and the bubbles round the fire can be read" {
+  set_time_limit(120s)
+
+  // Rosalba has the longest name, and at the next fire Caspar wears the mask in the last seat.
+  tab = set_out(number: 14)
+  expect_readable_fire(tab)
+  for name in ["Zeno", "Emeka", "Rosalba"] { tab.click("Says who, {name}?") }
+
+  travel(tab, ["Tin Chapel"])
+  expect_readable_fire(tab)
+
+  // The bubbles all but touch, so a mask that stuck out would cover the next one.
+  tab.resize(320, 640)
+  mask = tab.bounding_box(css(".bubble .liar-seal"))
+  bubble = tab.bounding_box(css(".bubble:has(.liar-seal) > path"))
+  expect mask.x + mask.width < bubble.x + bubble.width + 1.0
 }

@@ -7,6 +7,21 @@ text { font-size: 14px; font-weight: 600; text-anchor: middle }
 .bubble { animation: speak 0.35s ease-out }
 .bubble text { fill: #12162a }
 
+/* On a phone the words grow as the picture shrinks, so that they're never under 11 px. A bubble
+   grows from its tail, and the mask moves on top of it, out of the next one's way. */
+@media (width <= 40rem) {
+  .name { font-size: 16px; transform: translateY(3px) }
+  .night .bubble { scale: 1.2; transform-origin: 0 -22px; transition: none }
+  .mask { transform: translate(15px, -57px) }
+}
+
+/* This cuts off the parked wagon, and leaves the whole width to the company. */
+@media (width <= 30rem) {
+  .night { aspect-ratio: 496 / 196 }
+  .name { font-size: 20px }
+  .night .bubble { scale: 1.35 }
+}
+
 .flame { animation: flicker 0.7s ease-in-out infinite alternate }
 .inner { animation-duration: 0.45s }
 

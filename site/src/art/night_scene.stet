@@ -22,7 +22,13 @@ pub view NightScene(company: [Traveler], said: [Report], liars: [Traveler], minu
   early = F64(minutes_left) / F64(evening_minutes)
   names = terms.joined(company.map(traveler => Text(traveler.name.label)))
 
-  <svg class="night" viewBox="0 0 640 196" role="img" aria-label="{names} sit round the fire">
+  <svg
+    class="night"
+    viewBox="0 0 640 196"
+    preserveAspectRatio="xMaxYMid slice"
+    role="img"
+    aria-label="{names} sit round the fire"
+  >
     <Sky early={early}/>
     <g class="parked" transform="translate(76 138) scale(0.44)">
       <SailWagon has_wind={false} has_crew={false}/>
@@ -105,7 +111,9 @@ view Sitter(traveler: Traveler, said: Report?, is_liar: Bool) {
         fill="currentColor"
       />
       <text y="-34.5">{word}</text>
-      if is_liar { <g transform="translate(33 -46)"><LiarSeal/></g> }
+      if is_liar {
+        <g class="mask" transform="translate(33 -46)"><LiarSeal/></g>
+      }
     </g>
   }
 }
