@@ -27,6 +27,19 @@ pub fn entries(journey: Journey) -> List<Entry> {
   }
 
   claim every entry in result { is_true_record(journey, entry) }
+  claim every entry in result { entry.heard == reports_traced_to(journey, entry.traveler) }
+
+  // Nobody is charged with what they only passed on, so no report adds to two figures.
+  spec talk = journey.world.rumors
+  claim every entry in result {
+    entry.heard
+      <= journey.notebook.heard.count(id => talk.reports[talk.root(id)].teller == entry.traveler)
+  }
+
+  // Nobody whom the talk has been traced to is missing.
+  claim every traveler: Traveler {
+    if reports_traced_to(journey, traveler) > 0 { journey.knows_of(traveler) }
+  }
 
   witnesses = journey.witnesses()
   authors = journey.notebook.heard.map(id => journey.notebook.author(journey.world.rumors, id))
@@ -36,6 +49,14 @@ pub fn entries(journey: Journey) -> List<Entry> {
 
 // The traveler to whom more of the talk leads back than to anyone else, if there's enough of it.
 pub fn most_heard(book: [Entry]) -> Traveler? {
+  claim every traveler: Traveler {
+    (result == traveler) == any entry in book {
+      entry.traveler == traveler
+        and entry.heard >= 3
+        and every other in book { other.traveler == traveler or other.heard < entry.heard }
+    }
+  }
+
   top = try book.max_by(entry => entry.heard)
   is_alone = book.all(other => other.traveler == top.traveler or other.heard < top.heard)
   if is_alone and top.heard >= fewest_to_stand_out { top.traveler } else { none }
@@ -49,6 +70,7 @@ fn entry_for(
 ) -> Entry {
   proved require witnesses == journey.notebook.witnesses(journey.world.rumors)
   claim result.traveler == traveler and is_true_record(journey, result)
+  claim result.heard == authors.count(author => author == traveler)
 
   proof a_story_counts_once(journey, witnesses, traveler, :right)
   proof a_story_counts_once(journey, witnesses, traveler, :honestly_wrong)
@@ -104,6 +126,16 @@ pub spec fn is_on_record(journey: Journey, source: Int, traveler: Traveler, kind
 pub spec fn stories_on_record(journey: Journey, traveler: Traveler, kind: Outcome) -> Int {
   range_list(0, journey.world.rumors.reports.size)
     .count(source => is_on_record(journey, source, traveler, kind))
+}
+
+// This goes by what was heard and traced, and takes nothing from doubt, belief, wariness or the
+// log.
+pub spec fn reports_traced_to(journey: Journey, traveler: Traveler) -> Int {
+  talk = journey.world.rumors
+  journey.notebook.heard.count(
+    id => talk.reports[talk.root(id)].teller == traveler
+      and notebook.is_fully_traced(journey.notebook.traced, talk, id)
+  )
 }
 
 // The liar's mark goes by `lies`, so it's given just to those with a lie that has been exposed.

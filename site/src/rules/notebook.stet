@@ -82,7 +82,12 @@ pub fn Notebook.source(self, rumors: Rumors, id: ReportId) -> ReportId {
 // Whose sighting or lie this report began as, if it has been traced that far.
 pub fn Notebook.author(self, rumors: Rumors, id: ReportId) -> Traveler? {
   require id < rumors.reports.size
+  claim (result is not none) == is_fully_traced(@traced, rumors, id)
+  claim if result is some(traveler) {
+    traveler == rumors.reports[rumors.root(id)].teller and @names(rumors, id, traveler)
+  }
 
+  proof source_ends_the_known_trail(self, rumors, id)
   first = @source(rumors, id)
   if @traced.has(first) { rumors.reports[first].teller } else { none }
 }
@@ -242,6 +247,15 @@ pub spec fn Notebook.knows_path(self, rumors: Rumors, id: ReportId, earlier: Rep
       and @knows_path(rumors, from, earlier))
 }
 
+// Whether the crew has been told of every step that this report took, and of how it began.
+pub spec fn is_fully_traced(traced: Set<ReportId>, rumors: Rumors, id: ReportId) -> Bool {
+  require id < rumors.reports.size
+
+  every link: ReportId {
+    if rumors.descends(id, link) { traced.has(link) }
+  }
+}
+
 // Whether this traveler is on the part of a report's trail that's known.
 pub spec fn Notebook.names(self, rumors: Rumors, id: ReportId, traveler: Traveler) -> Bool {
   require id < rumors.reports.size
@@ -327,6 +341,17 @@ pub proof fn shared_teller_means_one_source(
     shared_teller_means_one_source(notebook, rumors, from, b, shared)
   } else if b != shared and rumors.reports[b].basis is :heard(from, _) {
     shared_teller_means_one_source(notebook, rumors, a, from, shared)
+  }
+}
+
+proof fn source_ends_the_known_trail(notes: Notebook, rumors: Rumors, id: ReportId) {
+  require id < rumors.reports.size
+  claim notes.traced.has(notes.source(rumors, id)) == is_fully_traced(notes.traced, rumors, id)
+  claim notes.names(rumors, id, rumors.reports[notes.source(rumors, id)].teller)
+  decreases id
+
+  if rumors.reports[id].basis is :heard(from, _) {
+    source_ends_the_known_trail(notes, rumors, from)
   }
 }
 

@@ -121,6 +121,7 @@ pub proof fn book_gives_nothing_away(a: Journey, b: Journey) {
   require every traveler: Traveler { a.has_sat_with(traveler) == b.has_sat_with(traveler) }
   claim every entry in book.entries(a) { book.entries(b).has(entry) } by {
     also_known(a, b, entry.traveler)
+    same_heard(a, b, entry.traveler)
     prove every kind: Outcome {
       book.stories_on_record(a, entry.traveler, kind)
         == book.stories_on_record(b, entry.traveler, kind)
@@ -128,6 +129,16 @@ pub proof fn book_gives_nothing_away(a: Journey, b: Journey) {
       same_record(a, b, entry.traveler, kind)
     }
   }
+}
+
+// The line above the list goes by the entries alone, so it names the same traveler too.
+pub proof fn most_heard_gives_nothing_away(a: Journey, b: Journey) {
+  require look_alike(a, b)
+  require every traveler: Traveler { a.has_sat_with(traveler) == b.has_sat_with(traveler) }
+  claim book.most_heard(book.entries(a)) == book.most_heard(book.entries(b))
+
+  book_gives_nothing_away(a, b)
+  book_gives_nothing_away(b, a)
 }
 
 proof fn also_known(a: Journey, b: Journey, traveler: Traveler) {
@@ -159,6 +170,17 @@ proof fn same_record(a: Journey, b: Journey, traveler: Traveler, kind: Outcome) 
     first = a.notebook.source(a.world.rumors, id)
     first == b.notebook.source(b.world.rumors, id)
       and book.outcome_by_source(a, first, traveler) == book.outcome_by_source(b, first, traveler)
+  } by {
+    same_source(a.notebook, a.world.rumors, b.world.rumors, id)
+  }
+}
+
+proof fn same_heard(a: Journey, b: Journey, traveler: Traveler) {
+  require look_alike(a, b)
+  claim book.reports_traced_to(a, traveler) == book.reports_traced_to(b, traveler)
+
+  prove every id in a.notebook.heard {
+    a.notebook.author(a.world.rumors, id) == a.notebook.author(b.world.rumors, id)
   } by {
     same_source(a.notebook, a.world.rumors, b.world.rumors, id)
   }
