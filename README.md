@@ -19,7 +19,7 @@ It's HTML and SVG, written in Stet. Stet's pages are experimental, and this one 
 
 ## The rules that it keeps
 
-The proofs are about the code in site/src/rules, and about calls that return. They don't say that nothing panics. They reach the functions that the screens call, and stop there: what the page draws and says is only tested. For that, crossings.tests plays eight whole crossings, and compares their evenings, legs and journals with the proved rules. And on_paper.tests plays forty, comparing every count, belief and record after each move with a plain model.
+The proofs are about the code in site/src/rules, and about calls that return. They don't say that nothing panics. They reach the functions that the screens call, and stop there: what the page draws and says is only tested. For that, crossings.tests plays eight whole crossings, and compares their evenings, legs and journals with the proved rules. And on_paper.tests plays forty, comparing every count, belief, record and "Heard" after each move with a plain model.
 
 ### Every report leads back to one sighting or one lie by a named traveler
 
@@ -54,8 +54,9 @@ The proofs are about the code in site/src/rules, and about calls that return. Th
 
 ### The book keeps a fair record
 
-- **Proved** (book.stet): it lists just those who have sat at the crew's fires or are on the known part of a trail, once each and alphabetically. Each figure is the number of that traveler's own stories that were traced to their beginning, are about a place that was seen, and turned out that way. A traveler has a lie on record just when one of theirs has been exposed.
-- **Only tested:** that the mark is drawn beside what those travelers say.
+- **Proved** (book.stet): it lists just those who have sat at the crew's fires or are on the known part of a trail, once each and alphabetically. Each figure of a record is the number of that traveler's own stories that were traced to their beginning, are about a place that was seen, and turned out that way. A traveler has a lie on record just when one of theirs has been exposed.
+- **Proved** (book.stet): a traveler's "Heard" is the number of reports heard that began with them, and whose every step has been traced. So it takes nothing from doubt, belief, wariness or what was seen, and never includes a report that they only passed on. Everyone to whom a report has been traced is in the book. A traveler is chosen for the line just when their figure is at least 3 and above all the others. The claims on the records, and on Ilse's count, pick and warning, take nothing from "Heard".
+- **Only tested:** that the mark is drawn beside what those travelers say, and that the page shows each "Heard" and the line.
 
 ### The real terrain never changes to suit your choice
 
@@ -68,7 +69,7 @@ The proofs are about the code in site/src/rules, and about calls that return. Th
 
 That holds until the journal, which hides nothing. The proofs leave out what's let on by which topic is overheard.
 
-- **Proved** (secrets.stet): if the crew has done, heard and seen the same in two crossings whose worlds have equally many reports, they get the same counts, pick, warning, map in camp and accusations of lying. It makes no difference what the unseen terrain holds, where an untraced story began, or whether a close look was really a lie. If they've also sat with the same people, their books have the same entries.
+- **Proved** (secrets.stet): if the crew has done, heard and seen the same in two crossings whose worlds have equally many reports, they get the same counts, pick, warning, map in camp and accusations of lying. It makes no difference what the unseen terrain holds, where an untraced story began, or whether a close look was really a lie. If they've also sat with the same people, their books have the same entries, "Heard" included, and the line names the same traveler.
 - **Proved** (journey.stet): a report is exposed as a lie just when it was traced to a claim of a close look, and the crew has seen that place to be otherwise. In a numbered world, it then really was a lie. The game doesn't reach the journal until the crossing has ended.
 - **Checked by the compiler** (app.stet): no screen but the journal calls the function that finds a story's true beginning, and none calls the one that gives a fire's answers, except by playing moves. Outside the journal, the terrain is read only to make the world, to play a move, to expose a lie, for the map in camp and for the reckoning after a leg.
 - **Only tested:** that the order of the witnesses and the wording give nothing away, that the reckoning keeps to what was seen, and that no screen shows an unheard report or an untraced beginning, which it could read straight from the world. secrets.tests repeats twelve crossings, move by move, in worlds that differ in what the crew doesn't know.
@@ -124,6 +125,8 @@ It's also proved that firm crust never harms the wagon, that a dry well gives no
 - A witness that's both doubted and left out by wariness is numbered with the doubted ones, and its card shows both.
 - After a leg the book has no switches, and the journal has its ledger in place of the book.
 - In a window of 640 px or less, the map is given a quarter turn, so that the wagon sails down the page and north is to the right. Its names are then at least 11 px.
+- In such a window, the names and the bubbles round the fire are drawn larger, so that they're at least 11 px too, and a liar's mask sits on top of its bubble. At 480 px or less, the picture leaves out the parked wagon to make room.
+- In a window of 768 px or less, each traveler in the book has a card, with the four figures side by side.
 - The quickest route isn't drawn when you matched it, since the journal doesn't name it then.
 - A save is a crossing's number and its moves. So Ilse's earlier picks are worked out by today's rule, and a change to how worlds are generated changes saved crossings too, and should come with a new storage key in game.stet. editions.tests is there to notice such a change. Worlds are made only from the random calls that Stet promises to keep between releases (dice.stet).
 - Tabs share one crossing. If a tab has missed anything that another did, its next move, start or end of a crossing is dropped, and it catches up. Giving up is dropped too if another tab played on while the question was open.
