@@ -1,0 +1,25 @@
+# Reviews
+
+## 2027-01-08, at db1b80a
+
+**No bug found.** There are four things for the owner to decide, below.
+
+### What was tried
+
+All of this was on the built page, in Chromium.
+
+- 141 crossings, with low, middling and high numbers, and about 19,000 random turns in camp. They were compared with a model written for this review, which knew only what the screen had said. It checked the witnesses, counts, picks, toss-ups, warnings, liars' marks, stores, the book with its "Heard" and its line, and the journal's figures. Nothing differed.
+- Odd crossing numbers, such as `5.8`, `1,000`, `1e3`, `0` and digits in other scripts. Each was read rightly or refused.
+- Saves that were cut short or held impossible moves, and storage that filled up in the middle of a crossing. In that last case, play goes on and a notice says that it isn't saved.
+- Two tabs, with the book open in one while the other sailed and then gave up.
+- Double clicks at widths from 390 to 1920 px, the focus after keyboard presses, and the camps and journals of 14 whole crossings at 320 px, where nothing overflows.
+- Speed: a press takes about 22 ms at the sixth camp.
+
+Five slips were also planted in a copy of the rules, and `stet prove` passed with all of them in. A calm cost no day and a fair wind did, the danger was the chance of surviving, wariness left out the wrong stories, no trade had a motive, and every report was heard twice. The tests catch each one, so these jobs are tested and not proved.
+
+### For the owner to decide
+
+1. **Should Ilse mind the promised day?** README.md says that arriving late isn't a danger, so she can advise a leg that by her own count breaks the promise, with no warning. In no. 38, sail for Gull Stones and Three Poles, and there ask everything. Four days are gone and four legs are left, so there's no day to spare. She counts Halfway Bell firm, fair and sweet, but picks Pink Pans, where she counts the wind dead 4–1. It is dead, so the crossing can no longer be made in time, and she says "I knew of nothing better."
+2. **Should the book's line say that it goes only by what was traced?** This follows from README.md's open question. In no. 4, trace Wren, Hanno, Yusra and Caspar, and ask about the wind toward Gull Stones. The line reads "More of the talk leads back to Jorun than to anyone else." But 4 of the reports heard lead back to Wren and 3 to Jorun, as tracing the new answers shows. In the random crossings, 110 ended with a line, and in 37 of those the journal put someone else higher. Counting untraced reports would give away answers, so I'd keep the count and change the words.
+3. **Should the journal lose its blotches too?** In any journal on a wide screen, point at a row of "Whom you were really listening to". A pale gray blotch shows at each end, like the brown ones that were taken out of the book. The ticket said to leave the journal as it is.
+4. **Should the remaining small names be made larger?** At 320 px, a picture of who told whom with six people in a row has names of about 7 px, though the answers above it give the same names. To see one, in no. 1 sail for Widow's Cairn, ask about the well at Glass Hollow, and trace everyone. In a window 1000 px wide, the names round the fire and on the map are 8 to 9 px.
