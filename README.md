@@ -19,7 +19,14 @@ It's HTML and SVG, written in Stet. Stet's pages are experimental, and this one 
 
 ## The rules that it keeps
 
-The proofs are about the code in site/src/rules, and about calls that return. They don't say that nothing panics. They reach the functions that the screens call, and stop there: what the page draws and says is only tested. For that, crossings.tests plays eight whole crossings, and compares their evenings, legs and journals with the proved rules. And on_paper.tests plays forty, comparing every count, belief, record and "Heard" after each move with a plain model.
+The proofs cover the game's rules, in site/src/rules. They don't say that the game never crashes or hangs. Several of the rules below also rely on these, which are **only tested**:
+
+- **What the page draws and says.** crossings.tests compares the screens of eight whole crossings with the proved rules.
+- **What wariness leaves out, and which trades have a motive.** on_paper.tests plays forty crossings, and compares every count, belief, record and "Heard" with a plain model after each move.
+- **What a leg costs** in days, casks and timbers. The proofs don't say that a calm or soft crust adds a day.
+- **That each speaker answers a question once, with one story.** A report that was heard twice would add 2 to "Heard", and a traveler with two stories about one thing would be two witnesses.
+
+The words used here are explained under "Belief, the book and wariness" and "What was decided where the brief is silent".
 
 ### Every report leads back to one sighting or one lie by a named traveler
 
@@ -30,22 +37,24 @@ The proofs are about the code in site/src/rules, and about calls that return. Th
 
 ### The navigator counts reports with a shared known source as one witness
 
-- **Proved** (notebook.stet): reports that are known to have passed through the same telling have one source, and stories that began apart never do. Every report that you heard is under its source's witness, no source has two witnesses, and no witness is made up.
-- **Proved** (journey.stet, navigator.stet): at any camp, each side of Ilse's count is the number of different known sources that say so, and aren't doubted or left out by wariness. A leg's risk and its danger take nothing from the witnesses but those numbers, and what a believed one says.
-- **Proved** (maps.stet): the rumored map has just the topics that were asked or overheard, each for the side with more such sources.
-- **Only tested:** that her formula and its weights are sensible, since the claim uses the same ones. Also that nobody tells two stories about one thing: a source is a telling, so such a traveler would count twice.
+- **Proved** (notebook.stet): reports that you've traced to the same person's telling of a story have one source, and stories that began apart never do. Each source is one witness, every report that you heard belongs to its source's witness, and no witness is made up.
+- **Proved** (journey.stet, navigator.stet): at any camp, each side of Ilse's count is the number of different known sources that say so, and aren't doubted or left out by wariness. Her pick takes nothing else from the witnesses, except what a believed one says.
+- **Proved** (maps.stet): the rumored map has just the topics that were asked about or overheard, and shows each as her count has it.
+- **Only tested:** that she weighs crust, wind and wells sensibly.
 
 ### Ilse minds whether a leg would be the end of us
 
-- **Proved** (navigator.stet, journey.stet): she has a pick wherever there's a leg to sail, and its danger is never more than 5 points above another leg's out of that camp. Of the legs that are that safe, it has the least risk, and is the most northerly of equals. The log keeps that same pick.
-- **Proved** (journey.stet): she warns exactly when her pick would lose the crossing, if what's on trust were as believed, whatever else more of the counted sources call bad were bad, and the rest were good.
-- **Proved** (wagon.stet): just which crust, wind and well would lose the crossing, for any casks and timbers. Her danger and her warning go by that same rule.
-- **Only tested:** that the danger adds up those chances rightly, since the claims use the same function. It's compared with a formula worked out by hand, for every number of casks and timbers and a sample of counts. Also when she calls her pick a toss-up, and that the page shows her pick and her warning after each kind of move.
+She gives each leg a *risk*, for trouble of any kind, and a *danger*, which is the chance that it leaves the crew wrecked or parched. Arriving late doesn't count as a danger.
+
+- **Proved** (navigator.stet, journey.stet): she always has a pick, and her figure for its danger is never more than 5 points above another leg's out of that camp. Of the legs that are that safe, it has the least risk, and is the most northerly of equals. The log keeps that same pick.
+- **Proved** (journey.stet): she warns just when her pick would leave the crew wrecked or parched if it went as she expects. She expects what you believe, or else what most of her witnesses say, or else the best.
+- **Proved** (wagon.stet): given the days that a leg takes, just which crust and well would leave the crew wrecked or parched, for any casks and timbers. Her warning goes by that rule.
+- **Only tested:** that her figure for danger really is the chance of being wrecked or parched, and so that her pick is a safe one. The figure is compared with a formula worked out by hand, for every number of casks and timbers and a sample of counts. Also when she calls her pick a toss-up, and that the page shows her pick and her warning after each kind of move.
 
 ### A topic has at most one believed witness, and it's never a doubted one
 
 - **Proved** (journey.stet): that holds after any run of moves, and wariness never leaves that witness out. A belief lasts until it's replaced or taken back, or its witness is doubted or joined to one that is.
-- **Proved** (journey.stet, maps.stet): the risk that she picks by takes 5 or 95 percent for what's on trust. Her map in camp has what was seen, or else what's believed, or else her count. The journal is given just the topics on trust, with what was believed of each.
+- **Proved** (journey.stet, maps.stet): in a leg's risk, the chance of trouble is 5 percent for what you believe to be good, and 95 for what you believe to be bad. Her map in camp has what was seen, or else what's believed, or else her count. The journal is given just the topics on trust, with what was believed of each.
 - **Only tested:** the danger of a leg that's on trust, and how many beliefs the journal calls right.
 
 ### A later evening never changes an earlier one
@@ -55,13 +64,13 @@ The proofs are about the code in site/src/rules, and about calls that return. Th
 ### The book keeps a fair record
 
 - **Proved** (book.stet): it lists just those who have sat at the crew's fires or are on the known part of a trail, once each and alphabetically. Each figure of a record is the number of that traveler's own stories that were traced to their beginning, are about a place that was seen, and turned out that way. A traveler has a lie on record just when one of theirs has been exposed.
-- **Proved** (book.stet): a traveler's "Heard" is the number of reports heard that began with them, and whose every step has been traced. So it takes nothing from doubt, belief, wariness or what was seen, and never includes a report that they only passed on. Everyone to whom a report has been traced is in the book. A traveler is chosen for the line just when their figure is at least 3 and above all the others. The claims on the records, and on Ilse's count, pick and warning, take nothing from "Heard".
-- **Only tested:** that the mark is drawn beside what those travelers say, and that the page shows each "Heard" and the line.
+- **Proved** (book.stet): a traveler's "Heard" is the number of reports heard that began with them, and whose every step has been traced. So it takes nothing from doubt, belief, wariness or what was seen, and never includes a report that they only passed on. Everyone to whom a report has been traced is in the book. A traveler is chosen for the line above the list just when their figure is at least 3 and above all the others. "Heard" changes no record, and none of Ilse's counts, picks or warnings.
+- **Only tested:** that the liar's mark is drawn beside what a caught liar says, and that the page shows each "Heard" and the line.
 
 ### The real terrain never changes to suit your choice
 
-- **Proved** (journey.stet): no move, or run of moves, changes the terrain or anyone's report. Each leg in the log met what the terrain held, and what it did to the wagon came from that terrain alone. The true map has every leg and every camp's well, and agrees with the terrain (maps.stet, chart.stet).
-- **Proved** (terrain.stet): in any terrain that's drawn, every camp has a leg with firm crust and a fair wind.
+- **Proved** (journey.stet): no move, or run of moves, changes the terrain or anyone's report. Each leg in the log met what the terrain held, and what it did to the wagon came from that terrain alone. The true map has every leg and every well that can be asked about, and agrees with the terrain (maps.stet, chart.stet).
+- **Proved** (terrain.stet): whenever a terrain is generated, every camp gets a leg with firm crust and a fair wind.
 - **Only tested** (editions.tests): a number gives the world that it gave in the first version, by fingerprints of 202 worlds, and moves do what they did then, in 60 of those. A page test opens a save from the first version.
 - **Checked as each world is made:** it can be crossed in time. The search that decides this, and gives the journal its fastest route, is only tested, against trying every route.
 
@@ -69,7 +78,7 @@ The proofs are about the code in site/src/rules, and about calls that return. Th
 
 That holds until the journal, which hides nothing. The proofs leave out what's let on by which topic is overheard.
 
-- **Proved** (secrets.stet): if the crew has done, heard and seen the same in two crossings whose worlds have equally many reports, they get the same counts, pick, warning, map in camp and accusations of lying. It makes no difference what the unseen terrain holds, where an untraced story began, or whether a close look was really a lie. If they've also sat with the same people, their books have the same entries, "Heard" included, and the line names the same traveler.
+- **Proved** (secrets.stet): take two worlds that number their reports alike. If the crew has done, heard and seen the same in both, they get the same counts, pick, warning, map in camp and accusations of lying. It makes no difference what the unseen terrain holds, where an untraced story began, or whether a close look was really a lie. If they've also sat with the same people, their books have the same entries, "Heard" included, and the line names the same traveler.
 - **Proved** (journey.stet): a report is exposed as a lie just when it was traced to a claim of a close look, and the crew has seen that place to be otherwise. In a numbered world, it then really was a lie. The game doesn't reach the journal until the crossing has ended.
 - **Checked by the compiler** (app.stet): no screen but the journal calls the function that finds a story's true beginning, and none calls the one that gives a fire's answers, except by playing moves. Outside the journal, the terrain is read only to make the world, to play a move, to expose a lie, for the map in camp and for the reckoning after a leg.
 - **Only tested:** that the order of the witnesses and the wording give nothing away, that the reckoning keeps to what was seen, and that no screen shows an unheard report or an untraced beginning, which it could read straight from the world. secrets.tests repeats twelve crossings, move by move, in worlds that differ in what the crew doesn't know.
@@ -93,7 +102,7 @@ It's also **proved** that everyone at the fire who has a report answers (world.s
 
 ### The rest
 
-It's also proved that firm crust never harms the wagon, that a dry well gives no water, and that a leg which leaves no water or no timbers ends the crossing. Nothing else loses it, and an arrival is late just when it's past the promised day. The mistakes that the journal's maps are given to ring are just those where the count was the opposite of the truth. The exact costs of a leg, saving, tabs, and the layout from 320 px up are only tested. A crossing's number is checked when it's typed or loaded, and each saved move as it's replayed. One test plays 150 crossings in three ways, to check that asking beats not asking, and that checking sources beats counting voices.
+It's also proved that firm crust never harms the wagon, that a dry well gives no water, and that a leg which leaves no water or no timbers ends the crossing. Nothing else loses it, and an arrival is late just when it's past the promised day. The journal's list of mistakes, which its maps ring, is proved to have just the topics where Ilse's count was the opposite of the truth. Saving, tabs, and the layout from 320 px up are only tested. A crossing's number is checked when it's typed or loaded, and each saved move as it's replayed. One test plays 150 crossings in three ways, to check that asking beats not asking, and that checking sources beats counting voices.
 
 ## Belief, the book and wariness
 
