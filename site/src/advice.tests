@@ -1,6 +1,6 @@
-// What Ilse says when a leg could be the end of the crossing.
+// What Ilse says when a leg could be the end of the crossing, or make it late.
 import test_tabs { BrowserTab, css, open_tab }
-import ./helpers { set_out, stores, travel }
+import ./helpers { ask_everything, set_out, stores, travel }
 
 with test_tabs
 
@@ -68,6 +68,61 @@ test "a trace that shows a shared source changes her pick, and lifts her warning
   expect advice(tab) == ("Three Poles", true)
   tab.click("Says who, Odo?")
   expect advice(tab) == ("Glass Hollow", false)
+}
+
+const late_warning = "If my count is right, that leg will make us late."
+
+fn ask_everything_at(number: Int, route: [Text]) -> BrowserTab {
+  tab = set_out(number: number)
+  travel(tab, route)
+  ask_everything(tab)
+  tab
+}
+
+// The leg that's marked as her pick, and then whatever she says in bold.
+fn pick_and_warnings(tab: BrowserTab) -> List<Text> {
+  tab.texts(css(".advised h3")) + tab.texts(css(".counsel strong"))
+}
+
+test "with no day to spare, she warns that a calm will make us late, by her count or on trust" {
+  tab = ask_everything_at(38, ["Gull Stones", "Three Poles"])
+  expect stores(tab)[0] == "4 of 8"
+  expect pick_and_warnings(tab) == ["Pink Pans", late_warning]
+  expect tab.texts(css(".counsel i"))[0].ends_with(". {late_warning}”")
+
+  tab.click("Review the wind toward Pink Pans: dead 4–1")
+  tab.click("Believe Wren")
+  expect pick_and_warnings(tab)
+    == ["Pink Pans", "If you and I are right, that leg will make us late."]
+  tab.click("Believe Greta")
+  expect pick_and_warnings(tab) == ["Pink Pans"]
+}
+
+test "with one day to spare, she warns of a leg that would cost two" {
+  tab = ask_everything_at(14, ["Widow’s Cairn"])
+  expect stores(tab)[0] == "2 of 8"
+  expect tab.has_text(css(".counsel"), "the crust is soft, the wind is dead")
+  expect pick_and_warnings(tab) == ["Old Anchor", late_warning]
+}
+
+test "she doesn't warn of a calm that there's a day to spare for" {
+  tab = ask_everything_at(6, ["Gull Stones"])
+  expect stores(tab)[0] == "2 of 8"
+  expect tab.has_text(css(".counsel"), "the crust is firm, the wind is dead")
+  expect pick_and_warnings(tab) == ["Old Anchor"]
+}
+
+test "she doesn't warn of a promise that's already lost" {
+  tab = ask_everything_at(38, ["Tin Chapel", "Three Poles"])
+  expect stores(tab)[0] == "5 of 8"
+  expect tab.has_text(css(".counsel"), "the wind is dead")
+  expect pick_and_warnings(tab) == ["Pink Pans"]
+}
+
+test "when her pick would be the end of us, she says nothing of being late" {
+  tab = ask_everything_at(1, ["Gull Stones", "Three Poles"])
+  expect stores(tab)[..2] == ["4 of 8", "1 of 5"]
+  expect pick_and_warnings(tab) == ["Halfway Bell", warning]
 }
 
 // The first version picked Three Poles here, and this player followed it.

@@ -21,6 +21,16 @@ pub fn travel(tab: BrowserTab, places: [Text]) {
   }
 }
 
+// Asks every question that's left at this camp.
+pub fn ask_everything(tab: BrowserTab) {
+  for leg in 1..=tab.count(css(".route")) {
+    for subject in 1..=3 {
+      question = css(".route:nth-child({leg}) .question:nth-child({subject}):not(.asked)")
+      if tab.count(question) == 1 { tab.click(question) }
+    }
+  }
+}
+
 // In no. 14, this leaves the crew just after the first leg, with Caspar caught lying.
 pub fn catch_caspar() -> BrowserTab {
   tab = set_out(number: 14)
