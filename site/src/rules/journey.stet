@@ -364,7 +364,7 @@ pub fn Journey.advice(self) -> Leg? {
   pick
 }
 
-// Whether Ilse warns that her own pick will be the end of the crossing.
+// Whether Ilse warns that her own pick will be the end of the crossing, or will make it late.
 pub fn Journey.is_warned(self) -> Bool {
   // What's on trust is taken as believed. Of the rest, whatever more of the counted sources call
   // bad is taken to be bad, and all else to be good.
@@ -373,7 +373,8 @@ pub fn Journey.is_warned(self) -> Bool {
       if @is_counted_as(:crust(leg), going.crust)
           and @is_counted_as(:wind(leg), going.wind)
           and @is_counted_as(:well(leg.to), going.well) {
-        result == @wagon.after(leg.to, going).is_lost()
+        after = @wagon.after(leg.to, going)
+        result == (after.is_lost() or (@wagon.can_keep_promise() and not after.can_keep_promise()))
       }
     }
   } else {

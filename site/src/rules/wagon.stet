@@ -1,5 +1,5 @@
 // The wagon's water, timbers and days, and what a leg does to them.
-import ./chart { Camp }
+import ./chart { Camp, last_stage }
 import ./terrain { Going }
 
 pub const full_water = 5
@@ -22,6 +22,9 @@ pub data Wagon {
 
 // A late arrival is still an arrival.
 pub fn Wagon.is_lost(self) -> Bool { @ending is :wrecked | :parched }
+
+// Whether there's still a day for each leg that's left.
+pub fn Wagon.can_keep_promise(self) -> Bool { @days + (last_stage - @camp.stage) <= promised_days }
 
 // A leg takes a day, and another each for digging out and for hauling through a calm.
 pub fn days_for(going: Going) -> Int {
@@ -79,4 +82,18 @@ pub fn Wagon.after(self, to: Camp, going: Going) -> Wagon {
   }
 
   Wagon { camp: to, water: min(water + drawn, full_water), hull, days }
+}
+
+// "Can be kept" means what it says, by how the crossing really ends.
+pub proof fn the_promise_goes_by_the_ending(before: Wagon, to: Camp, going: Going) {
+  require before.camp.leads_to(to) and not before.after(to, going).is_lost()
+
+  // A promise that's lost stays lost, and a leg with firm crust and a fair wind never loses it.
+  spec after = before.after(to, going)
+  claim if after.can_keep_promise() { before.can_keep_promise() }
+  claim if before.can_keep_promise() and going.crust == :good and going.wind == :good {
+    after.can_keep_promise()
+  }
+
+  claim if to.is_harbor() { after.can_keep_promise() == (after.ending == :in_time) }
 }
