@@ -42,13 +42,13 @@ The words used here are explained under "Belief, the book and wariness" and "Wha
 - **Proved** (maps.stet): the rumored map has just the topics that were asked about or overheard, and shows each as her count has it.
 - **Only tested:** that she weighs crust, wind and wells sensibly.
 
-### Ilse minds whether a leg would be the end of us
+### Ilse minds whether a leg would be the end of us, and warns if it would make us late
 
-She gives each leg a *risk*, for trouble of any kind, and a *danger*, which is the chance that it leaves the crew wrecked or parched. Arriving late doesn't count as a danger.
+She gives each leg a *risk*, for trouble of any kind, and a *danger*, which is the chance that it leaves the crew wrecked or parched. Arriving late doesn't count as a danger, so it never changes her pick. The promise *can be kept* while the days gone, plus one for each leg left, are 8 or fewer.
 
 - **Proved** (navigator.stet, journey.stet): she always has a pick, and her figure for its danger is never more than 5 points above another leg's out of that camp. Of the legs that are that safe, it has the least risk, and is the most northerly of equals. The log keeps that same pick.
-- **Proved** (journey.stet): she warns just when her pick would leave the crew wrecked or parched if it went as she expects. She expects what you believe, or else what most of her witnesses say, or else the best.
-- **Proved** (wagon.stet): given the days that a leg takes, just which crust and well would leave the crew wrecked or parched, for any casks and timbers. Her warning goes by that rule.
+- **Proved** (journey.stet): she warns of the end of us just when her pick would leave the crew wrecked or parched if it went as she expects. She warns of being late just when the promise can be kept now, and that leg would break it without leaving them wrecked or parched. She expects what you believe, or else what most of her witnesses say, or else the best.
+- **Proved** (wagon.stet): given the days that a leg takes, just which crust and well would leave the crew wrecked or parched, for any casks and timbers. Her warning goes by that rule. A promise that can't be kept stays lost, a leg with firm crust and a fair wind that the crew survives never loses it, and at a harbor it has been kept just when the arrival is in time.
 - **Only tested:** that her figure for danger really is the chance of being wrecked or parched, and so that her pick is a safe one. The figure is compared with a formula worked out by hand, for every number of casks and timbers and a sample of counts. Also when she calls her pick a toss-up, and that the page shows her pick and her warning after each kind of move.
 
 ### A topic has at most one believed witness, and it's never a doubted one
@@ -123,7 +123,7 @@ It's also proved that firm crust never harms the wagon, that a dry well gives no
 - A report that you haven't traced counts as a witness of its own. Ilse doesn't weigh age, distance or motive by herself, since that's your job.
 - Ilse's chance of trouble for a crust, wind or well that isn't on trust is 100 × (bad + 1) / (good + bad + 2) percent, rounded down. A leg's *risk* is a weighted sum of those chances. Its *danger* is the chance that it ends the crossing wrecked or parched, given tonight's casks and timbers, with those chances taken as independent. That's in whole percent, rounded down once, and isn't shown. Arriving late isn't a danger, and nor is reaching a harbor on the last cask.
 - She sets aside each leg whose danger is more than 5 points above the least. Of the rest, she picks the least risk, and the most northerly of equals. It's "a toss-up" only if another of the rest has the same risk.
-- So she may pick a leg that her own count says would end the crossing, but only if no other is clearly safer, and then she ends her advice with a warning in bold. For that, what's on trust is as believed, whatever else she counts bad is bad, and the rest is good, even if it's split or has no witness.
+- So she may pick a leg that her own count says would end the crossing, but only if no other is clearly safer, and then she ends her advice with a warning in bold. For that, what's on trust is as believed, whatever else she counts bad is bad, and the rest is good, even if it's split or has no witness. Her warning of being late, also in bold, expects the same, and she never gives both.
 - Doubting one voice doubts all the voices that turn out to share its source.
 - Each evening's loudest argument is overheard for nothing. That's the most disputed topic, since a crew would hear which argument is loudest. It lets on that no other topic at the fire is more disputed, and the proofs of what the crew could know leave that out.
 - Unspent time isn't carried over.

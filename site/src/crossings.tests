@@ -57,7 +57,8 @@ fn expect_evening(tab: BrowserTab, journey: Journey) {
   advice = journey.advice() else panic("every camp has a way on")
   expect tab.texts(css(".advised h3")) == [advice.to.label]
   expect tab.has_text(css(".counsel"), "I’d make for {advice.to.label}")
-  expect tab.has_text(css(".counsel"), "the end of us") == journey.is_warned()
+  expect tab.has_text(css(".counsel"), "the end of us") == (journey.warning() == :fatal)
+  expect tab.has_text(css(".counsel"), "make us late") == (journey.warning() == :late)
 
   asked = journey.wagon.camp.topics().filter(topic => journey.asked.has(topic))
   expect tab.texts(css(".standing"))

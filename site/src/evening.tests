@@ -145,6 +145,7 @@ test "the guide can be read in the middle of an evening" {
   tab.click("How to play")
   expect tab.has_text(css("dialog"), "A question takes 30 min")
   expect tab.has_text(css("dialog"), "I’ll warn you when, by my count, even my pick")
+  expect tab.has_text(css("dialog"), "I’ll also warn you when my pick would make us late.")
   for words in ["Press “Believe”", "“Travelers” opens", "be wary of anyone with a motive"] {
     expect tab.has_text(css("dialog"), words)
   }

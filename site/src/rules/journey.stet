@@ -1,7 +1,7 @@
 // A crossing in progress, and the moves that carry it on.
 import ./chart { Camp, Condition, Leg, Topic }
 import ./gossip
-import ./navigator
+import ./navigator { Warning }
 import ./notebook { Notebook, Witness }
 import ./rumors { ReportId }
 import ./terrain { Going }
@@ -365,7 +365,7 @@ pub fn Journey.advice(self) -> Leg? {
 }
 
 // Whether Ilse warns that her own pick will be the end of the crossing, or will make it late.
-pub fn Journey.is_warned(self) -> Bool {
+pub fn Journey.warning(self) -> Warning? {
   // What's on trust is taken as believed. Of the rest, whatever more of the counted sources call
   // bad is taken to be bad, and all else to be good.
   claim if @advice() is some(leg) {
@@ -374,14 +374,17 @@ pub fn Journey.is_warned(self) -> Bool {
           and @is_counted_as(:wind(leg), going.wind)
           and @is_counted_as(:well(leg.to), going.well) {
         after = @wagon.after(leg.to, going)
-        result == (after.is_lost() or (@wagon.can_keep_promise() and not after.can_keep_promise()))
+        breaks_promise = @wagon.can_keep_promise() and not after.can_keep_promise()
+        (result == :fatal) == after.is_lost()
+          and (result == :late) == (breaks_promise and not after.is_lost())
       }
     }
   } else {
-    not result
+    result is none
   }
 
-  @advice() is some(pick) and navigator.looks_fatal(@witnesses(), @wagon, pick)
+  pick = try @advice()
+  navigator.warning(@witnesses(), @wagon, pick)
 }
 
 spec fn Journey.is_counted_as(self, topic: Topic, condition: Condition) -> Bool {

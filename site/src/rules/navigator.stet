@@ -15,6 +15,7 @@ const danger_margin = 5
 // player believes says.
 pub data Tally { good: Int, bad: Int, on_trust: Condition? = none }
 pub type Belief = unknown | disputed | good | bad
+pub type Warning = fatal | late
 
 pub fn tally(witnesses: [Witness], topic: Topic) -> Tally {
   Tally {
@@ -156,15 +157,18 @@ pub fn recommend(witnesses: [Witness], wagon: Wagon) -> Leg? {
   contenders(witnesses, wagon).min_by(leg => risk(witnesses, wagon, leg))
 }
 
-// Whether this leg would end the crossing if she and the player were right.
-pub fn looks_fatal(witnesses: [Witness], wagon: Wagon, leg: Leg) -> Bool {
+// Whether this leg would end the crossing, or else break the promise, if she and the player were
+// right.
+pub fn warning(witnesses: [Witness], wagon: Wagon, leg: Leg) -> Warning? {
   going = Going {
     crust: tally(witnesses, :crust(leg)).expected(),
     wind: tally(witnesses, :wind(leg)).expected(),
     well: tally(witnesses, :well(leg.to)).expected(),
   }
 
-  wagon.after(leg.to, going).is_lost()
+  after = wagon.after(leg.to, going)
+  if after.is_lost() { return :fatal }
+  if wagon.can_keep_promise() and not after.can_keep_promise() { :late } else { none }
 }
 
 // However many voices a witness has, it adds exactly one to its side, and nothing to the other.

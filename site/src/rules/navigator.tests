@@ -155,11 +155,22 @@ test "a believed witness sets the danger too" {
 test "troubles can be fatal together, but a late arrival on the last cask isn't" {
   (calm, dry) = (says(:wind(north), :bad), says(:well(north.to), :bad))
   thirsty = Wagon { ..sound, water: 2, days: 8 }
-  expect looks_fatal([calm, dry], thirsty, north)
-  expect not looks_fatal([calm], thirsty, north) and not looks_fatal([dry], thirsty, north)
+  expect warning([calm, dry], thirsty, north) == :fatal
+  expect warning([calm], thirsty, north) is none and warning([dry], thirsty, north) is none
 
   last = Leg { from: :low_beacon, to: :reedmouth }
-  expect not looks_fatal([says(:wind(last), :bad)], Wagon { ..thirsty, camp: last.from }, last)
+  expect warning([says(:wind(last), :bad)], Wagon { ..thirsty, camp: last.from }, last) is none
+}
+
+test "she warns of being late just when the troubles that she counts outrun the days to spare" {
+  leg = chart.all_legs()[each(0..chart.all_legs().size)]
+  for spare in -1..=2 {
+    wagon = Wagon { camp: leg.from, days: 2 + leg.from.stage - spare }
+    for troubles in 0..=2 {
+      counted = [says(:wind(leg), :bad), says(:crust(leg), :bad)]
+      expect (warning(counted[..troubles], wagon, leg) == :late) == (0 <= spare < troubles)
+    }
+  }
 }
 
 expect recommend([], Wagon { camp: :reedmouth }) is none

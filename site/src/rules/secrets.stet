@@ -78,7 +78,7 @@ pub proof fn advice_gives_nothing_away(a: Journey, b: Journey) {
 
 pub proof fn foreboding_gives_nothing_away(a: Journey, b: Journey) {
   require look_alike(a, b)
-  claim a.is_warned() == b.is_warned()
+  claim a.warning() == b.warning()
 
   advice_gives_nothing_away(a, b)
   same_counts(a.notebook, a.world.rumors, b.world.rumors)

@@ -63,7 +63,7 @@ fn expect_told_the_same(real: Journey, twin: Journey) {
   expect (twin.phase, twin.minutes_left) == (real.phase, real.minutes_left)
   expect twin.witnesses() == witnesses
   expect twin.advice() == real.advice()
-  expect twin.is_warned() == real.is_warned()
+  expect twin.warning() == real.warning()
   expect maps.working(twin) == maps.working(real)
   expect book.entries(twin) == book.entries(real)
   for witness in witnesses {

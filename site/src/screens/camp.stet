@@ -106,8 +106,8 @@ view Counsel() {
       <b>"Ilse, your navigator: "</b>
       <i>
         "“{counsel.explain(leg, game.witnesses, game.current.wagon)}"
-        if game.current.is_warned() {
-          " " <strong class="bad">{counsel.warning(leg, game.witnesses)}</strong>
+        if game.current.warning() is some(kind) {
+          " " <strong class="bad">{counsel.warning(kind, leg, game.witnesses)}</strong>
         }
         "”"
       </i>

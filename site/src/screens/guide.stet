@@ -24,7 +24,8 @@ pub view Guide(on.close) {
       "{duration(mending_minutes)}. I count each voice as a witness until you show me that some share a "
       "source, and then I count them as one. Tell me that you doubt a witness, and I’ll leave it out. "
       "I won’t pick a leg if another is clearly less likely to leave us wrecked or parched, and I’ll warn "
-      "you when, by my count, even my pick would be the end of us."
+      "you when, by my count, even my pick would be the end of us. While we can still keep our promise, "
+      "I’ll also warn you when my pick would make us late."
     </p>
     <h3>"Whom to believe"</h3>
     <p>

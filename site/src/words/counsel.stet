@@ -1,14 +1,17 @@
 // How Ilse explains her recommendation.
 import ../rules/chart { Leg }
-import ../rules/navigator
+import ../rules/navigator { Warning }
 import ../rules/notebook { Witness }
 import ../rules/wagon { Wagon }
 import ./terms { belief_word, joined }
 
-pub fn warning(leg: Leg, witnesses: [Witness]) -> Text {
+pub fn warning(kind: Warning, leg: Leg, witnesses: [Witness]) -> Text {
   is_on_trust = leg.topics().any(topic => navigator.tally(witnesses, topic).on_trust is not none)
   premise = if is_on_trust { "you and I are" } else { "my count is" }
-  "If {premise} right, that leg will be the end of us, but I know of none much safer."
+  match kind {
+    :fatal => "If {premise} right, that leg will be the end of us, but I know of none much safer."
+    :late => "If {premise} right, that leg will make us late."
+  }
 }
 
 pub fn explain(leg: Leg, witnesses: [Witness], stores: Wagon) -> Text {
