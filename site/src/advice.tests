@@ -1,4 +1,5 @@
-// What Ilse says when a leg could be the end of the crossing, or make it late.
+// What Ilse says when a leg could be the end of the crossing, or make it late, and what she says
+// after it.
 import test_tabs { BrowserTab, css, open_tab }
 import ./helpers { ask_everything, set_out, stores, travel }
 
@@ -123,6 +124,29 @@ test "when her pick would be the end of us, she says nothing of being late" {
   tab = ask_everything_at(1, ["Gull Stones", "Three Poles"])
   expect stores(tab)[..2] == ["4 of 8", "1 of 5"]
   expect pick_and_warnings(tab) == ["Halfway Bell", warning]
+}
+
+const blame =
+  "“I’d have come this way too,” says Ilse. “I can count them. I can’t make them right.”"
+
+const no_blame = "“I’d have come this way too,” says Ilse. “I knew of nothing better.”"
+
+test "she doesn't blame witnesses who warned her of the calm, for a well that was better" {
+  tab = ask_everything_at(6, [])
+  expect tab.is_visible("Review the wind toward Gull Stones: dead 4–0")
+  expect tab.has_text(css(".counsel"), "the well is dry")
+  tab.click("Sail for Gull Stones")
+  expect tab.texts(css(".finding h3"))
+    == ["The crust was firm", "The wind was dead", "The well was sweet"]
+  expect tab.texts(css(".remark")) == [no_blame]
+}
+
+test "she blames the witnesses for a dry well that she counted sweet" {
+  tab = ask_everything_at(18, [])
+  expect tab.has_text(css(".counsel"), "the wind is dead and the well is sweet")
+  tab.click("Sail for Widow’s Cairn")
+  expect tab.texts(css(".finding h3"))[1..] == ["The wind was dead", "The well was dry"]
+  expect tab.texts(css(".remark")) == [blame]
 }
 
 // The first version picked Three Poles here, and this player followed it.
