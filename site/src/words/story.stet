@@ -93,7 +93,19 @@ pub fn tell(passage: Passage) -> List<Text> {
   lines
 }
 
+const blame =
+  "“I’d have come this way too,” says Ilse. “I can count them. I can’t make them right.”"
+
 pub fn navigators_remark(passage: Passage, witnesses: [Witness]) -> Text {
+  // She never blames the witnesses unless the leg showed trouble where most of them said there was
+  // none.
+  claim if result == blame {
+    any topic in passage.seen() {
+      count = navigator.tally(witnesses, topic)
+      count.good > count.bad and passage.going.condition(topic.subject()) == :bad
+    }
+  }
+
   was_clear = passage.going.crust == :good and passage.going.wind == :good
   advised = passage.advised.to.label
   if passage.after.ending == :parched {
@@ -103,8 +115,7 @@ pub fn navigators_remark(passage: Passage, witnesses: [Witness]) -> Text {
   match (passage.leg == passage.advised, was_clear) {
     (true, true) =>
       "This was the leg that Ilse picked, and she takes some trouble not to mention it."
-    (true, false) if was_misled(passage, witnesses) =>
-      "“I’d have come this way too,” says Ilse. “I can count them. I can’t make them right.”"
+    (true, false) if was_misled(passage, witnesses) => blame
     (true, false) => "“I’d have come this way too,” says Ilse. “I knew of nothing better.”"
     (false, true) =>
       "“I’d have made for {advised},” says Ilse. “You must tell me what you heard that I didn’t.”"
