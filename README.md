@@ -19,7 +19,7 @@ It's HTML and SVG, written in Stet. Stet's pages are experimental, and this one 
 
 ## The rules that it keeps
 
-The proofs cover the game's rules, in site/src/rules. They don't say that the game never crashes or hangs. Several of the rules below also rely on these, which are **only tested**:
+The proofs cover the game's rules, in site/src/rules, and one of Ilse's remarks. They don't say that the game never crashes or hangs. Several of the rules below also rely on these, which are **only tested**:
 
 - **What the page draws and says.** crossings.tests compares the screens of eight whole crossings with the proved rules.
 - **What wariness leaves out, and which trades have a motive.** on_paper.tests plays forty crossings, and compares every count, belief, record and "Heard" with a plain model after each move.
@@ -50,6 +50,11 @@ She gives each leg a *risk*, for trouble of any kind, and a *danger*, which is t
 - **Proved** (journey.stet): she warns of the end of us just when her pick would leave the crew wrecked or parched if it went as she expects. She warns of being late just when the promise can be kept now, and that leg would break it without leaving them wrecked or parched. She expects what you believe, or else what most of her witnesses say, or else the best.
 - **Proved** (wagon.stet): given the days that a leg takes, just which crust and well would leave the crew wrecked or parched, for any casks and timbers. Her warning goes by that rule. A promise that can't be kept stays lost, a leg with firm crust and a fair wind that the crew survives never loses it, and at a harbor it has been kept just when the arrival is in time.
 - **Only tested:** that her figure for danger really is the chance of being wrecked or parched, and so that her pick is a safe one. The figure is compared with a formula worked out by hand, for every number of casks and timbers and a sample of counts. Also when she calls her pick a toss-up, and that the page shows her pick and her warning after each kind of move.
+
+### Ilse blames the witnesses only when they misled her
+
+- **Proved** (story.stet): she never says "I can't make them right" unless a crust, wind or well that the leg showed was bad, and she had counted more witnesses for good than for bad.
+- **Only tested:** when she does say it, her other remarks, and that the page gives her the leg that was just sailed and her own witnesses.
 
 ### A topic has at most one believed witness, and it's never a doubted one
 
@@ -129,7 +134,7 @@ It's also proved that firm crust never harms the wagon, that a dry well gives no
 - Unspent time isn't carried over.
 - The rumored map is Ilse's count, even where the crew later saw better. Her map in camp is corrected by what they saw.
 - The journal marks a topic that was on trust with a diamond, on the rumored map and on its evening's page. It scores every belief that the crew sailed with, even about a leg that they didn't take.
-- Ilse's remark after a leg goes by her count, so she never blames you for a belief that was wrong.
+- Ilse's remark after a leg goes by her count, so she never blames you for a belief that was wrong. When her own pick meets soft crust or a calm, she blames the witnesses if anything that the leg showed was bad and her count had it good. Otherwise she says that she knew of nothing better.
 - A caught liar's mark is a mask, with the words "known liar" where there's room. It's in the book, on their answers and their speech bubbles, in the reckoning after a leg, in the pictures of who told whom, and on their stories in the journal. It's there even when they only repeat a story.
 - A witness that's both doubted and left out by wariness is numbered with the doubted ones, and its card shows both.
 - After a leg the book has no switches, and the journal has its ledger in place of the book.

@@ -156,10 +156,10 @@ fn expect_passage(tab: BrowserTab, journey: Journey) {
     .map(entry => "{entry.traveler.name.label} {entry.right} {entry.honestly_wrong} {entry.lies}")
   expect_heard(tab, journey)
 
-  // Ilse blames the witnesses for a bad pick just when her count of them was wrong about the leg.
+  // Ilse blames the witnesses for a bad pick just when the leg had trouble that she counted good.
   expect tab.has_text(css(".remark"), "I can’t make them right")
     == (tab.has_text(css(".remark"), "I’d have come this way too")
-      and maps.errors(journey).any(topic => seen.has(topic)))
+      and maps.errors(journey).any(topic => seen.has(topic) and ground.condition(topic) == :bad))
 }
 
 fn expect_journal(tab: BrowserTab, journey: Journey) {

@@ -124,10 +124,10 @@ pub fn navigators_remark(passage: Passage, witnesses: [Witness]) -> Text {
   }
 }
 
-// Whether her count said the opposite of something that the leg showed.
+// Whether the leg showed something to be bad that her count had good.
 fn was_misled(passage: Passage, witnesses: [Witness]) -> Bool {
   passage.seen().any(topic => {
     met = passage.going.condition(topic.subject())
-    (navigator.tally(witnesses, topic).belief(), met) is (:good, :bad) | (:bad, :good)
+    met == :bad and navigator.tally(witnesses, topic).belief() == :good
   })
 }
