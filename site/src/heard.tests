@@ -58,6 +58,23 @@ test "the figures are there after a leg, and take in every evening" {
   expect read_heard(tab) == ["Anselm 1", "Caspar 1", "Hanno 2", "Jorun 6", line_naming("Jorun")]
 }
 
+test "the line speaks only of the talk that has been traced" {
+  tab = set_out(number: 4)
+  trace_voices(tab, ["Wren", "Hanno", "Yusra", "Caspar"])
+  tab.click("Ask about the wind toward Gull Stones")
+
+  // Four of the new answers began with Wren, which the crew doesn't know yet.
+  expect read_heard(tab) == [
+    "Anselm 1",
+    "Caspar 1",
+    "Jorun 3",
+    "Of the talk you’ve traced, more leads back to Jorun than to anyone else.",
+  ]
+  trace_voices(tab, tab.texts(css(".who b:first-child")))
+  after = read_heard(tab)
+  expect after.has("Wren 4") and after.last() == line_naming("Wren")
+}
+
 test "the line goes when two travelers are level" {
   tab = set_out(number: 2)
   trace_voices(tab, ["Odo", "Hanno"])
