@@ -103,7 +103,26 @@ fn expect_heard(tab: BrowserTab, journey: Journey) {
     .filter(entry => entry.heard > 0)
     .map(entry => "{entry.traveler.name.label} {entry.heard}")
   if book.most_heard(entries) is some(traveler) { lines.push(line_naming(traveler.name.label)) }
-  expect read_heard(tab) == lines
+  shown = read_heard(tab)
+  expect shown == lines
+  for line in shown.filter(line => line.contains("leads back")) { expect_true_line(journey, line) }
+}
+
+// The line is true, by where the stories really began, of the talk that it says it's about. That's
+// all that was heard, unless it says "traced".
+fn expect_true_line(journey: Journey, line: Str) {
+  talk = journey.world.rumors
+  authors = journey.notebook.heard
+    .filter(
+      id => not line.contains("traced")
+        or talk.trail(id, talk.root(id)).all(link => journey.notebook.traced.has(link))
+    )
+    .map(id => talk.reports[talk.root(id)].teller.name)
+  named = Name.all.first_where(name => line.contains(name.label)) else panic("it names someone")
+  share = authors.count(author => author == named)
+  rivals =
+    Name.all.filter(name => name != named and authors.count(author => author == name) >= share)
+  expect (line, rivals) == (line, [])
 }
 
 fn cautions(journey: Journey, source: ReportId) -> List<Text> {
