@@ -2,7 +2,7 @@
 
 Sail a wagon over salt flats using only travelers' reports, where three people agreeing may all be repeating the same mistaken stranger. You have six legs to go, and eight days to get the medicine across.
 
-At each camp, spend four hours **asking** about the crust, the wind and the wells ahead, asking a speaker **"Says who?"**, or mending the wagon. **Doubt** any witness, and Ilse, your navigator, leaves it out of her count. **Believe** one, and she steers by it. **Travelers** opens a book with everyone's record and how much of the talk leads back to them, where you can **be wary** of those with a motive to lie. Then **sail**. At the end, a journal sets the rumored map beside the true one, and shows where every story began.
+At each camp, spend four hours **asking** about the crust, the wind and the wells ahead, asking a speaker **"Says who?"**, or mending the wagon. **Doubt** any witness, and Ilse, your navigator, leaves it out of her count. **Believe** one, and she steers by it. **Travelers** opens a book with everyone's record and how much of the talk you've traced to them, where you can **be wary** of those with a motive to lie. Then **sail**. At the end, a journal sets the rumored map beside the true one, and shows where every story began.
 
 A crossing's number settles its terrain, its travelers and their talk, so a friend can try the same one. Your place is saved in the browser.
 
@@ -12,10 +12,6 @@ A crossing's number settles its terrain, its travelers and their talk, so a frie
     stet release                      # writes the site to site/dist
 
 It's HTML and SVG, written in Stet. Stet's pages are experimental, and this one has only been tried in Chromium.
-
-## An open question
-
-**Should "Heard" in the book count reports that haven't been traced to their beginning?** Today it doesn't. The ticket counts the reports that "lead back to" a traveler, and doesn't say that the crew must know it. But the page tells only what the crew could know, and counting them would answer "Says who?" for nothing: no. 93 would name Quill before a question was asked. So the book's figure can be lower than the journal's "Heard", and its line can name someone other than the journal's first. The ticket's six cases come out the same either way.
 
 ## The rules that it keeps
 
@@ -70,7 +66,7 @@ She gives each leg a *risk*, for trouble of any kind, and a *danger*, which is t
 
 - **Proved** (book.stet): it lists just those who have sat at the crew's fires or are on the known part of a trail, once each and alphabetically. Each figure of a record is the number of that traveler's own stories that were traced to their beginning, are about a place that was seen, and turned out that way. A traveler has a lie on record just when one of theirs has been exposed.
 - **Proved** (book.stet): a traveler's "Heard" is the number of reports heard that began with them, and whose every step has been traced. So it takes nothing from doubt, belief, wariness or what was seen, and never includes a report that they only passed on. Everyone to whom a report has been traced is in the book. A traveler is chosen for the line above the list just when their figure is at least 3 and above all the others. "Heard" changes no record, and none of Ilse's counts, picks or warnings.
-- **Only tested:** that the liar's mark is drawn beside what a caught liar says, and that the page shows each "Heard" and the line.
+- **Only tested:** that the liar's mark is drawn beside what a caught liar says, and that the page shows each "Heard" and the line, whose words are checked against where the stories really began.
 
 ### The real terrain never changes to suit your choice
 
@@ -115,7 +111,7 @@ It's also proved that firm crust never harms the wagon, that a dry well gives no
 - A topic has at most one believed witness, and it's never a doubted one. Believing a witness lifts its doubt. Doubting it ends the belief, and so does a trace that joins it to a doubted witness. A doubt or a belief that has been displaced doesn't come back.
 - **The book** lists everyone who has sat at one of the crew's fires, or been named in an answer. A story goes on the record of whoever began it, once it has been traced to them and the place has been seen. The book and its marks tell only what the crew could know.
 - **"Heard"** in the book is how many of this crossing's reports have been traced to a sighting or a lie of that traveler's. Each voice is a report, and tonight's count too, whether or not the place has been seen. A voice needn't be asked itself, if others' answers give its whole trail. One whose trail is untraced or stops short counts for nobody, so a report adds to one figure at most, and never to that of someone who only passed it on. Doubt, belief and wariness make no difference to the figure, and it changes no record, count, pick or warning.
-- **A line above the list** names the traveler whose "Heard" is at least 3 and higher than everyone else's, if there is one.
+- **A line above the list** names the traveler whose "Heard" is at least 3 and higher than everyone else's, if there is one. It says that it goes by the talk you've traced. Counting the rest would answer "Says who?" for nothing, so the book's figure can be lower than the journal's "Heard", and its line can name someone other than the journal's first.
 - **A caught liar** is marked in the book and beside all that they say. That changes no count.
 - **Being wary** of a traveler leaves out of the count each witness whose known source they are, and which says what profits their trade, unless it's believed. It never sets or clears a doubt. It lasts until it's turned off, and an evening keeps the wariness that it had when the crew sailed.
 - Nothing that's done on a later evening changes an earlier evening's count, belief or pick.

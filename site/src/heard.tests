@@ -70,7 +70,13 @@ test "the line speaks only of the talk that has been traced" {
     "Jorun 3",
     "Of the talk you’ve traced, more leads back to Jorun than to anyone else.",
   ]
-  trace_voices(tab, tab.texts(css(".who b:first-child")))
+
+  // One answer can trace another speaker's too.
+  for name in tab.texts(css(".who b:first-child")) {
+    if tab.is_visible("Says who, {name}?") { trace_voices(tab, [name]) }
+  }
+
+  expect tab.count(css(".answer")) == 5
   after = read_heard(tab)
   expect after.has("Wren 4") and after.last() == line_naming("Wren")
 }

@@ -61,7 +61,7 @@ pub fn read_heard(tab: BrowserTab) -> List<Text> {
 }
 
 pub fn line_naming(name: Str) -> Text {
-  "More of the talk leads back to {name} than to anyone else."
+  "Of the talk you’ve traced, more leads back to {name} than to anyone else."
 }
 
 // The days gone, the casks and the timbers.

@@ -47,7 +47,7 @@ pub fn entries(journey: Journey) -> List<Entry> {
   known.map(traveler => entry_for(journey, witnesses, authors, traveler))
 }
 
-// The traveler to whom more of the talk leads back than to anyone else, if there's enough of it.
+// The traveler to whom more of the talk has been traced than to anyone else, if there's enough.
 pub fn most_heard(book: [Entry]) -> Traveler? {
   claim every traveler: Traveler {
     (result == traveler) == any entry in book {

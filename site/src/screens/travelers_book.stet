@@ -44,7 +44,8 @@ pub view TravelersBook(on.close) {
     </p>
     if book.most_heard(game.entries) is some(traveler) {
       <p class="most-heard">
-        "More of the talk leads back to " <b>{traveler.name.label}</b> " than to anyone else."
+        "Of the talk you’ve traced, more leads back to " <b>{traveler.name.label}</b>
+        " than to anyone else."
       </p>
     }
     <data_table.Table table={@table} label="Records">
