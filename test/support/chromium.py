@@ -36,7 +36,8 @@ class Tab:
         self.unread, self.last_id, self.session = b"", 0, {}
         target = self.send("Target.createTarget", url="about:blank")
         self.session = self.send("Target.attachToTarget", flatten=True, **target)
-        self.send("Page.enable")
+        for domain in ["Page", "DOM", "CSS"]:
+            self.send(f"{domain}.enable")
 
     def __enter__(self):
         return self
@@ -107,8 +108,27 @@ class Tab:
         self.run(f"document.querySelector({json.dumps(selector)}).click()")
         self.settle()
 
+    def nodes(self, selector):
+        root = self.send("DOM.getDocument")["root"]["nodeId"]
+        return self.send("DOM.querySelectorAll", nodeId=root, selector=selector)["nodeIds"]
+
+    def force_states(self, nodes, states):
+        """Styles the nodes as if just these pseudo-classes held."""
+        for node in nodes:
+            self.send("CSS.forcePseudoState", nodeId=node, forcedPseudoClasses=states)
+        self.settle()
+
     def resize(self, width, height):
         self.send("Emulation.setDeviceMetricsOverride", width=width, height=height, deviceScaleFactor=1, mobile=False)
+        self.settle()
+
+    def fit_height(self):
+        """Makes the window as tall as the page, or taller until an open dialog fits."""
+        width = self.run("innerWidth")
+        self.resize(width, 600)
+        while hidden := self.run("""(it => it.scrollHeight - it.clientHeight)
+              (document.querySelector("dialog[open]") ?? document.documentElement)"""):
+            self.resize(width, self.run("innerHeight") + hidden + 100)
 
     def set_media(self, features):
         self.send("Emulation.setEmulatedMedia", features=[{"name": name, "value": value} for name, value in features.items()])

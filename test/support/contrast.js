@@ -1,4 +1,4 @@
-// Given a picture of the window, lists the words in these parts of the page that are hard to read,
+// Given a picture of the window, lists the words in this part of the page that are hard to read,
 // and the pressed buttons that look like the others. The least contrasts are WCAG's.
 async (png, selector) => {
   const picture = await createImageBitmap(new Blob([Uint8Array.from(atob(png), c => c.charCodeAt(0))]));
@@ -30,7 +30,7 @@ async (png, selector) => {
   }
 
   const opacity = element => (element ? getComputedStyle(element).opacity * opacity(element.parentElement) : 1);
-  const shown = [...document.querySelectorAll(`:is(${selector}), :is(${selector}) *`)]
+  const shown = [...document.querySelectorAll(`${selector} *`)]
     .filter(element => element.checkVisibility() && !element.closest(".sr-only"));
   const faults = new Set();
   let lines = 0;
