@@ -8,7 +8,7 @@ A crossing's number settles its terrain, its travelers and their talk, so a frie
 
     stet run --watch                  # serves the page, and needs Node 22.15 or later
     stet prove --thorough             # proves the claims
-    stet test --thorough --scripts    # runs the tests, some of them in Chromium
+    stet test --thorough --scripts    # runs the tests, and needs Chromium and Python 3.10 or later
     stet release                      # writes the site to site/dist
 
 It's HTML and SVG, written in Stet. Stet's pages are experimental, and this one has only been tried in Chromium.
@@ -105,6 +105,8 @@ It's also **proved** that everyone at the fire who has a report answers (world.s
 
 It's also proved that firm crust never harms the wagon, that a dry well gives no water, and that a leg which leaves no water or no timbers ends the crossing. Nothing else loses it, and an arrival is late just when it's past the promised day. The journal's list of mistakes, which its maps ring, is proved to have just the topics where Ilse's count was the opposite of the truth. Saving, tabs, and the layout from 320 px up are only tested. A crossing's number is checked when it's typed or loaded, and each saved move as it's replayed. One test plays 150 crossings in three ways, to check that asking beats not asking, and that checking sources beats counting voices.
 
+High contrast is only tested too, by test/high_contrast.py, since a page test can't force colors. In Chromium's light and dark themes, it goes through each kind of screen in no. 4. Every line of text needs a contrast of 4.5 with what's behind it, and every pressed button a contrast of 3 with the others.
+
 ## Belief, the book and wariness
 
 - **Believing** one of tonight's witnesses is free, and takes its topic *on trust*. Ilse's chance of trouble is then 5 percent if the witness says good, and 95 if bad. Her warning and her map in camp take it as believed. Her count, and so the rumored map, still has the other witnesses.
@@ -137,6 +139,7 @@ It's also proved that firm crust never harms the wagon, that a dry well gives no
 - In a window of 640 px or less, the map is given a quarter turn, so that the wagon sails down the page and north is to the right. Its names are then at least 11 px.
 - In such a window, the names and the bubbles round the fire are drawn larger, so that they're at least 11 px too, and a liar's mask sits on top of its bubble. At 480 px or less, the picture leaves out the parked wagon to make room.
 - In a window of 768 px or less, each traveler in the book has a card, with the four figures side by side.
+- With forced colors, a pressed button is filled with the theme's highlight, and the pictures of who told whom take the theme's ink. The maps and the scenes keep their own colors.
 - The quickest route isn't drawn when you matched it, since the journal doesn't name it then.
 - A save is a crossing's number and its moves. So Ilse's earlier picks are worked out by today's rule, and a change to how worlds are generated changes saved crossings too, and should come with a new storage key in game.stet. editions.tests is there to notice such a change. Worlds are made only from the random calls that Stet promises to keep between releases (dice.stet).
 - Tabs share one crossing. If a tab has missed anything that another did, its next move, start or end of a crossing is dropped, and it catches up. Giving up is dropped too if another tab played on while the question was open.

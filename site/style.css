@@ -49,3 +49,11 @@
 @media (prefers-reduced-motion: reduce) {
   .screen * { animation: none !important; transition: none !important }
 }
+
+/* High contrast replaces neither a picture's colors nor a pressed button's, and leaves opacity as it is.
+   So whatever sets one of those needs a rule like these. */
+@media (forced-colors: active) {
+  .screen button:disabled { opacity: 1 }
+  .screen [aria-pressed="true"] { border-color: Highlight !important; background: Highlight !important }
+  .screen [aria-pressed="true"], .screen [aria-pressed="true"] * { color: HighlightText !important }
+}

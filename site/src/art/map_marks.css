@@ -18,3 +18,6 @@ rect, circle { fill: var(--panel); stroke: currentColor; stroke-width: 1.3 }
 
 .key { display: flex; flex-wrap: wrap; justify-content: center; gap: 0 0.7rem; color: var(--faint); font-size: 0.85rem }
 li { display: flex; align-items: center; gap: 0.15rem; margin: 0 }
+
+/* The marks keep their colors in high contrast, so in the key they keep their paper too. */
+@media (forced-colors: active) { svg { border-radius: 4px; background: var(--paper) } }

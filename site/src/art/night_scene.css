@@ -22,6 +22,11 @@ text { font-size: 14px; font-weight: 600; text-anchor: middle }
   .night .bubble { scale: 1.35 }
 }
 
+/* In high contrast, a dark edge sets a name off from the firelight. */
+@media (forced-colors: active) {
+  .name { stroke: #12162a; stroke-width: 0.5em; stroke-linejoin: round; paint-order: stroke }
+}
+
 .flame { animation: flicker 0.7s ease-in-out infinite alternate }
 .inner { animation-duration: 0.45s }
 

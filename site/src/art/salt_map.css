@@ -18,3 +18,5 @@ text {
 }
 
 .legend { fill: #b3a383; font-size: 14px; letter-spacing: 0.7em }
+
+@media (forced-colors: active) { .legend { fill: #2c2520 } }

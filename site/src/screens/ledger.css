@@ -12,3 +12,5 @@ h2, .total { text-align: center }
   .ledger :global(th button) { margin-inline: 0 }
   .ledger :global(th:not([aria-sort="ascending"], [aria-sort="descending"]) svg) { display: none }
 }
+
+@media (forced-colors: active) { .nought { opacity: 1 } }
