@@ -95,6 +95,50 @@ test "a finger can scroll the page from a map that fills a phone's screen" {
   expect tab.bounding_box(css("h1")).y < top
 }
 
+// Scrolls the page until the map's top is this far down the screen, or as near as it will go.
+fn scroll_map_to(tab: BrowserTab, map: Str, y: F64) {
+  // A step first brings its target into sight, so the distance is measured after one.
+  tab.scroll_by(css("h1"), 0, 0)
+  tab.scroll_by(css("h1"), 0, tab.bounding_box(map).y - y)
+}
+
+// Zooms the map in this part of the page with a double tap, and expects that a finger can then get
+// the whole map back by a button in sight, and scroll on.
+fn expect_way_out(tab: BrowserTab, part: Str, screen_height: F64) {
+  (map, picture) = (css("{part} .map"), css("{part} .map svg[role=img]"))
+  (frame, whole) = (tab.bounding_box(map), tab.bounding_box(picture))
+  middle = screen_height / 2.0 - frame.y
+  for _ in 0..2 {
+    tab.finger_down(map, 150, middle)
+    tab.finger_up()
+  }
+
+  wait(1s)
+  expect tab.bounding_box(picture).width > whole.width and tab.bounding_box(map) == frame
+
+  show_all = css("{part} [aria-label='Show all']")
+  button = tab.bounding_box(show_all)
+  expect 0.0 <= button.y and button.y + button.height <= screen_height
+  tab.tap(show_all)
+  wait(1s)
+  expect tab.bounding_box(picture) == whole
+
+  tab.finger_down(map, 150, middle)
+  tab.finger_move(map, 150, middle + 60.0)
+  tab.finger_up()
+  expect tab.bounding_box(map).y > frame.y
+}
+
+test "a zoomed map that fills a phone's screen has a way out" {
+  tab = set_out(number: 6)
+  tab.resize(375, 667)
+  travel(tab, ["Gull Stones", "Old Anchor", "Whalebone", "Idle Mill"])
+  scroll_map_to(tab, css(".rumored .map"), 0)
+  frame = tab.bounding_box(css(".rumored .map"))
+  expect frame.y.abs() < 1.0 and frame.height > 667.0
+  expect_way_out(tab, ".rumored", 667)
+}
+
 test "at any width, the book fits, and so does a liar's card that's left out" {
   set_time_limit(120s)
   tab = catch_caspar()
