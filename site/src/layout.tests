@@ -107,9 +107,12 @@ fn scroll_map_to(tab: BrowserTab, map: Str, y: F64) {
 fn expect_way_out(tab: BrowserTab, part: Str, screen_height: F64) {
   (map, picture) = (css("{part} .map"), css("{part} .map svg[role=img]"))
   (frame, whole) = (tab.bounding_box(map), tab.bounding_box(picture))
-  middle = screen_height / 2.0 - frame.y
+
+  // The finger is aimed at the page, since aiming it at the map would scroll that into sight.
+  page = css("main")
+  middle = screen_height / 2.0 - tab.bounding_box(page).y
   for _ in 0..2 {
-    tab.finger_down(map, 150, middle)
+    tab.finger_down(page, 150, middle)
     tab.finger_up()
   }
 
@@ -123,8 +126,8 @@ fn expect_way_out(tab: BrowserTab, part: Str, screen_height: F64) {
   wait(1s)
   expect tab.bounding_box(picture) == whole
 
-  tab.finger_down(map, 150, middle)
-  tab.finger_move(map, 150, middle + 60.0)
+  tab.finger_down(page, 150, middle)
+  tab.finger_move(page, 150, middle + 60.0)
   tab.finger_up()
   expect tab.bounding_box(map).y > frame.y
 }
@@ -137,6 +140,31 @@ test "a zoomed map that fills a phone's screen has a way out" {
   frame = tab.bounding_box(css(".rumored .map"))
   expect frame.y.abs() < 1.0 and frame.height > 667.0
   expect_way_out(tab, ".rumored", 667)
+}
+
+test "on any phone, however far a map is scrolled, zooming has a way out and no name is covered" {
+  set_time_limit(120s)
+  tab = set_out()
+  part = each(".plans", ".rumored", ".actual")
+  if part != ".plans" {
+    travel(tab, ["Widow’s Cairn", "Glass Hollow", "Halfway Bell"])
+  }
+
+  // The last two are held sideways, and have the upright map and the wide one.
+  map = css("{part} .map")
+  for (width, height) in [(320, 568), (375, 667), (640, 300), (844, 300)] {
+    tab.resize(width, height)
+    overhang = tab.bounding_box(map).height - F64(height)
+    for y in [60.0, -overhang / 2.0, -overhang] {
+      scroll_map_to(tab, map, y)
+      names = tab.bounding_boxes(css("{part} .map text"))
+      for button in tab.bounding_boxes(css("{part} .map button")) {
+        expect (width, names.filter(name => name.overlaps(button))) == (width, [])
+      }
+
+      expect_way_out(tab, part, F64(height))
+    }
+  }
 }
 
 test "at any width, the book fits, and so does a liar's card that's left out" {
