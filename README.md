@@ -103,7 +103,7 @@ It's also **proved** that everyone at the fire who has a report answers (world.s
 
 ### The rest
 
-It's also proved that firm crust never harms the wagon, that a dry well gives no water, and that a leg which leaves no water or no timbers ends the crossing. Nothing else loses it, and an arrival is late just when it's past the promised day. The journal's list of mistakes, which its maps ring, is proved to have just the topics where Ilse's count was the opposite of the truth. Saving, tabs, and the layout from 320 px up are only tested. A crossing's number is checked when it's typed or loaded, and each saved move as it's replayed. One test plays 150 crossings in three ways, to check that asking beats not asking, and that checking sources beats counting voices.
+It's also proved that firm crust never harms the wagon, that a dry well gives no water, and that a leg which leaves no water or no timbers ends the crossing. Nothing else loses it, and an arrival is late just when it's past the promised day. The journal's list of mistakes, which its maps ring, is proved to have just the topics where Ilse's count was the opposite of the truth. Saving, tabs, the layout from 320 px up, and the way out of a zoomed map are only tested. A crossing's number is checked when it's typed or loaded, and each saved move as it's replayed. One test plays 150 crossings in three ways, to check that asking beats not asking, and that checking sources beats counting voices.
 
 High contrast is only tested too, by test/high_contrast.py, since a page test can't force colors. In Chromium's light and dark themes, it goes through each kind of screen in no. 4. Every line of text needs a contrast of 4.5 with what's behind it, and every pressed button a contrast of 3 with the others.
 
@@ -138,6 +138,7 @@ High contrast is only tested too, by test/high_contrast.py, since a page test ca
 - After a leg the book has no switches, and the journal has its ledger in place of the book.
 - In a window of 640 px or less, the map is given a quarter turn, so that the wagon sails down the page and north is to the right. Its names are then at least 11 px.
 - In such a window, the names and the bubbles round the fire are drawn larger, so that they're at least 11 px too, and a liar's mask sits on top of its bubble. At 480 px or less, the picture leaves out the parked wagon to make room.
+- A zoomed map takes every swipe, so its buttons then stay at the foot of the screen for as long as the map reaches below it. "Show all" gives the swipes back to the page.
 - In a window of 768 px or less, each traveler in the book has a card, with the four figures side by side.
 - With forced colors, a pressed button is filled with the theme's highlight, and the pictures of who told whom take the theme's ink. The maps and the scenes keep their own colors.
 - The quickest route isn't drawn when you matched it, since the journal doesn't name it then.

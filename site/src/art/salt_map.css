@@ -3,6 +3,12 @@
 /* The padding keeps the zoom buttons off the names. */
 svg { display: block; width: 100%; max-height: 45rem; padding-bottom: 2.25rem; overflow: visible }
 
+/* Zoomable takes every swipe while it has this class, so its buttons stay in sight. They could not stick
+   to the screen from inside a box whose overflow is hidden. */
+.zoomed { display: grid; grid-template-columns: minmax(0, 1fr); overflow: clip }
+.zoomed > :global(*) { grid-area: 1 / 1 }
+.zoomed > :global(.zoomable-buttons) { position: sticky; inset: auto auto 8px; place-self: end; margin: 8px }
+
 .shore { fill: #d3d2a4; stroke: #ece4c6; stroke-width: 14; paint-order: stroke }
 .here { fill: #f5cd68 }
 
