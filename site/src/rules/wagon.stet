@@ -24,7 +24,11 @@ pub data Wagon {
 pub fn Wagon.is_lost(self) -> Bool { @ending is :wrecked | :parched }
 
 // Whether there's still a day for each leg that's left.
-pub fn Wagon.can_keep_promise(self) -> Bool { @days <= promised_days - (last_stage - @camp.stage) }
+pub fn Wagon.can_keep_promise(self) -> Bool {
+  claim result == (@days + (6 - @camp.stage) <= 8)
+
+  @days <= promised_days - (last_stage - @camp.stage)
+}
 
 // A leg takes a day, and another each for digging out and for hauling through a calm.
 pub fn days_for(going: Going) -> Int {
