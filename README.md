@@ -49,8 +49,8 @@ She gives each leg a *risk*, for trouble of any kind, and a *danger*, which is t
 
 ### Ilse blames the witnesses only when they misled her
 
-- **Proved** (story.stet): she never says "I can't make them right" unless a crust, wind or well that the leg showed was bad, and she had counted more witnesses for good than for bad.
-- **Only tested:** when she does say it, her other remarks, and that the page gives her the leg that was just sailed and her own witnesses.
+- **Proved** (story.stet): she never makes her remark "I can count them. I can't make them right." unless a crust, wind or well that the leg showed was bad, and she had counted more witnesses for good than for bad.
+- **Only tested:** when she does make it, that her other remarks don't blame them, and that the page gives her the leg that was just sailed and her own witnesses.
 
 ### A topic has at most one believed witness, and it's never a doubted one
 
@@ -132,7 +132,7 @@ High contrast is only tested too, by test/high_contrast.py, since a page test ca
 - Unspent time isn't carried over.
 - The rumored map is Ilse's count, even where the crew later saw better. Her map in camp is corrected by what they saw.
 - The journal marks a topic that was on trust with a diamond, on the rumored map and on its evening's page. It scores every belief that the crew sailed with, even about a leg that they didn't take.
-- Ilse's remark after a leg goes by her count, so she never blames you for a belief that was wrong. When her own pick meets soft crust or a calm, she blames the witnesses if anything that the leg showed was bad and her count had it good. Otherwise she says that she knew of nothing better.
+- Ilse's remark after a leg goes by her count, so she never blames you for a belief that was wrong. When her own pick meets soft crust or a calm, and doesn't leave the crew parched, she blames the witnesses if anything that the leg showed was bad and her count had it good. Otherwise she says that she knew of nothing better.
 - A caught liar's mark is a mask, with the words "known liar" where there's room. It's in the book, on their answers and their speech bubbles, in the reckoning after a leg, in the pictures of who told whom, and on their stories in the journal. It's there even when they only repeat a story.
 - A witness that's both doubted and left out by wariness is numbered with the doubted ones, and its card shows both.
 - After a leg the book has no switches, and the journal has its ledger in place of the book.

@@ -1,5 +1,7 @@
 # Reviews
 
+The owner has settled all eight questions below. The journal's two buttons, the shading of its rows and the remaining small names stay as they are. The other five were mended, and README.md has today's rules.
+
 ## 2027-01-08, at db1b80a
 
 **No bug found.** There are four things for the owner to decide, below.
