@@ -149,6 +149,20 @@ test "she blames the witnesses for a dry well that she counted sweet" {
   expect tab.texts(css(".remark")) == [blame]
 }
 
+test "after a fine run, she asks what you heard, or keeps quiet if the leg was her pick" {
+  tab = set_out()
+  tab.click("Sail for Widow’s Cairn")
+  expect tab.texts(css("h1")) == ["A fine run to Widow’s Cairn"]
+  expect tab.texts(css(".remark")) == [
+    "“I’d have made for Gull Stones,” says Ilse. “You must tell me what you heard that I didn’t.”",
+  ]
+
+  tab.click("Make camp")
+  tab.click("Sail for Old Anchor")
+  expect tab.texts(css(".remark"))
+    == ["This was the leg that Ilse picked, and she takes some trouble not to mention it."]
+}
+
 // The first version picked Three Poles here, and this player followed it.
 const wrecked_save = `{"seed":107,"has_begun":true,"moves":[{"sail":"tin_chapel"},"go_on",`
   + `{"ask":{"well":"three_poles"}},{"sail":"three_poles"}]}`

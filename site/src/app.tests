@@ -44,6 +44,14 @@ test "soft crust in a fair wind is drawn and charged for" {
   expect tab.count(css(".gusts")) == 1 and tab.count(css(".mud")) == 1
 }
 
+test "soft crust in a calm takes three days" {
+  tab = set_out()
+  travel(tab, ["Widow’s Cairn"])
+  tab.click("Sail for Glass Hollow")
+  expect tab.texts(css("h1")) == ["Three bitter days to Glass Hollow"]
+  expect tab.texts(css(".costs dd")) == ["1 → 4", "5 → 4", "4 → 2"]
+}
+
 test "a reload doesn't take back a leg" {
   tab = set_out()
   tab.click("Sail for Tin Chapel")

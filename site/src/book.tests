@@ -1,5 +1,5 @@
 // Who is in the book of travelers, and what it says of them.
-import test_tabs { css, open_tab }
+import test_tabs { BrowserTab, css, open_tab }
 import ./helpers { catch_caspar, read_book, set_out, travel }
 
 with test_tabs
@@ -67,6 +67,30 @@ test "a caught liar is marked in the book and beside an untraced answer, which s
   // He only repeated this story, and is marked all the same.
   tab.click("Says who, Caspar?")
   expect tab.count(css(".who .liar-mark")) == 1 and tab.count(css(".lineage .liar-seal")) == 1
+}
+
+// In no. 58, this goes on from the first camp to another story of Sefu's.
+fn trace_sefus_next_story(tab: BrowserTab) {
+  travel(tab, ["Gull Stones"])
+  tab.click("Ask about the well at Three Poles")
+  tab.click("Says who, Yusra?")
+}
+
+test "a liar's mask and the caution beside it come together, and only once the lie was traced" {
+  motive = "A tout is paid for each wagon that comes for the water."
+  tab = set_out()
+  tab.click("Says who, Brida?")
+  trace_sefus_next_story(tab)
+  expect tab.count(css(".lineage .liar-seal")) == 1
+  expect tab.texts(css(".caution")) == [motive, "You’ve caught Sefu lying before."]
+
+  tab.click("Give up")
+  tab.click("Turn back")
+  tab.type("Crossing no.", "58")
+  tab.click("Set out")
+  trace_sefus_next_story(tab)
+  expect tab.count(css(".lineage")) == 1 and tab.count(css(".liar-seal")) == 0
+  expect tab.texts(css(".caution")) == [motive]
 }
 
 test "the book closes when another tab reaches the journal" {

@@ -20,6 +20,14 @@ test "the evening opens on an argument that costs nothing" {
     == ["From 5 voices, Ilse counts 5 witnesses: 3 for sweet, 2 for dry."]
 }
 
+test "the first hint stays through a trace, and goes with the first question" {
+  tab = set_out()
+  tab.click("Says who, Brida?")
+  expect tab.texts(css(".first-hint"))[0].starts_with("You’ve walked in on an argument.")
+  tab.click("Ask about the wind toward Tin Chapel")
+  expect tab.count(css(".first-hint")) == 0
+}
+
 test "a question costs half an hour once, however often it's pressed" {
   tab = set_out()
   tab.double_click("Ask about the crust toward Widow’s Cairn")

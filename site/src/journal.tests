@@ -40,6 +40,28 @@ test "a late crossing is shown the quick way" {
   ]
 }
 
+test "a crew that's already late sails on, and isn't offered a question about a harbor's well" {
+  tab = set_out()
+  travel(tab, ["Gull Stones", "Three Poles", "Pink Pans", "Two Sisters", "Crow’s Rest"])
+  expect tab.is_visible("Camp 6 of 6") and stores(tab)[0] == "9 of 8"
+  expect tab.texts(css(".route h3")) == ["Highwater", "Port Amity"]
+  for leg in 1..=2 {
+    expect tab.texts(css(".route:nth-child({leg}) .subject")) == ["crust", "wind"]
+  }
+
+  travel(tab, ["Highwater"])
+  expect tab.texts(css("h1")) == ["Highwater, 2 days late"]
+  expect tab.has_text(css(".epilogue"), "The doctor thanks you")
+}
+
+test "an arrival on the eighth day keeps the promise, and is still shown the quick way" {
+  tab = set_out()
+  travel(tab, ["Gull Stones", "Three Poles", "Whalebone", "Idle Mill", "Crow’s Rest", "Highwater"])
+  expect tab.texts(css("h1")) == ["Highwater, in 8 days"]
+  expect tab.has_text(css(".epilogue"), "You’ve kept your word")
+  expect tab.texts(css(".actual figcaption"))[0].starts_with("It could be done in 6 days")
+}
+
 test "the true map draws the route that its caption names" {
   (number, route) = each((58, late_route), (2, ["Tin Chapel", "Three Poles"]))
   tab = set_out(number: number)
@@ -66,6 +88,19 @@ test "the water can give out on the last leg" {
   expect tab.texts(css("h1")) == ["Out of water short of Reedmouth"]
   tab.click("Open the journal")
   expect tab.texts(css("h1")) == ["The casks ran dry"]
+}
+
+test "the water can give out at a dry well, after a clear leg" {
+  tab = set_out()
+  travel(tab, ["Gull Stones", "Three Poles", "Halfway Bell", "Idle Mill"])
+  tab.click("Sail for Sunken Gate")
+  expect tab.texts(css("h1")) == ["Out of water at Sunken Gate"]
+  expect tab.texts(css(".remark")) == ["“We should have thought more about water,” Ilse whispers."]
+  expect tab.texts(css(".finding h3"))
+    == ["The crust was firm", "The wind was fair", "The well was dry"]
+  tab.click("Open the journal")
+  expect tab.texts(css("h1")) == ["The casks ran dry"]
+  expect tab.texts(css(".epilogue"))[0].starts_with("A mule train finds you")
 }
 
 test "a wrecked crew never sees the well, and can try the same salt again" {
@@ -138,4 +173,20 @@ test "the ledger credits each story to whoever began it" {
     "Zeno the ox drover 1 0 0 0 2",
     "Caspar the midwife 2 0 0 0 2",
   ]
+}
+
+test "the ledger can be sorted by name, and each traveler keeps their trade and figures" {
+  tab = set_out()
+  travel(tab, wrecking_route)
+  rows = css(".ledger tbody tr")
+  by_heard = tab.texts(rows)
+  expect by_heard[..2] == ["Sefu the inn tout 0 0 0 2 5", "Kesi the stargazer 0 0 1 0 4"]
+
+  tab.click("Began with")
+  by_name = tab.texts(rows)
+  expect by_name.map(row => Text(row.cut(' ').0))
+    == ["Caspar", "Farid", "Jorun", "Kesi", "Sefu", "Zeno"]
+  expect by_name == by_heard.sorted()
+  tab.click("Began with")
+  expect tab.texts(rows) == by_name.reversed()
 }
