@@ -9,6 +9,8 @@ import ./travelers { Name, Traveler }
 import ./wagon { Wagon, full_hull }
 import ./world { World }
 
+part journey/acquaintances, journey/advice
+
 pub const evening_minutes = 240
 pub const asking_minutes = 30
 pub const tracing_minutes = 15
@@ -337,123 +339,10 @@ pub fn Journey.witnesses(self) -> List<Witness> {
   found
 }
 
-pub fn Journey.advice(self) -> Leg? {
-  claim (result is none) == @wagon.camp.legs().is_empty()
-
-  spec counted = @notebook.witnesses(@world.rumors)
-  claim if result is some(best) { not navigator.is_set_aside(counted, @wagon, best) }
-
-  // With each known source counted once, no leg that's left has less risk, and none to the north
-  // has as little.
-  claim if result is some(best) {
-    best.from == @wagon.camp and @wagon.camp.leads_to(best.to) and every leg in @wagon.camp.legs() {
-      navigator.is_set_aside(counted, @wagon, leg)
-        or navigator.is_preferred(@notebook, @world.rumors, @wagon, best, leg)
-    }
-  }
-
-  witnesses = @witnesses()
-  pick = try navigator.recommend(witnesses, @wagon)
-  prove every leg in @wagon.camp.legs() {
-    navigator.is_set_aside(witnesses, @wagon, leg)
-      or navigator.is_preferred(@notebook, @world.rumors, @wagon, pick, leg)
-  } by {
-    navigator.pick_is_preferred(witnesses, @notebook, @world.rumors, @wagon, pick, leg)
-  }
-
-  pick
-}
-
-// Whether Ilse warns that her own pick will be the end of the crossing, or will make it late.
-pub fn Journey.warning(self) -> Warning? {
-  // What's on trust is taken as believed. Of the rest, whatever more of the counted sources call
-  // bad is taken to be bad, and all else to be good.
-  claim if @advice() is some(leg) {
-    every going: Going {
-      if @is_counted_as(:crust(leg), going.crust)
-          and @is_counted_as(:wind(leg), going.wind)
-          and @is_counted_as(:well(leg.to), going.well) {
-        after = @wagon.after(leg.to, going)
-        breaks_promise = @wagon.can_keep_promise() and not after.can_keep_promise()
-        (result == :fatal) == after.is_lost()
-          and (result == :late) == (breaks_promise and not after.is_lost())
-      }
-    }
-  } else {
-    result is none
-  }
-
-  pick = try @advice()
-  navigator.warning(@witnesses(), @wagon, pick)
-}
-
-spec fn Journey.is_counted_as(self, topic: Topic, condition: Condition) -> Bool {
-  (condition == :bad) == (navigator.outlook_by_sources(@notebook, @world.rumors, topic) == :bad)
-}
-
 // The crew has seen the crust and the wind of each leg that they set out on, and the well of each
 // camp that they reached.
 pub spec fn Journey.has_seen(self, topic: Topic) -> Bool {
   any passage in @log { passage.shows(topic) }
-}
-
-// The crew traced this witness to a claim of a close look, and has been there and seen otherwise.
-pub spec fn Journey.has_disproved(self, witness: Witness) -> Bool {
-  require witness.source < @world.rumors.reports.size
-
-  @notebook.traced.has(witness.source)
-    and @world.rumors.reports[witness.source].basis is :own(:lie | :sighting(:close))
-    and @has_seen(witness.topic)
-    and witness.condition != @world.terrain.condition(witness.topic)
-}
-
-// A close look is never wrong, so a claim of one that the crew has seen to be false was a lie.
-pub fn Journey.is_exposed(self, witness: Witness) -> Bool {
-  require witness.source < @world.rumors.reports.size
-  claim result == @has_disproved(witness)
-
-  // Nobody is called a liar for an honest mistake, or for repeating someone else's lie.
-  spec first = @world.rumors.reports[witness.source]
-  claim if result
-      and witness.repeats_source(@world.rumors)
-      and gossip.plays_fair(first, @world.terrain) {
-    first.basis == :own(:lie)
-  }
-
-  @notebook.account(@world.rumors, witness.source) == :close
-    and @log.any(passage => passage.seen().has(witness.topic))
-    and witness.condition != @world.terrain.condition(witness.topic)
-}
-
-pub fn Journey.has_caught(self, traveler: Traveler) -> Bool {
-  claim result == any witness in @notebook.witnesses(@world.rumors) {
-    @world.rumors.reports[witness.source].teller == traveler and @has_disproved(witness)
-  }
-
-  @witnesses().any(
-    witness => @world.rumors.reports[witness.source].teller == traveler and @is_exposed(witness)
-  )
-}
-
-// After a leg, the crew doesn't join the next fire until they go on.
-pub spec fn Journey.has_sat_with(self, traveler: Traveler) -> Bool {
-  (@phase == :camp and @world.company(@wagon.camp).has(traveler))
-    or any passage in @log { @world.company(passage.leg.from).has(traveler) }
-}
-
-pub spec fn Journey.knows_of(self, traveler: Traveler) -> Bool {
-  @has_sat_with(traveler)
-    or any id in @notebook.heard { @notebook.names(@world.rumors, id, traveler) }
-}
-
-// Everyone who has sat at one of the crew's fires, or been named in an answer.
-pub fn Journey.acquaintances(self) -> Set<Traveler> {
-  claim every traveler: Traveler { result.has(traveler) == @knows_of(traveler) }
-
-  tonight: List<Traveler> = if @phase == :camp { @world.company(@wagon.camp) } else { [] }
-  earlier = @log.flat_map(passage => @world.company(passage.leg.from))
-  named = @notebook.heard.flat_map(id => @notebook.tellers(@world.rumors, id))
-  Set.of(tonight + earlier + named)
 }
 
 pub fn Journey.is_wary_of(self, name: Name) -> Bool {
