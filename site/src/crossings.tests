@@ -8,8 +8,8 @@ import ./rules/book
 import ./rules/chart { Subject, Topic }
 import ./rules/hindsight
 import ./rules/journey { Journey, Move }
-import ./rules/maps { Beliefs }
-import ./rules/navigator { Belief }
+import ./rules/maps { Readings }
+import ./rules/navigator { Reading }
 import ./rules/rumors { Report, ReportId }
 import ./rules/travelers { Name }
 import ./rules/wanderer { Luck, wander }
@@ -22,10 +22,10 @@ with test_tabs
 data Save { seed: Seed, has_begun: Bool, moves: List<Move> }
 Save is Json
 
-fn expect_map(tab: BrowserTab, map: Str, beliefs: Beliefs) {
+fn expect_map(tab: BrowserTab, map: Str, readings: Readings) {
   expect marks(tab, map) == Subject.all.flat_map(
-    subject => [Belief.good, Belief.bad].map(
-      side => beliefs.count((topic, belief) => topic.subject() == subject and belief == side)
+    subject => [Reading.good, Reading.bad].map(
+      side => readings.count((topic, reading) => topic.subject() == subject and reading == side)
     )
   )
 }

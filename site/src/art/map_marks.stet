@@ -1,7 +1,7 @@
 // The marks on a map, and the key to them. They differ in shape as well as in color.
-import ../rules/navigator { Belief }
+import ../rules/navigator { Reading }
 
-pub view CrustLine(path: Str, belief: Belief) { <path class="crust {belief.name}" d={path}/> }
+pub view CrustLine(path: Str, reading: Reading) { <path class="crust {reading.name}" d={path}/> }
 
 pub view Track(path: Str) { <path class="track" d={path}/> }
 
@@ -15,11 +15,11 @@ pub view ErrorMark() { <circle class="error" r="13"/> }
 
 pub view TrustMark() { <path class="trust" d="M0 -17L17 0L0 17L-17 0Z"/> }
 
-pub view WindMark(belief: Belief) {
-  if belief != :unknown {
-    <g class="wind {belief.name}">
+pub view WindMark(reading: Reading) {
+  if reading != :unknown {
+    <g class="wind {reading.name}">
       <rect x="-7" y="-7" width="14" height="14" rx="3"/>
-      match belief {
+      match reading {
         :good => <path d="M-4 -3.5 l3 3.5 l-3 3.5 M1 -3.5 l3 3.5 l-3 3.5"/>
         :bad => <path d="M-3.5 0 h7"/>
         else => <QuestionMark/>
@@ -28,10 +28,10 @@ pub view WindMark(belief: Belief) {
   }
 }
 
-pub view WellMark(belief: Belief) {
-  <g class="well {belief.name}">
-    <circle r={if belief == :unknown { 5 } else { 9 }}/>
-    match belief {
+pub view WellMark(reading: Reading) {
+  <g class="well {reading.name}">
+    <circle r={if reading == :unknown { 5 } else { 9 }}/>
+    match reading {
       :good => <path d="M0 -5.5 L3.2 0.5 A3.4 3.4 0 1 1 -3.2 0.5Z"/>
       :bad => <path d="M-3.5 -3.5 l7 7 m0 -7 l-7 7"/>
       :disputed => <QuestionMark/>
@@ -44,14 +44,14 @@ view QuestionMark() { <path d="M-2.3 -2 a2.3 2.3 0 1 1 2.3 2.3 v0.7 m0 3 v0.1"/>
 
 pub view MapKey(has_errors: Bool = false, has_trust: Bool = false, has_quickest: Bool = false) {
   <ul class="key" aria-label="Key to the map">
-    <Entry label="firm"><CrustLine path="M-11 0h22" belief={:good}/></Entry>
-    <Entry label="soft"><CrustLine path="M-8 0h18" belief={:bad}/></Entry>
-    <Entry label="fair wind"><WindMark belief={:good}/></Entry>
-    <Entry label="dead"><WindMark belief={:bad}/></Entry>
-    <Entry label="sweet well"><WellMark belief={:good}/></Entry>
-    <Entry label="dry"><WellMark belief={:bad}/></Entry>
+    <Entry label="firm"><CrustLine path="M-11 0h22" reading={:good}/></Entry>
+    <Entry label="soft"><CrustLine path="M-8 0h18" reading={:bad}/></Entry>
+    <Entry label="fair wind"><WindMark reading={:good}/></Entry>
+    <Entry label="dead"><WindMark reading={:bad}/></Entry>
+    <Entry label="sweet well"><WellMark reading={:good}/></Entry>
+    <Entry label="dry"><WellMark reading={:bad}/></Entry>
     <Entry label="split">
-      <CrustLine path="M-14 0h28" belief={:disputed}/><WindMark belief={:disputed}/>
+      <CrustLine path="M-14 0h28" reading={:disputed}/><WindMark reading={:disputed}/>
     </Entry>
     <Entry label="you"><Track path="M-6 0h12"/></Entry>
     if has_quickest {

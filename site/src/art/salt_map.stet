@@ -1,7 +1,7 @@
 // A map of the salt, which can show rumor or truth.
 import extra/zoomable { Zoomable }
 import ../rules/chart { Camp, Leg, Topic }
-import ../rules/maps { Beliefs }
+import ../rules/maps { Readings }
 import ../words/terms
 import ./map_marks { CrustLine, ErrorMark, QuickestLine, Track, TrustMark, WellMark, WindMark }
 
@@ -46,8 +46,8 @@ fn Sheet.line(self, leg: Leg, percent: Int = 100) -> Text {
   "M{from.x} {from.y}L{to.x} {to.y}"
 }
 
-fn caption(beliefs: Beliefs, topic: Topic) -> Text {
-  "{terms.topic_name(topic)}: {terms.belief_word(topic.subject(), beliefs.get(topic) else :unknown)}"
+fn caption(readings: Readings, topic: Topic) -> Text {
+  "{terms.topic_name(topic)}: {terms.reading_word(topic.subject(), readings.get(topic) else :unknown)}"
 }
 
 fn sheet_for_window() -> Sheet {
@@ -66,7 +66,7 @@ task follow_window {
 // `reached` is the wagon's last camp, so a leg that leaves from there was never finished.
 pub view SaltMap(
   label: Str,
-  beliefs: Beliefs,
+  readings: Readings,
   sailed: [Leg],
   reached: Camp,
   errors: [Topic] = [],
@@ -87,14 +87,14 @@ pub view SaltMap(
       <circle class="here" transform={sheet.anchor(:well(reached))} r="17"/>
       for leg in chart.all_legs() key (leg.from, leg.to) {
         <g>
-          <title>{caption(beliefs, :crust(leg))}</title>
-          <CrustLine path={sheet.line(leg)} belief={beliefs.get(:crust(leg)) else :unknown}/>
+          <title>{caption(readings, :crust(leg))}</title>
+          <CrustLine path={sheet.line(leg)} reading={readings.get(:crust(leg)) else :unknown}/>
         </g>
       }
       for leg in chart.all_legs() key (leg.from, leg.to) {
         <g transform={sheet.anchor(:wind(leg))}>
-          <title>{caption(beliefs, :wind(leg))}</title>
-          <WindMark belief={beliefs.get(:wind(leg)) else :unknown}/>
+          <title>{caption(readings, :wind(leg))}</title>
+          <WindMark reading={readings.get(:wind(leg)) else :unknown}/>
         </g>
       }
       for i, topic in errors key i { <g transform={sheet.anchor(topic)}><ErrorMark/></g> }
@@ -104,18 +104,18 @@ pub view SaltMap(
           <TrustMark/>
         </g>
       }
-      for camp in Camp.all { <Place sheet={sheet} camp={camp} beliefs={beliefs}/> }
+      for camp in Camp.all { <Place sheet={sheet} camp={camp} readings={readings}/> }
     </svg>
   </Zoomable>
 }
 
-view Place(sheet: Sheet, camp: Camp, beliefs: Beliefs) {
+view Place(sheet: Sheet, camp: Camp, readings: Readings) {
   <g transform={sheet.anchor(:well(camp))}>
     if camp.is_harbor() {
       <path d="M-10 8 V-2 l5 -5 l5 5 V-8 l5 -6 l5 6 V8Z" fill="#4a3528"/>
     } else {
-      <title>{caption(beliefs, :well(camp))}</title>
-      <WellMark belief={beliefs.get(:well(camp)) else :unknown}/>
+      <title>{caption(readings, :well(camp))}</title>
+      <WellMark reading={readings.get(:well(camp)) else :unknown}/>
     }
     <text y="24">{camp.label}</text>
   </g>

@@ -1,24 +1,25 @@
 // What each map shows. A topic that isn't on a map is unknown.
 import ./chart { Condition, Topic }
 import ./journey { Journey }
-import ./navigator { Belief, certain }
+import ./navigator { Reading, certain }
 import ./terrain { Terrain }
 
-pub type Beliefs = Map<Topic, Belief>
+pub type Readings = Map<Topic, Reading>
 
 // The salt by the navigator's count alone.
-pub fn rumored(journey: Journey) -> Beliefs {
+pub fn rumored(journey: Journey) -> Readings {
   claim every topic: Topic { result.has(topic) == journey.asked.has(topic) }
   claim every topic in journey.asked {
-    result.get(topic) == navigator.belief_by_sources(journey.notebook, journey.world.rumors, topic)
+    result.get(topic)
+      == navigator.majority_by_sources(journey.notebook, journey.world.rumors, topic)
   }
 
   witnesses = journey.witnesses()
-  Map.of(journey.asked, topic => (topic, navigator.tally(witnesses, topic).belief()))
+  Map.of(journey.asked, topic => (topic, navigator.tally(witnesses, topic).majority()))
 }
 
 // What the navigator steers by, corrected wherever the wagon has been.
-pub fn working(journey: Journey) -> Beliefs {
+pub fn working(journey: Journey) -> Readings {
   claim every topic: Topic {
     result.get(topic)
       == if journey.has_seen(topic) {
@@ -31,14 +32,14 @@ pub fn working(journey: Journey) -> Beliefs {
   }
 
   witnesses = journey.witnesses()
-  var beliefs = Map.of(journey.asked, topic => (topic, navigator.tally(witnesses, topic).outlook()))
-  spec told = beliefs
+  var readings = Map.of(journey.asked, topic => (topic, navigator.tally(witnesses, topic).outlook()))
+  spec told = readings
   seen = journey.log.flat_map(passage => passage.seen())
   prove every topic: Topic { seen.has(topic) == journey.has_seen(topic) }
 
   for at, topic in seen {
     invariant every other: Topic {
-      beliefs.get(other)
+      readings.get(other)
         == if seen[..at].has(other) {
           some(certain(journey.world.terrain.condition(other)))
         } else {
@@ -46,13 +47,13 @@ pub fn working(journey: Journey) -> Beliefs {
         }
     }
 
-    beliefs[topic] = certain(journey.world.terrain.condition(topic))
+    readings[topic] = certain(journey.world.terrain.condition(topic))
   }
 
-  beliefs
+  readings
 }
 
-pub fn actual(terrain: Terrain) -> Beliefs {
+pub fn actual(terrain: Terrain) -> Readings {
   claim every topic in chart.all_topics() { result.get(topic) == certain(terrain.condition(topic)) }
 
   Map.of(chart.all_topics(), topic => (topic, certain(terrain.condition(topic))))
@@ -69,7 +70,7 @@ pub fn errors(journey: Journey) -> List<Topic> {
   }
 
   rumored(journey)
-    .filter((topic, belief) => belief == certain(journey.world.terrain.condition(topic).opposite()))
+    .filter((topic, reading) => reading == certain(journey.world.terrain.condition(topic).opposite()))
     .keys()
 }
 

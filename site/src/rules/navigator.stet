@@ -14,7 +14,9 @@ const danger_margin = 5
 // How many witnesses say that something is good, how many that it's bad, and what the one that the
 // player believes says.
 pub data Tally { good: Int, bad: Int, on_trust: Condition? = none }
-pub type Belief = unknown | disputed | good | bad
+
+// What Ilse, or a map, makes of a topic. Only the player believes.
+pub type Reading = unknown | disputed | good | bad
 pub type Warning = fatal | late
 
 pub fn tally(witnesses: [Witness], topic: Topic) -> Tally {
@@ -31,22 +33,22 @@ fn counts(witness: Witness, topic: Topic) -> Bool {
   witness.topic == topic and not witness.is_doubted and not witness.is_suspect
 }
 
-pub fn certain(condition: Condition) -> Belief {
+pub fn certain(condition: Condition) -> Reading {
   claim (result == :good) == (condition == :good) and (result == :bad) == (condition == :bad)
 
   if condition == :good { :good } else { :bad }
 }
 
 // What her count alone says.
-pub fn Tally.belief(self) -> Belief {
+pub fn Tally.majority(self) -> Reading {
   if @good > @bad { return :good }
   if @bad > @good { return :bad }
   if @good == 0 { :unknown } else { :disputed }
 }
 
 // What she steers by: the player's word, or else her count.
-pub fn Tally.outlook(self) -> Belief {
-  if @on_trust is some(condition) { certain(condition) } else { @belief() }
+pub fn Tally.outlook(self) -> Reading {
+  if @on_trust is some(condition) { certain(condition) } else { @majority() }
 }
 
 // She expects the best of whatever is split or has no witness.
@@ -199,8 +201,8 @@ pub spec fn counts_each_source_once(witnesses: [Witness], notes: Notebook, talk:
   }
 }
 
-// The side that has more sources is believed.
-pub spec fn belief_by_sources(notes: Notebook, talk: Rumors, topic: Topic) -> Belief {
+// The side that has more sources has the majority.
+pub spec fn majority_by_sources(notes: Notebook, talk: Rumors, topic: Topic) -> Reading {
   require every id in notes.heard { id < talk.reports.size }
 
   good = notes.sources_saying(talk, topic, :good)
@@ -211,13 +213,13 @@ pub spec fn belief_by_sources(notes: Notebook, talk: Rumors, topic: Topic) -> Be
 }
 
 // The player's word comes before the count.
-pub spec fn outlook_by_sources(notes: Notebook, talk: Rumors, topic: Topic) -> Belief {
+pub spec fn outlook_by_sources(notes: Notebook, talk: Rumors, topic: Topic) -> Reading {
   require every id in notes.heard { id < talk.reports.size }
 
   match notes.on_trust(talk, topic) {
     some(:good) => :good
     some(:bad) => :bad
-    none => belief_by_sources(notes, talk, topic)
+    none => majority_by_sources(notes, talk, topic)
   }
 }
 

@@ -174,6 +174,6 @@ test "she warns of being late just when the troubles that she counts outrun the 
 }
 
 expect recommend([], Wagon { camp: :reedmouth }) is none
-expect Tally { good: 0, bad: 0 }.belief() == :unknown
-expect Tally { good: 2, bad: 2 }.belief() == :disputed
-expect Tally { good: 1, bad: 2 }.belief() == :bad
+expect Tally { good: 0, bad: 0 }.majority() == :unknown
+expect Tally { good: 2, bad: 2 }.majority() == :disputed
+expect Tally { good: 1, bad: 2 }.majority() == :bad

@@ -64,7 +64,7 @@ pub view Evening() {
       <Counsel/>
       <SaltMap
         label="Ilse’s map"
-        beliefs={maps.working(game.current)}
+        readings={maps.working(game.current)}
         sailed={game.sailed}
         reached={@here}
       />

@@ -40,7 +40,7 @@ view Maps(trusted: Map<Topic, Condition>) {
   live best = best_route.find(game.current.world.terrain)
 
   reached = game.current.wagon.camp
-  settled = @rumored.count((_, belief) => belief is :good | :bad)
+  settled = @rumored.count((_, reading) => reading is :good | :bad)
   borne_out = trusted.count((topic, said) => said == game.current.world.terrain.condition(topic))
   was_quickest = game.current.wagon.ending == :in_time and game.current.wagon.days == @best?.days
   quickest: List<Leg> = if not was_quickest and @best is some(route) { route.legs } else { [] }
@@ -50,7 +50,7 @@ view Maps(trusted: Map<Topic, Condition>) {
       <h2>"The salt as it was told"</h2>
       <SaltMap
         label="The rumored map"
-        beliefs={@rumored}
+        readings={@rumored}
         sailed={game.sailed}
         reached={reached}
         errors={@errors}
@@ -68,7 +68,7 @@ view Maps(trusted: Map<Topic, Condition>) {
       <h2>"The salt as it was"</h2>
       <SaltMap
         label="The true map"
-        beliefs={maps.actual(game.current.world.terrain)}
+        readings={maps.actual(game.current.world.terrain)}
         sailed={game.sailed}
         reached={reached}
         errors={@errors}

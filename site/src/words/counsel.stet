@@ -3,7 +3,7 @@ import ../rules/chart { Leg }
 import ../rules/navigator { Warning }
 import ../rules/notebook { Witness }
 import ../rules/wagon { Wagon }
-import ./terms { belief_word, joined }
+import ./terms { reading_word, joined }
 
 pub fn warning(kind: Warning, leg: Leg, witnesses: [Witness]) -> Text {
   is_on_trust = leg.topics().any(topic => navigator.tally(witnesses, topic).on_trust is not none)
@@ -18,7 +18,7 @@ pub fn explain(leg: Leg, witnesses: [Witness], stores: Wagon) -> Text {
   var trusted = List<Text>(), settled = List<Text>(), open = List<Text>()
   for topic in leg.topics() {
     (subject, tally) = (topic.subject(), navigator.tally(witnesses, topic))
-    finding = "the {subject.name} is {belief_word(subject, tally.outlook())}"
+    finding = "the {subject.name} is {reading_word(subject, tally.outlook())}"
     match tally.outlook() {
       :good | :bad if tally.on_trust is not none => trusted.push(finding)
       :good | :bad => settled.push(finding)

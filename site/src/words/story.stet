@@ -128,6 +128,6 @@ pub fn navigators_remark(passage: Passage, witnesses: [Witness]) -> Text {
 fn was_misled(passage: Passage, witnesses: [Witness]) -> Bool {
   passage.seen().any(topic => {
     met = passage.going.condition(topic.subject())
-    met == :bad and navigator.tally(witnesses, topic).belief() == :good
+    met == :bad and navigator.tally(witnesses, topic).majority() == :good
   })
 }

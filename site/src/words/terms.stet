@@ -1,6 +1,6 @@
 // The short words that every screen uses.
 import ../rules/chart { Condition, Leg, Subject, Topic }
-import ../rules/navigator { Belief, Tally }
+import ../rules/navigator { Reading, Tally }
 
 pub table adjective(subject: Subject, condition: Condition) -> Str {
   :crust | :good => "firm"
@@ -11,8 +11,8 @@ pub table adjective(subject: Subject, condition: Condition) -> Str {
   :well  | :bad  => "dry"
 }
 
-pub fn belief_word(subject: Subject, belief: Belief) -> Str {
-  match belief {
+pub fn reading_word(subject: Subject, reading: Reading) -> Str {
+  match reading {
     :good => adjective(subject, :good)
     :bad => adjective(subject, :bad)
     :disputed => "split"
@@ -23,8 +23,8 @@ pub fn belief_word(subject: Subject, belief: Belief) -> Str {
 pub fn standing(subject: Subject, tally: Tally) -> Text {
   if tally.on_trust is some(condition) { return "{adjective(subject, condition)}, on trust" }
 
-  word = belief_word(subject, tally.belief())
-  if tally.belief() == :unknown { return word }
+  word = reading_word(subject, tally.majority())
+  if tally.majority() == :unknown { return word }
   "{word} {max(tally.good, tally.bad)}–{min(tally.good, tally.bad)}"
 }
 
