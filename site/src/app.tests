@@ -187,6 +187,26 @@ test "a save from the first version opens where it was left" {
   expect tab.texts(css(".map .well.disputed + text")) == ["Gull Stones"]
 }
 
+// The version that still called a doubt `judge` wrote this save, which has every kind of move that
+// it knew. Don't edit it.
+const judging_version_save =
+  `{"seed":58,"has_begun":true,"moves":[{"trace":25},{"judge":[19,true]},`
+    + `{"believe":[21,true]},{"be_wary":["mirren",true]},{"ask":{"well":"tin_chapel"}},`
+    + `{"sail":"widows_cairn"},"go_on",{"sail":"glass_hollow"},"go_on","mend"]}`
+
+test "every kind of move is saved just as earlier versions spelled it" {
+  tab = set_out()
+  for label in ["Says who, Brida?", "Doubt Caspar", "Believe Farid"] { tab.click(label) }
+  for label in ["Travelers", "Be wary of Mirren", "Close"] { tab.click(label) }
+  tab.click("Ask about the well at Tin Chapel")
+  travel(tab, ["Widow’s Cairn", "Glass Hollow"])
+  tab.click("Mend a timber, 1 h 30 min")
+  expect tab.stored(:local, "hearsay-crossing") == judging_version_save
+  before = tab.screen()
+  tab.reload()
+  expect tab.screen() == before
+}
+
 test "the game can be played when the browser won't save it" {
   tab = set_out()
   tab.set_storage_full(true)
