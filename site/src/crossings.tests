@@ -68,7 +68,7 @@ fn expect_evening(tab: BrowserTab, journey: Journey) {
 
   cards = witnesses.filter(witness => witness.topic == shown)
   expect tab.count(css(".believed")) == cards.count(card => card.is_believed)
-  expect tab.count(css(".left-out")) == cards.count(card => card.is_suspect)
+  expect tab.count(css(".left-out")) == cards.count(card => card.is_left_out_by_wariness)
   expect tab.count(css(".answer"))
     == cards.sum(card => card.voices.count(id => journey.notebook.traced.has(id)))
 
@@ -158,18 +158,18 @@ fn expect_passage(tab: BrowserTab, journey: Journey) {
   )
 
   // This screen names each witness's voices and known source, and leaves out the go-betweens.
-  judged = journey.witnesses().filter(witness => seen.has(witness.topic))
-  named = judged.flat_map(witness => witness.voices + [witness.source])
+  reckoned = journey.witnesses().filter(witness => seen.has(witness.topic))
+  named = reckoned.flat_map(witness => witness.voices + [witness.source])
   expect names_shown(tab) == Set.of(named.map(id => journey.world.rumors.reports[id].teller.name))
 
   credited = Set.of(named).into_list().map(id => journey.world.rumors.reports[id].teller)
   expect tab.count(css(".liar-mark")) == credited.count(teller => journey.has_caught(teller))
 
-  wrong = judged.count(witness => witness.condition != ground.condition(witness.topic))
+  wrong = reckoned.count(witness => witness.condition != ground.condition(witness.topic))
   expect tab.count(css(".finding li .bad")) == wrong
-  expect tab.count(css(".finding li .good")) == judged.size - wrong
+  expect tab.count(css(".finding li .good")) == reckoned.size - wrong
   expect tab.count(css(".finding li"), showing: "That was a lie.")
-    == judged.count(witness => journey.is_exposed(witness))
+    == reckoned.count(witness => journey.is_exposed(witness))
 
   expect read_book(tab) == book.entries(journey)
     .map(entry => "{entry.traveler.name.label} {entry.right} {entry.honestly_wrong} {entry.lies}")

@@ -23,7 +23,7 @@ fn cross_examine(edit journey: Journey, topic: Topic) {
     witnesses = journey.witnesses().filter(witness => witness.topic == topic)
     sound = witnesses.first_where(witness => is_sound(journey, witness)) else continue
     for witness in witnesses {
-      _ = journey.play(:judge(witness.voices[0], witness.condition != sound.condition))
+      _ = journey.play(:doubt(witness.voices[0], witness.condition != sound.condition))
     }
 
     return

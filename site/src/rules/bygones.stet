@@ -102,6 +102,6 @@ proof fn same_side(a: Notebook, b: Notebook, talk: Rumors, topic: Topic, conditi
   } by {
     prove a.doubts_source(talk, id) == b.doubts_source(talk, id)
     prove a.believes_source(talk, id) == b.believes_source(talk, id)
-    prove a.suspects(talk.reports[id]) == b.suspects(talk.reports[id])
+    prove a.is_wary_of(talk.reports[id]) == b.is_wary_of(talk.reports[id])
   }
 }

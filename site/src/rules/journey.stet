@@ -1,4 +1,5 @@
 // A crossing in progress, and which moves it allows.
+import json { Json }
 import ./chart { Camp, Condition, Leg, Topic }
 import ./gossip
 import ./navigator { Warning }
@@ -21,12 +22,15 @@ pub type Minutes = Int where 0 <= it <= evening_minutes
 pub type Move =
   | ask(Topic)
   | trace(ReportId)
-  | judge(voice: ReportId, is_doubted: Bool)
+  | doubt(voice: ReportId, is_doubted: Bool)
   | mend
   | sail(Camp)
   | go_on
   | believe(voice: ReportId, is_believed: Bool)
   | be_wary(name: Name, is_wary: Bool)
+
+// Saves have always spelled a doubt this way.
+pub Move is Json { doubt as "judge" }
 
 // After each leg, the story of its passage is told before the next camp or the journal.
 pub type Phase = camp | passage | journal
@@ -115,9 +119,11 @@ pub fn Journey.witnesses(self) -> List<Witness> {
   // A topic has at most one believed witness, and it's never one that's left out of the count.
   claim every at, witness in result {
     if witness.is_believed {
-      not witness.is_doubted and not witness.is_suspect and every other_at, other in result {
-        other_at == at or other.topic != witness.topic or not other.is_believed
-      }
+      not witness.is_doubted
+        and not witness.is_left_out_by_wariness
+        and every other_at, other in result {
+          other_at == at or other.topic != witness.topic or not other.is_believed
+        }
     }
   }
 
@@ -171,7 +177,7 @@ pub fn Journey.allows(self, move: Move) -> Bool {
   claim every id in @notebook.heard {
     is_open = has_time and @wagon.camp.topics().has(@world.rumors.reports[id].topic)
     (if move == :trace(id) { result == (is_open and not @notebook.traced.has(id)) })
-      and (if move is :judge(voice, _) | :believe(voice, _) and voice == id { result == is_open })
+      and (if move is :doubt(voice, _) | :believe(voice, _) and voice == id { result == is_open })
   }
 
   claim if move == :mend { result == (has_time and @wagon.hull < full_hull) }
@@ -190,7 +196,7 @@ pub fn Journey.allows(self, move: Move) -> Bool {
   match move {
     :ask(topic) => @wagon.camp.topics().has(topic) and not @asked.has(topic)
     :trace(id) => @was_heard_tonight(id) and not @notebook.traced.has(id)
-    :judge(voice, _) | :believe(voice, _) => @was_heard_tonight(voice)
+    :doubt(voice, _) | :believe(voice, _) => @was_heard_tonight(voice)
     :be_wary(name, _) =>
       @acquaintances().any(other => other.name == name and other.trade.has_motive())
     :mend => @wagon.hull < full_hull

@@ -22,7 +22,7 @@ test "the last quarter of an hour buys a source but not a question, and doubt is
   voice = journey.notebook.heard.last() else panic("much was heard")
   expect journey.play(:trace(voice)) and journey.minutes_left == 0
   expect journey.play(:believe(voice, true))
-  expect journey.play(:judge(voice, true)) and journey.play(:sail(:tin_chapel))
+  expect journey.play(:doubt(voice, true)) and journey.play(:sail(:tin_chapel))
 }
 
 test "only tonight's company can be questioned, and only about the legs ahead" {
@@ -50,7 +50,7 @@ test "a leg goes the same way whatever was asked, traced or doubted" (picks: [u8
   for pick in picks.first_items(12) {
     voice = journey.notebook.heard[Int(pick) % journey.notebook.heard.size]
     topic = journey.wagon.camp.topics()[Int(pick) / 3 % 9]
-    moves: List<Move> = [:ask(topic), :trace(voice), :judge(voice, true)]
+    moves: List<Move> = [:ask(topic), :trace(voice), :doubt(voice, true)]
     _ = journey.play(moves[pick % 3])
   }
 

@@ -32,7 +32,8 @@ pub fn working(journey: Journey) -> Readings {
   }
 
   witnesses = journey.witnesses()
-  var readings = Map.of(journey.asked, topic => (topic, navigator.tally(witnesses, topic).outlook()))
+  var readings =
+    Map.of(journey.asked, topic => (topic, navigator.tally(witnesses, topic).outlook()))
   spec told = readings
   seen = journey.log.flat_map(passage => passage.seen())
   prove every topic: Topic { seen.has(topic) == journey.has_seen(topic) }
@@ -70,7 +71,9 @@ pub fn errors(journey: Journey) -> List<Topic> {
   }
 
   rumored(journey)
-    .filter((topic, reading) => reading == certain(journey.world.terrain.condition(topic).opposite()))
+    .filter(
+      (topic, reading) => reading == certain(journey.world.terrain.condition(topic).opposite())
+    )
     .keys()
 }
 

@@ -30,7 +30,7 @@ pub fn tally(witnesses: [Witness], topic: Topic) -> Tally {
 }
 
 fn counts(witness: Witness, topic: Topic) -> Bool {
-  witness.topic == topic and not witness.is_doubted and not witness.is_suspect
+  witness.topic == topic and not witness.is_doubted and not witness.is_left_out_by_wariness
 }
 
 pub fn certain(condition: Condition) -> Reading {
@@ -175,7 +175,7 @@ pub fn warning(witnesses: [Witness], wagon: Wagon, leg: Leg) -> Warning? {
 
 // However many voices a witness has, it adds exactly one to its side, and nothing to the other.
 pub proof fn a_witness_counts_once(witnesses: [Witness], last: Witness) {
-  require witnesses.last() == last and not last.is_doubted and not last.is_suspect
+  require witnesses.last() == last and not last.is_doubted and not last.is_left_out_by_wariness
 
   spec without = tally(witnesses[..witnesses.size - 1], last.topic)
   claim tally(witnesses, last.topic).good

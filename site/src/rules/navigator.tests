@@ -122,7 +122,7 @@ test "a doubted witness adds nothing to the danger" {
       .first_where(id => salt.rumors.reports[id].teller.name == :odo)
     else panic("Odo speaks of that wind")
   expect outlook(1, route, [:ask(:crust(leg))]) == ([85, 87, 87], :whalebone)
-  expect outlook(1, route, [:ask(:crust(leg)), :judge(odo, true)]) == ([83, 87, 87], :whalebone)
+  expect outlook(1, route, [:ask(:crust(leg)), :doubt(odo, true)]) == ([83, 87, 87], :whalebone)
 }
 
 fn believe(number: Seed, name: Name, leg: Leg) -> Move {

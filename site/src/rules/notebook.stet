@@ -26,9 +26,7 @@ pub data Witness {
   voices: List<ReportId>,
   is_doubted: Bool,
   is_believed: Bool = false,
-
-  // Whether wariness of its source leaves it out of the count.
-  is_suspect: Bool = false,
+  is_left_out_by_wariness: Bool = false,
 }
 
 pub spec fn Witness.repeats_source(self, rumors: Rumors) -> Bool {
@@ -147,7 +145,8 @@ pub fn Notebook.witnesses(self, rumors: Rumors) -> List<Witness> {
   }
 
   claim every witness in result {
-    witness.is_suspect == (@suspects(rumors.reports[witness.source]) and not witness.is_believed)
+    witness.is_left_out_by_wariness
+      == (@is_wary_of(rumors.reports[witness.source]) and not witness.is_believed)
   }
 
   var found = List<Witness>()
@@ -187,7 +186,7 @@ fn Notebook.witness(self, rumors: Rumors, source: ReportId) -> Witness {
     condition: report.condition,
     is_doubted: voices.any(id => @doubted.has(id)),
     is_believed,
-    is_suspect: @suspects(report) and not is_believed,
+    is_left_out_by_wariness: @is_wary_of(report) and not is_believed,
     voices,
   }
 }
@@ -231,7 +230,7 @@ pub fn Notebook.set_wariness(edit self, name: Name, tonight: Int, is_wary: Bool)
 }
 
 // Whether this report profits a teller of whom the player was wary on its evening.
-pub fn Notebook.suspects(self, report: Report) -> Bool {
+pub fn Notebook.is_wary_of(self, report: Report) -> Bool {
   travelers.profits(report.teller.trade, report.topic.subject(), report.condition)
     and @wary.has((report.teller.name, report.topic.evening()))
 }
@@ -291,7 +290,7 @@ pub spec fn Notebook.counts_source(self, rumors: Rumors, source: Int) -> Bool {
 
   (any id in @heard { @source(rumors, id) == source })
     and not @doubts_source(rumors, source)
-    and (not @suspects(rumors.reports[source]) or @believes_source(rumors, source))
+    and (not @is_wary_of(rumors.reports[source]) or @believes_source(rumors, source))
 }
 
 // How many counted sources say this. It goes through the reports and not the voices, so repeating a

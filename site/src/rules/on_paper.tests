@@ -25,8 +25,8 @@ fn source(game: Journey, id: ReportId) -> ReportId { game.notebook.source(game.w
 fn Paper.note(edit self, game: Journey, move: Move) {
   reports = game.world.rumors.reports
   match move {
-    :judge(voice, true) => @doubted.push(voice)
-    :judge(voice, false) => @doubted.retain(id => source(game, id) != source(game, voice))
+    :doubt(voice, true) => @doubted.push(voice)
+    :doubt(voice, false) => @doubted.retain(id => source(game, id) != source(game, voice))
     :believe(voice, true) => {
       @doubted.retain(id => source(game, id) != source(game, voice))
       @believed.retain(id => reports[id].topic != reports[voice].topic)

@@ -53,7 +53,7 @@ fn evening_move(edit rng: Rng, journey: Journey) -> Move {
   match rng.below(10) {
     0..=2 => :ask(topics[rng.below(topics.size)])
     3..=7 => :trace(voice)
-    8 => :judge(voice, rng.chance(0.8))
+    8 => :doubt(voice, rng.chance(0.8))
     else => :mend
   }
 }

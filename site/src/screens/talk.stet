@@ -11,7 +11,7 @@ pub view Talk(topic: Topic) {
 
   tally = navigator.tally(@witnesses, topic)
   doubted = @witnesses.count(witness => witness.is_doubted)
-  suspect = @witnesses.count(witness => witness.is_suspect and not witness.is_doubted)
+  wary_of = @witnesses.count(witness => witness.is_left_out_by_wariness and not witness.is_doubted)
   voices = @witnesses.sum(witness => Int(witness.voices.size))
 
   <section class="talk" tabindex="-1" aria-label="Answers">
@@ -23,7 +23,7 @@ pub view Talk(topic: Topic) {
       ", "
       <b class="bad">"{tally.bad} for {adjective(topic.subject(), :bad)}"</b>
       "."
-      if doubted + suspect > 0 { " She leaves out {left_out(doubted, suspect)}." }
+      if doubted + wary_of > 0 { " She leaves out {left_out(doubted, wary_of)}." }
     </p>
     <ul>
       for witness in @witnesses { <WitnessCard witness={witness}/> }
@@ -31,9 +31,9 @@ pub view Talk(topic: Topic) {
   </section>
 }
 
-fn left_out(doubted: Int, suspect: Int) -> Text {
+fn left_out(doubted: Int, wary_of: Int) -> Text {
   var groups = List<Text>()
   if doubted > 0 { groups.push("the {doubted} that you doubt") }
-  if suspect > 0 { groups.push("the {suspect} that you’re wary of") }
+  if wary_of > 0 { groups.push("the {wary_of} that you’re wary of") }
   terms.joined(groups)
 }

@@ -18,13 +18,13 @@
 
 button { border: 1px solid #5b6396; background: none; color: var(--ink); font-size: 0.92rem }
 button:hover:enabled { background: #39417a }
-.judgment { display: flex; align-self: center; gap: 0.15rem }
+.believe-or-doubt { display: flex; align-self: center; gap: 0.15rem }
 .believe, .doubt { width: 4.3rem; padding-inline: 0; border-color: transparent; color: var(--faint); box-shadow: none }
 .believe[aria-pressed="true"] { border-color: var(--ember); color: var(--ember) }
 .believed { box-shadow: 0 0 0 1px var(--ember) }
 .doubt[aria-pressed="true"] { border-color: var(--ink); color: var(--ink) }
-.doubted, .suspect { border-color: var(--rule); background: #1f2446 }
-:is(.doubted, .suspect) .quote { color: var(--faint); text-decoration: line-through }
+.doubted, .wary-of { border-color: var(--rule); background: #1f2446 }
+:is(.doubted, .wary-of) .quote { color: var(--faint); text-decoration: line-through }
 
 .source {
   grid-column: 1 / -1;
@@ -53,7 +53,7 @@ button:hover:enabled { background: #39417a }
   .voices, .voice:last-child { display: contents }
   .voice, .source, .findings { flex-basis: 100%; min-width: 0 }
   .said { flex: 1 0 calc(100% - 45px - 0.6rem) }
-  .judgment { margin-inline: auto -0.3rem }
+  .believe-or-doubt { margin-inline: auto -0.3rem }
 }
 
 @container (width < 20rem) {

@@ -20,12 +20,12 @@ pub view WitnessCard(witness: Witness) {
     class="witness says-{witness.condition.name}"
     class.doubted={witness.is_doubted}
     class.believed={witness.is_believed}
-    class.suspect={witness.is_suspect}
+    class.wary-of={witness.is_left_out_by_wariness}
   >
     <div class="voices">
       for id in witness.voices { <Voice id={id}/> }
     </div>
-    <div class="judgment">
+    <div class="believe-or-doubt">
       <button
         class="small believe"
         aria-label="Believe {source.name.label}"
@@ -38,7 +38,7 @@ pub view WitnessCard(witness: Witness) {
         class="small doubt"
         aria-label="Doubt {source.name.label}"
         aria-pressed={witness.is_doubted}
-        on.click={game.play(:judge(witness.voices[0], not witness.is_doubted))}
+        on.click={game.play(:doubt(witness.voices[0], not witness.is_doubted))}
       >
         if witness.is_doubted { "Doubted" } else { "Doubt" }
       </button>
@@ -46,7 +46,7 @@ pub view WitnessCard(witness: Witness) {
     if witness.voices.any(id => game.current.notebook.traced.has(id)) {
       <Source witness={witness}/>
     }
-    if witness.is_suspect {
+    if witness.is_left_out_by_wariness {
       <p class="left-out">
         <b>"Left out: "</b>
         "you’re wary of {source.name.label} the {source.trade.label}, who profits by this story."

@@ -14,7 +14,7 @@ pub fn Journey.play(edit self, move: Move) -> Bool {
     match move {
       :ask(topic) => @has_asked(was, topic)
       :trace(voice) => @has_traced(was, voice)
-      :judge(voice, is_doubted) => @has_doubted(was, voice, is_doubted)
+      :doubt(voice, is_doubted) => @has_doubted(was, voice, is_doubted)
       :believe(voice, is_believed) => @has_believed(was, voice, is_believed)
       :be_wary(name, is_wary) => @has_set_wariness(was, name, is_wary)
       :mend => @has_mended(was)
@@ -28,7 +28,7 @@ pub fn Journey.play(edit self, move: Move) -> Bool {
   match move {
     :ask(topic) => @hear(topic)
     :trace(voice) => @trace(voice)
-    :judge(voice, is_doubted) => @judge(voice, is_doubted)
+    :doubt(voice, is_doubted) => @doubt(voice, is_doubted)
     :believe(voice, is_believed) => @believe(voice, is_believed)
     :be_wary(name, is_wary) => @notebook.set_wariness(name, @wagon.camp.stage, is_wary)
     :mend => @wagon.hull += 1
@@ -103,7 +103,7 @@ spec fn Journey.has_doubted(self, was: Journey, voice: ReportId, is_doubted: Boo
     }
 }
 
-fn Journey.judge(edit self, voice: ReportId, is_doubted: Bool) {
+fn Journey.doubt(edit self, voice: ReportId, is_doubted: Bool) {
   witness = @notebook.witness_of(@world.rumors, voice)
   if is_doubted and witness.is_believed { @notebook.believed.swap_remove(witness.topic) }
   @notebook.set_doubt(witness, is_doubted)
