@@ -52,7 +52,7 @@ fn names_shown(tab: BrowserTab) -> Set<Name> {
 }
 
 fn expect_evening(tab: BrowserTab, journey: Journey) {
-  (talk, witnesses) = (journey.world.rumors, journey.witnesses())
+  (rumors, witnesses) = (journey.world.rumors, journey.witnesses())
   shown = journey.asked[journey.asked.size - 1]
   advice = journey.advice() else panic("every camp has a way on")
   expect tab.texts(css(".advised h3")) == [advice.to.label]
@@ -81,7 +81,7 @@ fn expect_evening(tab: BrowserTab, journey: Journey) {
 
   beginnings = cards
     .filter(card => journey.notebook.traced.has(card.source))
-    .map(card => talk.reports[card.source])
+    .map(card => rumors.reports[card.source])
   expect tab.texts(css(".findings p", showing: "It began with")) == beginnings.map(
     first => "It began with {first.teller.name.label} the {first.teller.trade.label}."
   )
@@ -89,7 +89,7 @@ fn expect_evening(tab: BrowserTab, journey: Journey) {
   expect tab.texts(css(".caution")) == trails.flat_map(card => cautions(journey, card.source))
 
   liars = cards
-    .flat_map(card => card.voices.map(id => talk.reports[id].teller))
+    .flat_map(card => card.voices.map(id => rumors.reports[id].teller))
     .filter(teller => journey.has_caught(teller))
   expect tab.texts(css(".who", showing: "known liar")).map(line => Text(line.cut(',').0))
     == liars.map(liar => Text(liar.name.label))
@@ -111,13 +111,13 @@ fn expect_heard(tab: BrowserTab, journey: Journey) {
 // The line is true, by where the stories really began, of the talk that it says it's about. That's
 // all that was heard, unless it says "traced".
 fn expect_true_line(journey: Journey, line: Str) {
-  talk = journey.world.rumors
+  rumors = journey.world.rumors
   authors = journey.notebook.heard
     .filter(
       id => not line.contains("traced")
-        or talk.trail(id, talk.root(id)).all(link => journey.notebook.traced.has(link))
+        or rumors.trail(id, rumors.root(id)).all(link => journey.notebook.traced.has(link))
     )
-    .map(id => talk.reports[talk.root(id)].teller.name)
+    .map(id => rumors.reports[rumors.root(id)].teller.name)
   named = Name.all.first_where(name => line.contains(name.label)) else panic("it names someone")
   share = authors.count(author => author == named)
   rivals =
@@ -213,10 +213,10 @@ fn expect_journal(tab: BrowserTab, journey: Journey) {
 test "every screen of a crossing shows what the crew knows, and no more" {
   set_time_limit(120s)
   seed = Seed(each(1, 58, 4_242, 99_999))
-  salt = world.generate(seed)
-  moves = wander(salt, each(Luck.lucky, Luck.reckless), seed)
+  world = world.generate(seed)
+  moves = wander(world, each(Luck.lucky, Luck.reckless), seed)
   tab = open_tab("/")
-  var journey = Journey(salt)
+  var journey = Journey(world)
   for played, move in moves {
     expect journey.play(move)
 

@@ -13,8 +13,8 @@ live saved = storage.slot("hearsay-crossing", Saved {})
 pub live place = @saved.value
 pub live seed = @saved.value.seed
 pub live has_begun = @saved.value.has_begun
-live salt = world.generate(@seed)
-pub live current = replay(@salt, @saved.value.moves)
+live world = world.generate(@seed)
+pub live current = replay(@world, @saved.value.moves)
 pub live witnesses = @current.witnesses()
 pub live entries = book.entries(@current)
 pub live liars = @entries.filter(entry => entry.lies > 0).map(entry => entry.traveler)

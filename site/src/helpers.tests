@@ -1,4 +1,4 @@
-// The page tests play crossing 58. Their answers were worked out by hand from a print of its world.
+// What the page tests share. They play no. 58 unless they name another crossing.
 import test_tabs { BrowserTab, css, open_tab }
 
 // Every leg of this route is clear, and only the wells at Idle Mill and Sunken Gate are dry.

@@ -11,19 +11,19 @@ const row_height = 46
 data Node { key id: ReportId, column: Int, row: Int, parent_row: Int }
 
 // A teller's first hearer stays on the same row, and each later one goes below all that's drawn.
-fn lay_out(talk: Rumors, source: ReportId, voices: [ReportId]) -> List<Node> {
-  members = Set.of(voices.flat_map(voice => talk.trail(voice, source))).into_list()
+fn lay_out(rumors: Rumors, source: ReportId, voices: [ReportId]) -> List<Node> {
+  members = Set.of(voices.flat_map(voice => rumors.trail(voice, source))).into_list()
   var nodes = List<Node>()
-  place(edit nodes, talk, members, Node { id: source, column: 0, row: 0, parent_row: 0 })
+  place(edit nodes, rumors, members, Node { id: source, column: 0, row: 0, parent_row: 0 })
   nodes
 }
 
-fn place(edit nodes: List<Node>, talk: Rumors, members: [ReportId], node: Node) {
+fn place(edit nodes: List<Node>, rumors: Rumors, members: [ReportId], node: Node) {
   nodes.push(node)
-  hearers = members.filter(id => talk.reports[id].basis is :heard(from, _) and from == node.id)
+  hearers = members.filter(id => rumors.reports[id].basis is :heard(from, _) and from == node.id)
   for i, id in hearers {
     row = if i == 0 { node.row } else { nodes[nodes.size - 1].row + 1 }
-    place(edit nodes, talk, members, Node {
+    place(edit nodes, rumors, members, Node {
       id,
       column: node.column + 1,
       row,
@@ -32,22 +32,22 @@ fn place(edit nodes: List<Node>, talk: Rumors, members: [ReportId], node: Node) 
   }
 }
 
-fn describe(talk: Rumors, nodes: [Node]) -> Text {
+fn describe(rumors: Rumors, nodes: [Node]) -> Text {
   tellings = nodes[1..].filter_map(node => {
-    report = talk.reports[node.id]
+    report = rumors.reports[node.id]
     :heard(from, _) = report.basis else return none
-    "{talk.reports[from].teller.name.label} told {report.teller.name.label}"
+    "{rumors.reports[from].teller.name.label} told {report.teller.name.label}"
   })
 
   if tellings.is_empty() {
-    talk.reports[nodes[0].id].teller.name.label
+    rumors.reports[nodes[0].id].teller.name.label
   } else {
     tellings.join(", ")
   }
 }
 
-pub view Lineage(talk: Rumors, source: ReportId, voices: [ReportId], liars: [Traveler]) {
-  nodes = lay_out(talk, source, voices)
+pub view Lineage(rumors: Rumors, source: ReportId, voices: [ReportId], liars: [Traveler]) {
+  nodes = lay_out(rumors, source, voices)
   width = (nodes.map(node => node.column).max() else 0) * column_width + 48
   height = (nodes[nodes.size - 1].row + 1) * row_height
 
@@ -56,10 +56,10 @@ pub view Lineage(talk: Rumors, source: ReportId, voices: [ReportId], liars: [Tra
     width={width}
     viewBox="-24 -16 {width} {height}"
     role="img"
-    aria-label={describe(talk, nodes)}
+    aria-label={describe(rumors, nodes)}
   >
     for node in nodes {
-      teller = talk.reports[node.id].teller
+      teller = rumors.reports[node.id].teller
       rise = (node.parent_row - node.row) * row_height
       <g
         transform="translate({node.column * column_width} {node.row * row_height})"

@@ -46,8 +46,8 @@ fn spend_evening(edit journey: Journey, style: Style) {
   }
 }
 
-fn arrives_in_time(salt: World, style: Style) -> Bool {
-  var journey = Journey(salt)
+fn arrives_in_time(world: World, style: Style) -> Bool {
+  var journey = Journey(world)
   while journey.phase == :camp {
     spend_evening(edit journey, style)
     leg = journey.advice() else panic("every camp has a way on")
@@ -59,7 +59,7 @@ fn arrives_in_time(salt: World, style: Style) -> Bool {
 
 test "asking beats not asking, and checking sources beats counting voices" {
   set_time_limit(120s)
-  salts = List.filled_by(150, i => world.generate(i + 1))
-  wins = Style.all.map(style => salts.count(salt => arrives_in_time(salt, style)))
+  worlds = List.filled_by(150, i => world.generate(i + 1))
+  wins = Style.all.map(style => worlds.count(world => arrives_in_time(world, style)))
   expect wins[0] + 20 < wins[1] and wins[1] + 20 < wins[2]
 }

@@ -30,10 +30,11 @@ pub fn entries(journey: Journey) -> List<Entry> {
   claim every entry in result { entry.heard == reports_traced_to(journey, entry.traveler) }
 
   // Nobody is charged with what they only passed on, so no report adds to two figures.
-  spec talk = journey.world.rumors
+  spec rumors = journey.world.rumors
   claim every entry in result {
-    entry.heard
-      <= journey.notebook.heard.count(id => talk.reports[talk.root(id)].teller == entry.traveler)
+    entry.heard <= journey.notebook.heard.count(
+      id => rumors.reports[rumors.root(id)].teller == entry.traveler
+    )
   }
 
   // Nobody whom the talk has been traced to is missing.
@@ -131,10 +132,10 @@ pub spec fn stories_on_record(journey: Journey, traveler: Traveler, kind: Outcom
 // This goes by what was heard and traced, and takes nothing from doubt, belief, wariness or the
 // log.
 pub spec fn reports_traced_to(journey: Journey, traveler: Traveler) -> Int {
-  talk = journey.world.rumors
+  rumors = journey.world.rumors
   journey.notebook.heard.count(
-    id => talk.reports[talk.root(id)].teller == traveler
-      and notebook.is_fully_traced(journey.notebook.traced, talk, id)
+    id => rumors.reports[rumors.root(id)].teller == traveler
+      and notebook.is_fully_traced(journey.notebook.traced, rumors, id)
   )
 }
 

@@ -20,18 +20,18 @@ pub fn a_move_leaves_bygones_alone(before: Journey, move: Move, topic: Topic) ->
   var after = copy before
   _ = after.play(move)
 
-  spec talk = before.world.rumors
+  spec rumors = before.world.rumors
   prove every link: ReportId {
-    if is_about(talk, link, topic) {
+    if is_about(rumors, link, topic) {
       after.notebook.traced.has(link) == before.notebook.traced.has(link)
     }
   } by {
-    if move is :trace(id) and before.allows(move) { a_trail_keeps_its_topic(talk, id, link) }
+    if move is :trace(id) and before.allows(move) { a_trail_keeps_its_topic(rumors, id, link) }
   }
 
   prove is_bygone(after, topic)
   prove every at, passage in before.log { after.log.get(at) == passage }
-  prove agree_about(before.notebook, after.notebook, talk, topic)
+  prove agree_about(before.notebook, after.notebook, rumors, topic)
   proof same_tally(before, after, topic)
 
   // It stays bygone, so this holds for any run of moves. The log has each evening's pick.
@@ -43,17 +43,17 @@ pub fn a_move_leaves_bygones_alone(before: Journey, move: Move, topic: Topic) ->
   )
 }
 
-spec fn is_about(talk: Rumors, id: ReportId, topic: Topic) -> Bool {
-  id < talk.reports.size and talk.reports[id].topic == topic
+spec fn is_about(rumors: Rumors, id: ReportId, topic: Topic) -> Bool {
+  id < rumors.reports.size and rumors.reports[id].topic == topic
 }
 
-spec fn agree_about(a: Notebook, b: Notebook, talk: Rumors, topic: Topic) -> Bool {
+spec fn agree_about(a: Notebook, b: Notebook, rumors: Rumors, topic: Topic) -> Bool {
   a.believed.get(topic) == b.believed.get(topic)
     and (every name: Name {
       a.wary.has((name, topic.evening())) == b.wary.has((name, topic.evening()))
     })
     and every id: ReportId {
-      if is_about(talk, id, topic) {
+      if is_about(rumors, id, topic) {
         a.heard.has(id) == b.heard.has(id)
           and a.traced.has(id) == b.traced.has(id)
           and a.doubted.has(id) == b.doubted.has(id)
@@ -61,20 +61,20 @@ spec fn agree_about(a: Notebook, b: Notebook, talk: Rumors, topic: Topic) -> Boo
     }
 }
 
-proof fn a_trail_keeps_its_topic(talk: Rumors, id: ReportId, link: ReportId) {
-  require id < talk.reports.size
-  claim if talk.can_trace(id, link) { is_about(talk, link, talk.reports[id].topic) }
+proof fn a_trail_keeps_its_topic(rumors: Rumors, id: ReportId, link: ReportId) {
+  require id < rumors.reports.size
+  claim if rumors.can_trace(id, link) { is_about(rumors, link, rumors.reports[id].topic) }
   decreases id
 
-  if talk.reports[id].basis is :heard(from, true) { a_trail_keeps_its_topic(talk, from, link) }
+  if rumors.reports[id].basis is :heard(from, true) { a_trail_keeps_its_topic(rumors, from, link) }
 }
 
-proof fn same_source(a: Notebook, b: Notebook, talk: Rumors, topic: Topic, id: ReportId) {
-  require agree_about(a, b, talk, topic) and is_about(talk, id, topic)
-  claim a.source(talk, id) == b.source(talk, id)
+proof fn same_source(a: Notebook, b: Notebook, rumors: Rumors, topic: Topic, id: ReportId) {
+  require agree_about(a, b, rumors, topic) and is_about(rumors, id, topic)
+  claim a.source(rumors, id) == b.source(rumors, id)
   decreases id
 
-  if talk.reports[id].basis is :heard(from, _) { same_source(a, b, talk, topic, from) }
+  if rumors.reports[id].basis is :heard(from, _) { same_source(a, b, rumors, topic, from) }
 }
 
 proof fn same_tally(a: Journey, b: Journey, topic: Topic) {
@@ -85,23 +85,23 @@ proof fn same_tally(a: Journey, b: Journey, topic: Topic) {
   same_side(a.notebook, b.notebook, a.world.rumors, topic, :bad)  // Each side is counted apart.
 }
 
-proof fn same_side(a: Notebook, b: Notebook, talk: Rumors, topic: Topic, condition: Condition) {
-  require every id in a.heard { id < talk.reports.size }
-  require every id in b.heard { id < talk.reports.size }
-  require agree_about(a, b, talk, topic)
-  claim a.sources_saying(talk, topic, condition) == b.sources_saying(talk, topic, condition)
+proof fn same_side(a: Notebook, b: Notebook, rumors: Rumors, topic: Topic, condition: Condition) {
+  require every id in a.heard { id < rumors.reports.size }
+  require every id in b.heard { id < rumors.reports.size }
+  require agree_about(a, b, rumors, topic)
+  claim a.sources_saying(rumors, topic, condition) == b.sources_saying(rumors, topic, condition)
 
   prove every id: ReportId {
-    if is_about(talk, id, topic) { a.source(talk, id) == b.source(talk, id) }
+    if is_about(rumors, id, topic) { a.source(rumors, id) == b.source(rumors, id) }
   } by {
-    same_source(a, b, talk, topic, id)
+    same_source(a, b, rumors, topic, id)
   }
 
   prove every id: ReportId {
-    if is_about(talk, id, topic) { a.counts_source(talk, id) == b.counts_source(talk, id) }
+    if is_about(rumors, id, topic) { a.counts_source(rumors, id) == b.counts_source(rumors, id) }
   } by {
-    prove a.doubts_source(talk, id) == b.doubts_source(talk, id)
-    prove a.believes_source(talk, id) == b.believes_source(talk, id)
-    prove a.is_wary_of(talk.reports[id]) == b.is_wary_of(talk.reports[id])
+    prove a.doubts_source(rumors, id) == b.doubts_source(rumors, id)
+    prove a.believes_source(rumors, id) == b.believes_source(rumors, id)
+    prove a.is_wary_of(rumors.reports[id]) == b.is_wary_of(rumors.reports[id])
   }
 }

@@ -27,12 +27,12 @@ fn spell_basis(basis: Basis) -> Text {
 }
 
 // The reports' order counts, since a saved move names a report by its position.
-fn spell_world(salt: World) -> List<Text> {
+fn spell_world(world: World) -> List<Text> {
   ground =
-    chart.all_topics().map(topic => "{spell_topic(topic)} {salt.terrain.condition(topic).name}")
-  cast = salt.cast.map(traveler => "{traveler.name.name} {traveler.trade.name} {traveler.look}")
-  fires = Camp.all.map(camp => salt.company(camp).map(sitter => Text(sitter.name.name)).join(" "))
-  reports = salt.rumors.reports.map(
+    chart.all_topics().map(topic => "{spell_topic(topic)} {world.terrain.condition(topic).name}")
+  cast = world.cast.map(traveler => "{traveler.name.name} {traveler.trade.name} {traveler.look}")
+  fires = Camp.all.map(camp => world.company(camp).map(sitter => Text(sitter.name.name)).join(" "))
+  reports = world.rumors.reports.map(
     report => "{report.teller.name.name} {spell_topic(report.topic)} {report.condition.name} {spell_basis(report.basis)}"
   )
 
@@ -40,14 +40,14 @@ fn spell_world(salt: World) -> List<Text> {
 }
 
 // Tries more than an evening has time for, so that a change to any cost changes what's allowed.
-fn spell_crossing(salt: World) -> List<Text> {
-  var journey = Journey(salt), lines = List<Text>()
+fn spell_crossing(world: World) -> List<Text> {
+  var journey = Journey(world), lines = List<Text>()
   while journey.phase == :camp {
     camp = journey.wagon.camp
     lines.push("mend {journey.play(:mend)}")
     for topic in camp.topics() {
       lines.push("ask {spell_topic(topic)} {journey.play(:ask(topic))}")
-      voice = salt.talk(camp, topic)[0]
+      voice = world.talk(camp, topic)[0]
       lines.push("trace {voice} {journey.play(:trace(voice))}")
     }
 

@@ -45,19 +45,19 @@ pub fn stories(journey: Journey) -> List<Story> {
       and story.was_traced == journey.notebook.traced.has(story.witness.source)
   }
 
-  talk = journey.world.rumors
-  ids = List.filled_by(talk.reports.size, id => ReportId(id))
+  rumors = journey.world.rumors
+  ids = List.filled_by(rumors.reports.size, id => ReportId(id))
   everything = Set.of(ids)
   all_knowing = Notebook { ..journey.notebook, traced: everything }
 
   // With everything traced, no trail stops short of its beginning.
-  prove every id in all_knowing.heard { all_knowing.source(talk, id) == talk.root(id) } by {
-    prove all_knowing.traced.has(ids[all_knowing.source(talk, id)])
+  prove every id in all_knowing.heard { all_knowing.source(rumors, id) == rumors.root(id) } by {
+    prove all_knowing.traced.has(ids[all_knowing.source(rumors, id)])
   }
 
-  all_knowing.witnesses(talk).map(witness => Story {
+  all_knowing.witnesses(rumors).map(witness => Story {
     witness,
-    author: talk.reports[witness.source].teller,
+    author: rumors.reports[witness.source].teller,
     verdict: journey.world.verdict(witness.source),
     was_traced: journey.notebook.traced.has(witness.source),
   })

@@ -191,48 +191,48 @@ pub proof fn danger_goes_by_the_count(a: [Witness], b: [Witness], wagon: Wagon) 
   claim every leg: Leg { danger(a, wagon, leg) == danger(b, wagon, leg) }
 }
 
-pub spec fn counts_each_source_once(witnesses: [Witness], notes: Notebook, talk: Rumors) -> Bool {
-  require every id in notes.heard { id < talk.reports.size }
+pub spec fn counts_each_source_once(witnesses: [Witness], notes: Notebook, rumors: Rumors) -> Bool {
+  require every id in notes.heard { id < rumors.reports.size }
 
   every topic: Topic {
-    tally(witnesses, topic).good == notes.sources_saying(talk, topic, :good)
-      and tally(witnesses, topic).bad == notes.sources_saying(talk, topic, :bad)
-      and tally(witnesses, topic).on_trust == notes.on_trust(talk, topic)
+    tally(witnesses, topic).good == notes.sources_saying(rumors, topic, :good)
+      and tally(witnesses, topic).bad == notes.sources_saying(rumors, topic, :bad)
+      and tally(witnesses, topic).on_trust == notes.on_trust(rumors, topic)
   }
 }
 
 // The side that has more sources has the majority.
-pub spec fn majority_by_sources(notes: Notebook, talk: Rumors, topic: Topic) -> Reading {
-  require every id in notes.heard { id < talk.reports.size }
+pub spec fn majority_by_sources(notes: Notebook, rumors: Rumors, topic: Topic) -> Reading {
+  require every id in notes.heard { id < rumors.reports.size }
 
-  good = notes.sources_saying(talk, topic, :good)
-  bad = notes.sources_saying(talk, topic, :bad)
+  good = notes.sources_saying(rumors, topic, :good)
+  bad = notes.sources_saying(rumors, topic, :bad)
   if good + bad == 0 { return :unknown }
   if good == bad { return :disputed }
   if good > bad { :good } else { :bad }
 }
 
 // The player's word comes before the count.
-pub spec fn outlook_by_sources(notes: Notebook, talk: Rumors, topic: Topic) -> Reading {
-  require every id in notes.heard { id < talk.reports.size }
+pub spec fn outlook_by_sources(notes: Notebook, rumors: Rumors, topic: Topic) -> Reading {
+  require every id in notes.heard { id < rumors.reports.size }
 
-  match notes.on_trust(talk, topic) {
+  match notes.on_trust(rumors, topic) {
     some(:good) => :good
     some(:bad) => :bad
-    none => majority_by_sources(notes, talk, topic)
+    none => majority_by_sources(notes, rumors, topic)
   }
 }
 
 // A leg's risk, worked out from the notebook's sources with no list of witnesses.
-pub spec fn risk_by_sources(notes: Notebook, talk: Rumors, wagon: Wagon, leg: Leg) -> Int {
+pub spec fn risk_by_sources(notes: Notebook, rumors: Rumors, wagon: Wagon, leg: Leg) -> Int {
   opaque
 
-  require every id in notes.heard { id < talk.reports.size }
+  require every id in notes.heard { id < rumors.reports.size }
 
   leg.topics().sum(topic => {
-    good = notes.sources_saying(talk, topic, :good)
-    bad = notes.sources_saying(talk, topic, :bad)
-    fear = match notes.on_trust(talk, topic) {
+    good = notes.sources_saying(rumors, topic, :good)
+    bad = notes.sources_saying(rumors, topic, :bad)
+    fear = match notes.on_trust(rumors, topic) {
       some(condition) => if condition == :good { 5 } else { 95 }
       none => 100 * (bad + 1) / (good + bad + 2)
     }
@@ -244,13 +244,14 @@ pub spec fn risk_by_sources(notes: Notebook, talk: Rumors, wagon: Wagon, leg: Le
 // Whether `best` looks safer than `other`, or as safe and no further south.
 pub spec fn is_preferred(
   notes: Notebook,
-  talk: Rumors,
+  rumors: Rumors,
   wagon: Wagon,
   best: Leg,
   other: Leg,
 ) -> Bool {
-  require every id in notes.heard { id < talk.reports.size }
+  require every id in notes.heard { id < rumors.reports.size }
 
-  margin = risk_by_sources(notes, talk, wagon, other) - risk_by_sources(notes, talk, wagon, best)
+  margin =
+    risk_by_sources(notes, rumors, wagon, other) - risk_by_sources(notes, rumors, wagon, best)
   margin > 0 or (margin == 0 and best.to.lane <= other.to.lane)
 }

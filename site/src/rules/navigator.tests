@@ -117,18 +117,18 @@ test "she picks the less dangerous leg when the risks are equal, and when both l
 test "a doubted witness adds nothing to the danger" {
   leg = Leg { from: :three_poles, to: :whalebone }
   route: List<Camp> = [:gull_stones, :three_poles]
-  salt = world.generate(1)
-  odo = salt.talk(leg.from, :wind(leg))
-      .first_where(id => salt.rumors.reports[id].teller.name == :odo)
+  world = world.generate(1)
+  odo = world.talk(leg.from, :wind(leg))
+      .first_where(id => world.rumors.reports[id].teller.name == :odo)
     else panic("Odo speaks of that wind")
   expect outlook(1, route, [:ask(:crust(leg))]) == ([85, 87, 87], :whalebone)
   expect outlook(1, route, [:ask(:crust(leg)), :doubt(odo, true)]) == ([83, 87, 87], :whalebone)
 }
 
 fn believe(number: Seed, name: Name, leg: Leg) -> Move {
-  salt = world.generate(number)
-  voice = salt.talk(leg.from, :crust(leg))
-      .first_where(id => salt.rumors.reports[id].teller.name == name)
+  world = world.generate(number)
+  voice = world.talk(leg.from, :crust(leg))
+      .first_where(id => world.rumors.reports[id].teller.name == name)
     else panic("they speak of that crust")
   :believe(voice, true)
 }

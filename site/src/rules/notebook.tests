@@ -5,21 +5,21 @@ const someone = Traveler { name: :kesi, trade: :tinker }
 // Report 0 is a lie, which 1 and 2 heard from the liar. 3 and 4 heard it from 2, who didn't say
 // where it came from. Report 5 agrees with them all, but is a sighting of its own.
 fn one_lie_and_a_mirage() -> Rumors {
-  var talk = Rumors()
-  talk.start(someone, :well(:whalebone), :good, :lie)
-  talk.pass_on(0, someone)
-  talk.pass_on(0, someone)
-  talk.pass_on(2, someone, with_history: false)
-  talk.pass_on(2, someone, with_history: false)
-  talk.start(someone, :well(:whalebone), :good, :sighting(:from_afar))
-  talk
+  var rumors = Rumors()
+  rumors.start(someone, :well(:whalebone), :good, :lie)
+  rumors.pass_on(0, someone)
+  rumors.pass_on(0, someone)
+  rumors.pass_on(2, someone, with_history: false)
+  rumors.pass_on(2, someone, with_history: false)
+  rumors.start(someone, :well(:whalebone), :good, :sighting(:from_afar))
+  rumors
 }
 
 fn groups_after(traces: [ReportId]) -> List<List<ReportId>> {
-  talk = one_lie_and_a_mirage()
+  rumors = one_lie_and_a_mirage()
   var notebook = Notebook { heard: [1, 2, 3, 4, 5] }
-  for id in traces { notebook.trace(talk, id) }
-  notebook.witnesses(talk).map(witness => witness.voices)
+  for id in traces { notebook.trace(rumors, id) }
+  notebook.witnesses(rumors).map(witness => witness.voices)
 }
 
 test "voices count separately until they're known to share a source" {
@@ -39,14 +39,14 @@ test "pieces of a trail join up in any order, and mere agreement joins nothing" 
 }
 
 test "doubt follows a story to its source, and is lifted from all of it at once" {
-  talk = one_lie_and_a_mirage()
+  rumors = one_lie_and_a_mirage()
   var notebook = Notebook { heard: [1, 2, 5] }
-  notebook.set_doubt(notebook.witnesses(talk)[1], true)
-  notebook.trace(talk, 1)
-  notebook.trace(talk, 2)
-  expect notebook.witnesses(talk).map(witness => witness.is_doubted) == [true, false]
-  notebook.set_doubt(notebook.witnesses(talk)[0], false)
-  expect notebook.witnesses(talk).map(witness => witness.is_doubted) == [false, false]
+  notebook.set_doubt(notebook.witnesses(rumors)[1], true)
+  notebook.trace(rumors, 1)
+  notebook.trace(rumors, 2)
+  expect notebook.witnesses(rumors).map(witness => witness.is_doubted) == [true, false]
+  notebook.set_doubt(notebook.witnesses(rumors)[0], false)
+  expect notebook.witnesses(rumors).map(witness => witness.is_doubted) == [false, false]
 }
 
 expect Notebook {}.witnesses(Rumors()).is_empty()

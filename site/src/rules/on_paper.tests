@@ -71,10 +71,10 @@ fn Paper.count(self, game: Journey, topic: Topic) -> Tally {
 
 // Whether the report began with this traveler, and the crew has been told of every step since.
 fn leads_back_to(game: Journey, id: ReportId, name: Name) -> Bool {
-  talk = game.world.rumors
-  first = talk.root(id)
-  talk.reports[first].teller.name == name
-    and talk.trail(id, first).all(link => game.notebook.traced.has(link))
+  rumors = game.world.rumors
+  first = rumors.root(id)
+  rumors.reports[first].teller.name == name
+    and rumors.trail(id, first).all(link => game.notebook.traced.has(link))
 }
 
 fn Paper.records(self, game: Journey) -> List<Entry> {
@@ -99,9 +99,9 @@ fn Paper.records(self, game: Journey) -> List<Entry> {
 test "after every move, each evening's count and belief, and the book, are as they are on paper" {
   set_time_limit(120s)
   seed = Seed(each(1..=20))
-  salt = world.generate(seed)
-  var game = Journey(salt), paper = Paper {}
-  for move in wander(salt, each(Luck.lucky, Luck.reckless), seed) {
+  world = world.generate(seed)
+  var game = Journey(world), paper = Paper {}
+  for move in wander(world, each(Luck.lucky, Luck.reckless), seed) {
     expect game.play(move)
     paper.note(game, move)
     witnesses = game.witnesses()

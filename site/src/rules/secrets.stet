@@ -76,7 +76,7 @@ pub proof fn advice_gives_nothing_away(a: Journey, b: Journey) {
   }
 }
 
-pub proof fn foreboding_gives_nothing_away(a: Journey, b: Journey) {
+pub proof fn warning_gives_nothing_away(a: Journey, b: Journey) {
   require look_alike(a, b)
   claim a.warning() == b.warning()
 
@@ -105,7 +105,7 @@ pub proof fn accusations_give_nothing_away(a: Journey, b: Journey, witness: Witn
   same_source(a.notebook, a.world.rumors, b.world.rumors, witness.voices[0])
 }
 
-pub proof fn warnings_give_nothing_away(a: Journey, b: Journey, traveler: Traveler) {
+pub proof fn caught_liars_give_nothing_away(a: Journey, b: Journey, traveler: Traveler) {
   require look_alike(a, b)
   claim a.has_caught(traveler) == b.has_caught(traveler)
 

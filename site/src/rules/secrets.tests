@@ -24,28 +24,28 @@ fn other_terrain(journey: Journey) -> Terrain {
 // Every untraced report has another beginning, traced lies and close looks have changed places, and
 // the talk at later fires is the opposite.
 fn other_rumors(journey: Journey) -> Rumors {
-  var talk = Rumors()
+  var rumors = Rumors()
   for id, report in journey.world.rumors.reports {
     (teller, topic) = (report.teller, report.topic)
     is_ahead = topic.destination().stage > journey.wagon.camp.stage + 1
     condition = if is_ahead { report.condition.opposite() } else { report.condition }
     if journey.notebook.traced.has(id) {
       match report.basis {
-        :heard(from, with_history) => talk.pass_on(from, teller, with_history: with_history)
-        :own(origin) => talk.start(teller, topic, condition, disguised(origin))
+        :heard(from, with_history) => rumors.pass_on(from, teller, with_history: with_history)
+        :own(origin) => rumors.start(teller, topic, condition, disguised(origin))
       }
     } else if report.basis is :own(_)
-        and talk.reports.last() is some(latest)
+        and rumors.reports.last() is some(latest)
         and latest.topic == topic
         and latest.condition == condition {
-      talk.pass_on(id - 1, teller)
+      rumors.pass_on(id - 1, teller)
     } else {
       origin: Origin = if report.basis == :own(:lie) { :sighting(:from_afar) } else { :lie }
-      talk.start(teller, topic, condition, origin)
+      rumors.start(teller, topic, condition, origin)
     }
   }
 
-  talk
+  rumors
 }
 
 fn disguised(origin: Origin) -> Origin {
@@ -57,7 +57,7 @@ fn disguised(origin: Origin) -> Origin {
 }
 
 fn expect_told_the_same(real: Journey, twin: Journey) {
-  (talk, twin_talk) = (real.world.rumors, twin.world.rumors)
+  (rumors, twin_rumors) = (real.world.rumors, twin.world.rumors)
   witnesses = real.witnesses()
   expect (twin.notebook, twin.asked, twin.wagon) == (real.notebook, real.asked, real.wagon)
   expect (twin.phase, twin.minutes_left) == (real.phase, real.minutes_left)
@@ -68,8 +68,8 @@ fn expect_told_the_same(real: Journey, twin: Journey) {
   expect book.entries(twin) == book.entries(real)
   for witness in witnesses {
     expect twin.is_exposed(witness) == real.is_exposed(witness)
-    expect twin.notebook.account(twin_talk, witness.source)
-      == real.notebook.account(talk, witness.source)
+    expect twin.notebook.account(twin_rumors, witness.source)
+      == real.notebook.account(rumors, witness.source)
   }
 
   for traveler in real.world.cast {
@@ -79,7 +79,7 @@ fn expect_told_the_same(real: Journey, twin: Journey) {
 
   for id in real.notebook.heard { expect twin.allows(:trace(id)) == real.allows(:trace(id)) }
   for id in real.notebook.traced {
-    expect sources.answer(twin_talk, id) == sources.answer(talk, id)
+    expect sources.answer(twin_rumors, id) == sources.answer(rumors, id)
   }
 
   for i, passage in real.log {
@@ -93,12 +93,12 @@ fn expect_told_the_same(real: Journey, twin: Journey) {
 test "after every move, the crew is told the same in a world that differs in all they don't know" {
   set_time_limit(120s)
   seed = Seed(each(1, 2, 3, 58, 4_242, 99_999))
-  salt = world.generate(seed)
-  moves = wander(salt, each(Luck.lucky, Luck.reckless), seed)
-  var real = Journey(salt)
+  world = world.generate(seed)
+  moves = wander(world, each(Luck.lucky, Luck.reckless), seed)
+  var real = Journey(world)
   for played, move in moves {
-    other = World { ..salt, terrain: other_terrain(real), rumors: other_rumors(real) }
-    expect other.terrain != salt.terrain and other.rumors != salt.rumors
+    other = World { ..world, terrain: other_terrain(real), rumors: other_rumors(real) }
+    expect other.terrain != world.terrain and other.rumors != world.rumors
     expect_told_the_same(real, replay(other, moves[..played]))
     expect real.play(move)
   }

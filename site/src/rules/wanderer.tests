@@ -9,9 +9,9 @@ import ./world { World }
 pub type Luck = lucky | reckless
 
 // The moves of a crossing up to its journal, with each evening spent at random.
-pub fn wander(salt: World, luck: Luck, whim: Int) -> List<Move> {
-  route = best_route.find(salt.terrain) else panic("every crossing can be made")
-  var rng = random.new(whim), journey = Journey(salt), moves = List<Move>()
+pub fn wander(world: World, luck: Luck, whim: Int) -> List<Move> {
+  route = best_route.find(world.terrain) else panic("every crossing can be made")
+  var rng = random.new(whim), journey = Journey(world), moves = List<Move>()
   var hunches = random.new(whim + 1)
   while journey.phase == :camp {
     for _ in 0..rng.between(4, 18) {

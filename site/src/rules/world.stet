@@ -1,4 +1,4 @@
-// One crossing's terrain, travelers and talk. All of it is settled before the first choice is made.
+// One crossing's terrain, travelers and rumors, all settled before the first choice is made.
 import random { Rng }
 import ./best_route
 import ./chart { Camp, Topic }
@@ -32,23 +32,24 @@ pub fn generate(seed: Seed) -> World {
   claim never uses Rng.weighted
 
   var rng = random.new(seed)
-  salt = crossable_terrain(edit rng)
+  terrain = crossable_terrain(edit rng)
   cast = travelers.generate(edit rng)
   camps = Camp.all.filter(camp => not camp.is_harbor())
   fires = Map.of(camps, camp => (camp, rng.sample(cast, travelers_at_a_fire)))
-  World { terrain: salt, rumors: gossip.spread(edit rng, salt, cast), cast, fires }
+  World { terrain, rumors: gossip.spread(edit rng, terrain, cast), cast, fires }
 }
 
 fn crossable_terrain(edit rng: Rng) -> Terrain {
   loop {
-    salt = terrain.generate(edit rng)
-    if best_route.find(salt) is not none { return salt }
+    terrain = terrain.generate(edit rng)
+    if best_route.find(terrain) is not none { return terrain }
   }
 }
 
 pub fn World.company(self, camp: Camp) -> List<Traveler> { @fires.get(camp) else [] }
 
-// The reports about this topic whose tellers sit at this camp's fire, in the order of their seats.
+// One fire's answers: the reports about this topic whose tellers sit there, in the order of their
+// seats.
 pub fn World.talk(self, camp: Camp, topic: Topic) -> List<ReportId> {
   claim every id in result {
     id < @rumors.reports.size

@@ -30,9 +30,9 @@ pub view Evening() {
   // Another tab may have spent the evening, so a question that was pressed may not have been asked.
   asked = game.current.asked
   shown = asked.first_where(topic => topic == @chosen) else asked.last() else return
-  salt = game.current.world
+  world = game.current.world
   said = game.current.notebook.heard
-    .map(id => salt.rumors.reports[id])
+    .map(id => world.rumors.reports[id])
     .filter(report => report.topic == shown)
 
   <main class="camp">
@@ -43,7 +43,7 @@ pub view Evening() {
     </div>
     <div id="fire" class="fire">
       <NightScene
-        company={salt.company(@here)}
+        company={world.company(@here)}
         said={said}
         liars={game.liars}
         minutes_left={game.current.minutes_left}

@@ -63,7 +63,7 @@ view Matter(topic: Topic, stories: [Story], on_trust: Condition?) {
           </p>
           if story.witness.voices != [story.witness.source] {
             <Lineage
-              talk={game.current.world.rumors}
+              rumors={game.current.world.rumors}
               source={story.witness.source}
               voices={story.witness.voices}
               liars={game.liars}

@@ -1,4 +1,4 @@
-// The book of travelers, and the button that opens it.
+// The book of travelers, as a dialog.
 import fields
 import extra/data_table
 import widgets/dialog

@@ -94,7 +94,7 @@ view Source(witness: Witness) {
   <div class="source">
     if witness.voices != [witness.source] {
       <Lineage
-        talk={game.current.world.rumors}
+        rumors={game.current.world.rumors}
         source={witness.source}
         voices={witness.voices}
         liars={game.liars}

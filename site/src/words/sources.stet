@@ -3,20 +3,20 @@ import ../rules/rumors { ReportId, Rumors, Sight }
 import ../rules/travelers { Trade }
 
 // The speaker's answer, which goes back only as far as they were told.
-pub fn answer(talk: Rumors, id: ReportId) -> Text {
-  match talk.reports[id].basis {
+pub fn answer(rumors: Rumors, id: ReportId) -> Text {
+  match rumors.reports[id].basis {
     :own(origin) => "I saw it myself, {manner(origin.as_told())}."
-    :heard(from, with_history) => "I had it from {history(talk, from, with_history)}."
+    :heard(from, with_history) => "I had it from {history(rumors, from, with_history)}."
   }
 }
 
-fn history(talk: Rumors, id: ReportId, is_known: Bool) -> Text {
-  name = talk.reports[id].teller.name.label
+fn history(rumors: Rumors, id: ReportId, is_known: Bool) -> Text {
+  name = rumors.reports[id].teller.name.label
   if not is_known { return "{name}, who didn’t say how they knew" }
 
-  match talk.reports[id].basis {
+  match rumors.reports[id].basis {
     :own(origin) => "{name}, who saw it {manner(origin.as_told())}"
-    :heard(from, with_history) => "{name}, who had it from {history(talk, from, with_history)}"
+    :heard(from, with_history) => "{name}, who had it from {history(rumors, from, with_history)}"
   }
 }
 

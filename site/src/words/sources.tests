@@ -4,22 +4,22 @@ import ../rules/world
 
 test "a lie sounds just like a close look" {
   odo = Traveler { name: :odo, trade: :inn_tout }
-  var talk = Rumors()
-  talk.start(odo, :well(:whalebone), :good, :lie)
-  talk.start(odo, :well(:pink_pans), :good, :sighting(:close))
-  expect answer(talk, 0) == answer(talk, 1)
+  var rumors = Rumors()
+  rumors.start(odo, :well(:whalebone), :good, :lie)
+  rumors.start(odo, :well(:pink_pans), :good, :sighting(:close))
+  expect answer(rumors, 0) == answer(rumors, 1)
 }
 
 test "an answer names just the tellers that the notebook learns of" {
-  salt = world.generate(3)
-  talk = salt.rumors
-  for id in 0..talk.reports.size {
+  world = world.generate(3)
+  rumors = world.rumors
+  for id in 0..rumors.reports.size {
     var notes = Notebook {}
-    notes.trace(talk, id)
-    source = notes.source(talk, id)
-    learned = talk.trail(id, source)[1..].map(link => talk.reports[link].teller)
-    words = answer(talk, id)
-    for traveler in salt.cast {
+    notes.trace(rumors, id)
+    source = notes.source(rumors, id)
+    learned = rumors.trail(id, source)[1..].map(link => rumors.reports[link].teller)
+    words = answer(rumors, id)
+    for traveler in world.cast {
       expect words.contains(traveler.name.label) == learned.has(traveler)
     }
 

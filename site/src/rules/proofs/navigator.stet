@@ -4,73 +4,73 @@ part of navigator
 pub proof fn pick_is_preferred(
   witnesses: [Witness],
   notes: Notebook,
-  talk: Rumors,
+  rumors: Rumors,
   wagon: Wagon,
   pick: Leg,
   other: Leg,
 ) {
-  require every id in notes.heard { id < talk.reports.size }
-  require counts_each_source_once(witnesses, notes, talk)
+  require every id in notes.heard { id < rumors.reports.size }
+  require counts_each_source_once(witnesses, notes, rumors)
   require recommend(witnesses, wagon) == pick and wagon.camp.legs().has(other)
-  claim is_set_aside(witnesses, wagon, other) or is_preferred(notes, talk, wagon, pick, other)
+  claim is_set_aside(witnesses, wagon, other) or is_preferred(notes, rumors, wagon, pick, other)
 
-  risk_goes_by_sources(witnesses, notes, talk, wagon, pick)
-  risk_goes_by_sources(witnesses, notes, talk, wagon, other)
+  risk_goes_by_sources(witnesses, notes, rumors, wagon, pick)
+  risk_goes_by_sources(witnesses, notes, rumors, wagon, other)
 }
 
 proof fn risk_goes_by_sources(
   witnesses: [Witness],
   notes: Notebook,
-  talk: Rumors,
+  rumors: Rumors,
   wagon: Wagon,
   leg: Leg,
 ) {
-  require every id in notes.heard { id < talk.reports.size }
-  require counts_each_source_once(witnesses, notes, talk)
-  claim risk(witnesses, wagon, leg) == risk_by_sources(notes, talk, wagon, leg)
+  require every id in notes.heard { id < rumors.reports.size }
+  require counts_each_source_once(witnesses, notes, rumors)
+  claim risk(witnesses, wagon, leg) == risk_by_sources(notes, rumors, wagon, leg)
 }
 
-pub proof fn witnesses_count_sources(witnesses: [Witness], notes: Notebook, talk: Rumors) {
-  require every id in notes.heard { id < talk.reports.size }
-  require witnesses == notes.witnesses(talk)
-  claim counts_each_source_once(witnesses, notes, talk)
+pub proof fn witnesses_count_sources(witnesses: [Witness], notes: Notebook, rumors: Rumors) {
+  require every id in notes.heard { id < rumors.reports.size }
+  require witnesses == notes.witnesses(rumors)
+  claim counts_each_source_once(witnesses, notes, rumors)
 
   prove every topic: Topic {
-    tally(witnesses, topic).good == notes.sources_saying(talk, topic, :good)
-      and tally(witnesses, topic).bad == notes.sources_saying(talk, topic, :bad)
+    tally(witnesses, topic).good == notes.sources_saying(rumors, topic, :good)
+      and tally(witnesses, topic).bad == notes.sources_saying(rumors, topic, :bad)
   } by {
-    side_counts_sources(witnesses, notes, talk, topic, :good)
-    side_counts_sources(witnesses, notes, talk, topic, :bad)
+    side_counts_sources(witnesses, notes, rumors, topic, :good)
+    side_counts_sources(witnesses, notes, rumors, topic, :bad)
   }
 }
 
 proof fn side_counts_sources(
   witnesses: [Witness],
   notes: Notebook,
-  talk: Rumors,
+  rumors: Rumors,
   topic: Topic,
   condition: Condition,
 ) {
-  require every id in notes.heard { id < talk.reports.size }
-  require witnesses == notes.witnesses(talk)
+  require every id in notes.heard { id < rumors.reports.size }
+  require witnesses == notes.witnesses(rumors)
   claim witnesses.count(witness => counts(witness, topic) and witness.condition == condition)
-    == notes.sources_saying(talk, topic, condition)
+    == notes.sources_saying(rumors, topic, condition)
 
   count_by_source(
     witnesses,
-    talk.reports.size,
+    rumors.reports.size,
     witness => counts(witness, topic) and witness.condition == condition,
   )
   count_same(
-    range_list(0, talk.reports.size),
+    range_list(0, rumors.reports.size),
     source => is_source(
       witnesses,
       source,
       witness => counts(witness, topic) and witness.condition == condition,
     ),
-    source => notes.counts_source(talk, source)
-      and talk.reports[source].topic == topic
-      and talk.reports[source].condition == condition,
+    source => notes.counts_source(rumors, source)
+      and rumors.reports[source].topic == topic
+      and rumors.reports[source].condition == condition,
   )
 }
 
