@@ -88,9 +88,10 @@ fn expect_evening(tab: BrowserTab, journey: Journey) {
   trails = cards.filter(card => card.voices.any(id => journey.notebook.traced.has(id)))
   expect tab.texts(css(".caution")) == trails.flat_map(card => cautions(journey, card.source))
 
+  caught = journey.caught_liars()
   liars = cards
     .flat_map(card => card.voices.map(id => rumors.reports[id].teller))
-    .filter(teller => journey.has_caught(teller))
+    .filter(teller => caught.has(teller))
   expect tab.texts(css(".who", showing: "known liar")).map(line => Text(line.cut(',').0))
     == liars.map(liar => Text(liar.name.label))
   expect tab.count(css(".bubble .liar-seal")) == liars.size
@@ -128,7 +129,7 @@ fn expect_true_line(journey: Journey, line: Str) {
 fn cautions(journey: Journey, source: ReportId) -> List<Text> {
   first = journey.world.rumors.reports[source]
   var lines = if journey.notebook.traced.has(source) { weaknesses(first) } else { List<Text>() }
-  if journey.has_caught(first.teller) {
+  if journey.caught_liars().has(first.teller) {
     lines.push("You’ve caught {first.teller.name.label} lying before.")
   }
 
@@ -163,7 +164,8 @@ fn expect_passage(tab: BrowserTab, journey: Journey) {
   expect names_shown(tab) == Set.of(named.map(id => journey.world.rumors.reports[id].teller.name))
 
   credited = Set.of(named).into_list().map(id => journey.world.rumors.reports[id].teller)
-  expect tab.count(css(".liar-mark")) == credited.count(teller => journey.has_caught(teller))
+  caught = journey.caught_liars()
+  expect tab.count(css(".liar-mark")) == credited.count(teller => caught.has(teller))
 
   wrong = reckoned.count(witness => witness.condition != ground.condition(witness.topic))
   expect tab.count(css(".finding li .bad")) == wrong
@@ -186,7 +188,7 @@ fn expect_journal(tab: BrowserTab, journey: Journey) {
   expect_map(tab, ".actual .map", maps.actual(journey.world.terrain))
   expect tab.count(css(".rumored .trust")) == maps.trusted(journey).size
 
-  stories = hindsight.stories(journey)
+  (stories, caught) = (hindsight.stories(journey), journey.caught_liars())
   for passage in journey.log {
     camp = passage.leg.from
     tab.click(role(:tab, camp.label))
@@ -198,7 +200,7 @@ fn expect_journal(tab: BrowserTab, journey: Journey) {
       expect lines[i].starts_with(
         "{story.verdict.name} {story.author.name.label} the {story.author.trade.label} {deed}"
       )
-      expect lines[i].contains("known liar") == journey.has_caught(story.author)
+      expect lines[i].contains("known liar") == caught.has(story.author)
     }
   }
 

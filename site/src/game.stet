@@ -17,7 +17,7 @@ live world = world.generate(@seed)
 pub live current = replay(@world, @saved.value.moves)
 pub live witnesses = @current.witnesses()
 pub live entries = book.entries(@current)
-pub live liars = @entries.filter(entry => entry.lies > 0).map(entry => entry.traveler)
+pub live liars = @current.caught_liars()
 pub live sailed = @current.log.map(passage => passage.leg)
 
 pub fn begin(number: Seed) {

@@ -46,7 +46,7 @@ fn describe(rumors: Rumors, nodes: [Node]) -> Text {
   }
 }
 
-pub view Lineage(rumors: Rumors, source: ReportId, voices: [ReportId], liars: [Traveler]) {
+pub view Lineage(rumors: Rumors, source: ReportId, voices: [ReportId], liars: Set<Traveler>) {
   nodes = lay_out(rumors, source, voices)
   width = (nodes.map(node => node.column).max() else 0) * column_width + 48
   height = (nodes[nodes.size - 1].row + 1) * row_height

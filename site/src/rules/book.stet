@@ -139,19 +139,12 @@ pub spec fn reports_traced_to(journey: Journey, traveler: Traveler) -> Int {
   )
 }
 
-// The liar's mark goes by `lies`, so it's given just to those with a lie that has been exposed.
+// Those with a lie on record are just the caught liars, so the figure and the mask always agree.
 pub spec fn is_true_record(journey: Journey, entry: Entry) -> Bool {
   opaque
 
   entry.right == stories_on_record(journey, entry.traveler, :right)
     and entry.honestly_wrong == stories_on_record(journey, entry.traveler, :honestly_wrong)
     and entry.lies == stories_on_record(journey, entry.traveler, :lie)
-    and (entry.lies > 0) == is_disproved(journey, entry.traveler)
-}
-
-spec fn is_disproved(journey: Journey, traveler: Traveler) -> Bool {
-  any witness in journey.notebook.witnesses(journey.world.rumors) {
-    journey.world.rumors.reports[witness.source].teller == traveler
-      and journey.has_disproved(witness)
-  }
+    and (entry.lies > 0) == journey.is_disproved(entry.traveler)
 }

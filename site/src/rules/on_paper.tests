@@ -108,6 +108,8 @@ test "after every move, each evening's count and belief, and the book, are as th
     for topic, line in paper.lines { expect navigator.tally(witnesses, topic) == line }
     (entries, records) = (book.entries(game), paper.records(game))
     expect entries == records
+    liars = records.filter(entry => entry.lies > 0).map(entry => entry.traveler)
+    expect game.caught_liars() == Set.of(liars)
     ranked = records.sorted_by(entry => -entry.heard)
     stands_out = ranked[0].heard >= 3 and ranked[0].heard > ranked[1].heard
     expect book.most_heard(entries) == if stands_out { ranked[0].traveler } else { none }

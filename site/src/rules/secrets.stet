@@ -107,12 +107,12 @@ pub proof fn accusations_give_nothing_away(a: Journey, b: Journey, witness: Witn
 
 pub proof fn caught_liars_give_nothing_away(a: Journey, b: Journey, traveler: Traveler) {
   require look_alike(a, b)
-  claim a.has_caught(traveler) == b.has_caught(traveler)
+  claim a.caught_liars().has(traveler) == b.caught_liars().has(traveler)
 
-  if a.has_caught(traveler) { also_caught(a, b, traveler) }
+  if a.is_disproved(traveler) { also_caught(a, b, traveler) }
 
   // The same argument runs the other way.
-  if b.has_caught(traveler) { also_caught(b, a, traveler) }
+  if b.is_disproved(traveler) { also_caught(b, a, traveler) }
 }
 
 // The two can be swapped, so their books have the same entries.
@@ -187,8 +187,8 @@ proof fn same_heard(a: Journey, b: Journey, traveler: Traveler) {
 }
 
 proof fn also_caught(a: Journey, b: Journey, traveler: Traveler) {
-  require look_alike(a, b) and a.has_caught(traveler)
-  claim b.has_caught(traveler)
+  require look_alike(a, b) and a.is_disproved(traveler)
+  claim b.is_disproved(traveler)
 
   liar = a.notebook.witnesses(a.world.rumors).first_where(
     witness => a.world.rumors.reports[witness.source].teller == traveler

@@ -65,6 +65,7 @@ fn expect_told_the_same(real: Journey, twin: Journey) {
   expect twin.advice() == real.advice()
   expect twin.warning() == real.warning()
   expect maps.working(twin) == maps.working(real)
+  expect twin.caught_liars() == real.caught_liars()
   expect book.entries(twin) == book.entries(real)
   for witness in witnesses {
     expect twin.is_exposed(witness) == real.is_exposed(witness)
@@ -73,7 +74,6 @@ fn expect_told_the_same(real: Journey, twin: Journey) {
   }
 
   for traveler in real.world.cast {
-    expect twin.has_caught(traveler) == real.has_caught(traveler)
     expect twin.allows(:be_wary(traveler.name, true)) == real.allows(:be_wary(traveler.name, true))
   }
 

@@ -117,7 +117,7 @@ view Source(witness: Witness) {
       } else {
         <p>"The trail goes back as far as {name}."</p>
       }
-      if game.current.has_caught(report.teller) {
+      if game.liars.has(report.teller) {
         <Caution text="You’ve caught {name} lying before."/>
       }
     </div>

@@ -50,12 +50,17 @@ pub fn Journey.is_exposed(self, witness: Witness) -> Bool {
     and witness.condition != @world.terrain.condition(witness.topic)
 }
 
-pub fn Journey.has_caught(self, traveler: Traveler) -> Bool {
-  claim result == any witness in @notebook.witnesses(@world.rumors) {
+// Whether a story that this traveler began has been disproved.
+pub spec fn Journey.is_disproved(self, traveler: Traveler) -> Bool {
+  any witness in @notebook.witnesses(@world.rumors) {
     @world.rumors.reports[witness.source].teller == traveler and @has_disproved(witness)
   }
+}
 
-  @witnesses().any(
-    witness => @world.rumors.reports[witness.source].teller == traveler and @is_exposed(witness)
-  )
+// Those whom the crew has caught lying. Every mask and caution on the page goes by this.
+pub fn Journey.caught_liars(self) -> Set<Traveler> {
+  claim every traveler: Traveler { result.has(traveler) == @is_disproved(traveler) }
+
+  exposed = @witnesses().filter(witness => @is_exposed(witness))
+  Set.of(exposed.map(witness => @world.rumors.reports[witness.source].teller))
 }

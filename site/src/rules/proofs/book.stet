@@ -36,7 +36,7 @@ proof fn a_story_counts_once(
 proof fn a_lie_is_one_exposed(journey: Journey, witnesses: [Witness], traveler: Traveler) {
   require witnesses == journey.notebook.witnesses(journey.world.rumors)
   claim (witnesses.count(witness => outcome(journey, witness, traveler) == :lie) > 0)
-    == is_disproved(journey, traveler)
+    == journey.is_disproved(traveler)
 
   prove every witness in witnesses {
     (outcome(journey, witness, traveler) == :lie)
