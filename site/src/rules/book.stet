@@ -1,12 +1,13 @@
 // The book of travelers, which keeps each one's record as far as the crew could know it.
 import ./journey { Journey }
-import ./navigator
 import ./notebook { Witness }
+import ./proofs/counting
 import ./rumors { ReportId }
 import ./travelers { Traveler }
 
 part proofs/book
 
+// The claim on `most_heard` spells out the 3, so that a slip here fails its proof.
 const fewest_to_stand_out = 3
 
 pub type Outcome = right | honestly_wrong | lie

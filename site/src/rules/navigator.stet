@@ -2,6 +2,7 @@
 // origins.
 import ./chart { Condition, Leg, Subject, Topic }
 import ./notebook { Notebook, Witness }
+import ./proofs/counting
 import ./rumors { Rumors }
 import ./terrain { Going }
 import ./wagon { Wagon, soft_crust_damage }
@@ -9,6 +10,7 @@ import ./wagon { Wagon, soft_crust_damage }
 part proofs/navigator
 
 // How many points of danger she'll accept above the least, for a leg that's better in other ways.
+// The claims spell out the 5, so that a slip here fails their proofs.
 const danger_margin = 5
 
 // How many witnesses say that something is good, how many that it's bad, and what the one that the
@@ -173,24 +175,6 @@ pub fn warning(witnesses: [Witness], wagon: Wagon, leg: Leg) -> Warning? {
   if wagon.can_keep_promise() and not after.can_keep_promise() { :late } else { none }
 }
 
-// However many voices a witness has, it adds exactly one to its side, and nothing to the other.
-pub proof fn a_witness_counts_once(witnesses: [Witness], last: Witness) {
-  require witnesses.last() == last and not last.is_doubted and not last.is_left_out_by_wariness
-
-  spec without = tally(witnesses[..witnesses.size - 1], last.topic)
-  claim tally(witnesses, last.topic).good
-    == without.good + (if last.condition == :good { 1 } else { 0 })
-  claim tally(witnesses, last.topic).bad
-    == without.bad + (if last.condition == :bad { 1 } else { 0 })
-}
-
-// Nothing about the witnesses bears on a leg's danger but how many are on each side, and what
-// the believed one says.
-pub proof fn danger_goes_by_the_count(a: [Witness], b: [Witness], wagon: Wagon) {
-  require every topic: Topic { tally(a, topic) == tally(b, topic) }
-  claim every leg: Leg { danger(a, wagon, leg) == danger(b, wagon, leg) }
-}
-
 pub spec fn counts_each_source_once(witnesses: [Witness], notes: Notebook, rumors: Rumors) -> Bool {
   require every id in notes.heard { id < rumors.reports.size }
 
@@ -223,7 +207,8 @@ pub spec fn outlook_by_sources(notes: Notebook, rumors: Rumors, topic: Topic) ->
   }
 }
 
-// A leg's risk, worked out from the notebook's sources with no list of witnesses.
+// A leg's risk, worked out from the notebook's sources with no list of witnesses. It spells out its
+// own chances, so that it doesn't share a slip in `fear`.
 pub spec fn risk_by_sources(notes: Notebook, rumors: Rumors, wagon: Wagon, leg: Leg) -> Int {
   opaque
 

@@ -1,10 +1,13 @@
-// The proofs start from two crossings that look alike. This builds such a pair, by playing the same
-// moves in two worlds, and also compares the order of the witnesses and the words that are said.
+// proofs/secrets.stet starts from two crossings that look alike. This builds such a pair, by
+// playing the same moves in two worlds, and also compares the order of the witnesses and the words
+// that are said.
 import ../words/sources
 import ../words/story
 import ./book
-import ./journey { replay }
-import ./rumors { Origin }
+import ./chart
+import ./journey { Journey, replay }
+import ./maps
+import ./rumors { Origin, Rumors }
 import ./terrain { Terrain }
 import ./wanderer { Luck, wander }
 import ./world { Seed, World }

@@ -2,6 +2,8 @@
 import ./chart { Camp, last_stage }
 import ./terrain { Going }
 
+part proofs/wagon
+
 pub const full_water = 5
 pub const full_hull = 4
 pub const casks_from_a_well = 2
@@ -25,6 +27,7 @@ pub fn Wagon.is_lost(self) -> Bool { @ending is :wrecked | :parched }
 
 // Whether there's still a day for each leg that's left.
 pub fn Wagon.can_keep_promise(self) -> Bool {
+  // The six legs and eight days are spelled out, so that a slip in either constant fails the proof.
   claim result == (@days + (6 - @camp.stage) <= 8)
 
   @days <= promised_days - (last_stage - @camp.stage)
@@ -86,18 +89,4 @@ pub fn Wagon.after(self, to: Camp, going: Going) -> Wagon {
   }
 
   Wagon { camp: to, water: min(water + drawn, full_water), hull, days }
-}
-
-// "Can be kept" means what it says, by how the crossing really ends.
-pub proof fn the_promise_goes_by_the_ending(before: Wagon, to: Camp, going: Going) {
-  require before.camp.leads_to(to) and not before.after(to, going).is_lost()
-
-  // A promise that's lost stays lost, and a leg with firm crust and a fair wind never loses it.
-  spec after = before.after(to, going)
-  claim if after.can_keep_promise() { before.can_keep_promise() }
-  claim if before.can_keep_promise() and going.crust == :good and going.wind == :good {
-    after.can_keep_promise()
-  }
-
-  claim if to.is_harbor() { after.can_keep_promise() == (after.ending == :in_time) }
 }

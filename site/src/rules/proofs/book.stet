@@ -17,14 +17,14 @@ proof fn a_story_counts_once(
     witness => outcome(journey, witness, traveler) == kind,
     witness => outcome_by_source(journey, witness.source, traveler) == kind,
   )
-  navigator.count_by_source(
+  counting.count_by_source(
     witnesses,
     reports,
     witness => outcome_by_source(journey, witness.source, traveler) == kind,
   )
   count_same(
     range_list(0, reports),
-    source => navigator.is_source(
+    source => counting.is_source(
       witnesses,
       source,
       witness => outcome_by_source(journey, witness.source, traveler) == kind,

@@ -1,5 +1,12 @@
-// Why counting the notebook's witnesses comes to the same as counting its sources.
+// Why Ilse's count and her pick go by the notebook's sources, and by nothing else.
 part of navigator
+
+// Nothing about the witnesses bears on a leg's danger but how many are on each side, and what
+// the believed one says.
+pub proof fn danger_goes_by_the_count(a: [Witness], b: [Witness], wagon: Wagon) {
+  require every topic: Topic { tally(a, topic) == tally(b, topic) }
+  claim every leg: Leg { danger(a, wagon, leg) == danger(b, wagon, leg) }
+}
 
 pub proof fn pick_is_preferred(
   witnesses: [Witness],
@@ -30,6 +37,7 @@ proof fn risk_goes_by_sources(
   claim risk(witnesses, wagon, leg) == risk_by_sources(notes, rumors, wagon, leg)
 }
 
+// However many voices a witness has, it adds just one to its side.
 pub proof fn witnesses_count_sources(witnesses: [Witness], notes: Notebook, rumors: Rumors) {
   require every id in notes.heard { id < rumors.reports.size }
   require witnesses == notes.witnesses(rumors)
@@ -56,14 +64,14 @@ proof fn side_counts_sources(
   claim witnesses.count(witness => counts(witness, topic) and witness.condition == condition)
     == notes.sources_saying(rumors, topic, condition)
 
-  count_by_source(
+  counting.count_by_source(
     witnesses,
     rumors.reports.size,
     witness => counts(witness, topic) and witness.condition == condition,
   )
   count_same(
     range_list(0, rumors.reports.size),
-    source => is_source(
+    source => counting.is_source(
       witnesses,
       source,
       witness => counts(witness, topic) and witness.condition == condition,
@@ -71,31 +79,5 @@ proof fn side_counts_sources(
     source => notes.counts_source(rumors, source)
       and rumors.reports[source].topic == topic
       and rumors.reports[source].condition == condition,
-  )
-}
-
-pub spec fn is_source(witnesses: [Witness], source: Int, counted: fn(Witness) -> Bool) -> Bool {
-  any witness in witnesses { witness.source == source and counted(witness) }
-}
-
-// If no two witnesses share a source, to count witnesses is to count their sources.
-pub proof fn count_by_source(witnesses: [Witness], reports: Int, counted: fn(Witness) -> Bool) {
-  require reports >= 0 and every witness in witnesses { witness.source < reports }
-  require every later in 0..witnesses.size {
-    every earlier in 0..later { witnesses[earlier].source != witnesses[later].source }
-  }
-
-  claim witnesses.count(counted)
-    == range_list(0, reports).count(source => is_source(witnesses, source, counted))
-  decreases witnesses.size
-
-  last = witnesses.last() else return
-  rest = witnesses[..witnesses.size - 1]
-  count_by_source(rest, reports, counted)
-  count_differs_at(
-    range_list(0, reports),
-    last.source,
-    source => is_source(witnesses, source, counted),
-    source => is_source(rest, source, counted),
   )
 }

@@ -1,13 +1,13 @@
-// What the crew hasn't learned makes no difference to what they're told. Nothing here runs.
-import ./book { Outcome }
-import ./chart { Condition, Leg, Topic }
-import ./journey { Journey }
-import ./maps
-import ./navigator
-import ./notebook { Notebook, Witness }
-import ./rumors { Basis, Report, ReportId, Rumors }
-import ./travelers { Traveler }
-import ./wagon { Wagon }
+// What the crew hasn't learned makes no difference to what they're told.
+import ../book { Outcome }
+import ../chart { Condition, Leg, Topic }
+import ../journey { Journey }
+import ../maps
+import ../navigator
+import ../notebook { Notebook, Witness }
+import ../rumors { Basis, Report, ReportId, Rumors }
+import ../travelers { Traveler }
+import ../wagon { Wagon }
 
 // Two crossings in which the crew has done, heard and seen the same. They may differ in the terrain
 // that wasn't seen, in what wasn't heard, in where an untraced story began, and in whether a close

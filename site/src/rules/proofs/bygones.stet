@@ -1,10 +1,10 @@
-// Once the wagon has sailed, nothing changes that evening. Nothing here runs.
-import ./chart { Condition, Topic }
-import ./journey { Journey, Move }
-import ./navigator
-import ./notebook { Notebook }
-import ./rumors { ReportId, Rumors }
-import ./travelers { Name }
+// Once the wagon has sailed, nothing changes that evening.
+import ../chart { Condition, Topic }
+import ../journey { Journey, Move }
+import ../navigator
+import ../notebook { Notebook }
+import ../rumors { ReportId, Rumors }
+import ../travelers { Name }
 
 // Whether the crew has sailed from the evening on which this could be asked. A wagon that's lost
 // may never have left its camp's stage.
@@ -12,6 +12,9 @@ spec fn is_bygone(crossing: Journey, topic: Topic) -> Bool {
   topic.evening() < crossing.wagon.camp.stage or crossing.wagon.ending is not none
 }
 
+// A `proof fn` can't make a call that edits, as `play` does, so this is an ordinary function that
+// nothing calls. Its answer is ProofOnly because the rule needs `every` and a spec function, which
+// code can't run.
 pub fn a_move_leaves_bygones_alone(before: Journey, move: Move, topic: Topic) -> ProofOnly<Bool> {
   proved require is_bygone(before, topic)
     or (move is :sail(_) and before.allows(move) and before.wagon.camp.topics().has(topic))
