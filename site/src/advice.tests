@@ -141,6 +141,15 @@ test "she doesn't blame witnesses who warned her of the calm, for a well that wa
   expect tab.texts(css(".remark")) == [no_blame]
 }
 
+test "Ilse doesn't blame witnesses whom nobody asked" {
+  tab = set_out()
+  travel(tab, ["Gull Stones"])
+  tab.click("Sail for Old Anchor")
+  expect tab.texts(css(".finding li")).all(line => line == "You never asked.")
+  expect tab.has_text(css(".remark"), "I’d have come this way too")
+  expect not tab.has_text(css(".remark"), "I can’t make them right")
+}
+
 test "she blames the witnesses for a dry well that she counted sweet" {
   tab = ask_everything_at(18, [])
   expect tab.has_text(css(".counsel"), "the wind is dead and the well is sweet")

@@ -1,3 +1,4 @@
+// Setting out, sailing a leg, giving up, and opening a save.
 import test_tabs { css, open_tab }
 import ./helpers { clear_route, marks, set_out, stores, travel }
 
@@ -60,21 +61,6 @@ test "a reload doesn't take back a leg" {
   expect tab.has_text(css(".remark"), "would have made for Gull Stones")
 }
 
-test "Ilse doesn't blame witnesses whom nobody asked" {
-  tab = set_out()
-  travel(tab, ["Gull Stones"])
-  tab.click("Sail for Old Anchor")
-  expect tab.texts(css(".finding li")).all(line => line == "You never asked.")
-  expect tab.has_text(css(".remark"), "I’d have come this way too")
-  expect not tab.has_text(css(".remark"), "I can’t make them right")
-}
-
-test "a first fire at which everyone agrees isn't called an argument" {
-  tab = set_out(number: 404)
-  expect tab.count(css(".says-good")) == 0 or tab.count(css(".says-bad")) == 0
-  expect not tab.has_text(css(".first-hint"), "argument")
-}
-
 test "giving up asks first" {
   tab = set_out()
   tab.click("Give up")
@@ -117,45 +103,6 @@ test "a lie that wasn't traced stays hidden after the leg" {
   tab = set_out()
   tab.click("Sail for Gull Stones")
   expect tab.texts(css(".finding li"))[4..] == ["Wrong: Mirren.", "Wrong: Quill.", "Wrong: Brida."]
-}
-
-test "two tabs share one evening, and one wagon" {
-  first = set_out()
-  second = open_tab("/")
-  first.click("Ask about the wind toward Tin Chapel")
-  second.click("Says who, Caspar?")
-  expect first.is_visible("3 h 15 min till midnight")
-    and second.is_visible("3 h 15 min till midnight")
-  travel(second, ["Gull Stones"])
-  expect first.texts(css("h1")) == ["Gull Stones"]
-  expect first.texts(css(".talk h2")) == second.texts(css(".talk h2"))
-}
-
-test "a tab that missed the end of the evening doesn't get its answers for nothing" {
-  tab = set_out()
-  spender = open_tab("/", browser: "other")
-  spender.store(:local, "hearsay-crossing", tab.stored(:local, "hearsay-crossing"))
-  spender.click("Says who, Caspar?")
-  for place in ["Gull Stones", "Widow’s Cairn", "Tin Chapel"] {
-    spender.click("Ask about the crust toward {place}")
-    spender.click("Ask about the wind toward {place}")
-  }
-
-  spender.click("Ask about the well at Widow’s Cairn")
-
-  // A frozen tab doesn't hear of another's moves, so its last question still looks affordable.
-  tab.store(:local, "hearsay-crossing", spender.stored(:local, "hearsay-crossing"), is_heard: false)
-  tab.click("Ask about the well at Tin Chapel")
-  expect tab.is_visible("15 min till midnight")
-  expect tab.texts(css(".night text")) == spender.texts(css(".night text"))
-  expect tab.texts(css(".talk h2")) == ["“Is there water at Widow’s Cairn?”"]
-}
-
-test "a tab that missed the start of another crossing doesn't sail its wagon" {
-  tab = set_out()
-  tab.store(:local, "hearsay-crossing", `{"seed":7,"has_begun":true,"moves":[]}`, is_heard: false)
-  tab.click("Sail for Tin Chapel")
-  expect tab.is_visible("no. 7") and tab.texts(css("h1")) == ["Last Grass"]
 }
 
 test "saved moves that were never possible are skipped" {
@@ -218,22 +165,4 @@ test "nothing that can be pressed breaks the page" {
   set_time_limit(120s)
   tab = set_out(number: each(1, 58, 99_999))
   tab.run_random_steps(80)
-}
-
-test "every screen fits a phone" {
-  set_time_limit(120s)
-  tab = set_out()
-  tab.resize(360, 740)
-  for place in clear_route {
-    tab.click(css(".route:last-child .question:first-child"))
-    tab.click(css(".witness:first-child .trace"))
-    expect not tab.overflows_horizontally(css("html"))
-    tab.click("Sail for {place}")
-    expect not tab.overflows_horizontally(css("html"))
-    tab.click(css(".passage button.primary"))
-  }
-
-  expect not tab.overflows_horizontally(css("html"))
-  tab.click("A new crossing")
-  expect not tab.overflows_horizontally(css("html"))
 }

@@ -20,6 +20,12 @@ test "the evening opens on an argument that costs nothing" {
     == ["From 5 voices, Ilse counts 5 witnesses: 3 for sweet, 2 for dry."]
 }
 
+test "a first fire at which everyone agrees isn't called an argument" {
+  tab = set_out(number: 404)
+  expect tab.count(css(".says-good")) == 0 or tab.count(css(".says-bad")) == 0
+  expect not tab.has_text(css(".first-hint"), "argument")
+}
+
 test "the first hint stays through a trace, and goes with the first question" {
   tab = set_out()
   tab.click("Says who, Brida?")

@@ -1,8 +1,26 @@
 // These run in Chromium, since they need a real layout.
 import test_tabs { BrowserTab, css, wait }
-import ./helpers { catch_caspar, set_out, travel }
+import ./helpers { catch_caspar, clear_route, set_out, travel }
 
 with test_tabs
+
+test "every screen fits a phone" {
+  set_time_limit(120s)
+  tab = set_out()
+  tab.resize(360, 740)
+  for place in clear_route {
+    tab.click(css(".route:last-child .question:first-child"))
+    tab.click(css(".witness:first-child .trace"))
+    expect not tab.overflows_horizontally(css("html"))
+    tab.click("Sail for {place}")
+    expect not tab.overflows_horizontally(css("html"))
+    tab.click(css(".passage button.primary"))
+  }
+
+  expect not tab.overflows_horizontally(css("html"))
+  tab.click("A new crossing")
+  expect not tab.overflows_horizontally(css("html"))
+}
 
 test "“Doubt” doesn't cover “Says who?” on a small phone" {
   tab = set_out()

@@ -4,6 +4,45 @@ import ./helpers { clear_route, set_out, travel }
 
 with test_tabs
 
+test "two tabs share one evening, and one wagon" {
+  first = set_out()
+  second = open_tab("/")
+  first.click("Ask about the wind toward Tin Chapel")
+  second.click("Says who, Caspar?")
+  expect first.is_visible("3 h 15 min till midnight")
+    and second.is_visible("3 h 15 min till midnight")
+  travel(second, ["Gull Stones"])
+  expect first.texts(css("h1")) == ["Gull Stones"]
+  expect first.texts(css(".talk h2")) == second.texts(css(".talk h2"))
+}
+
+test "a tab that missed the end of the evening doesn't get its answers for nothing" {
+  tab = set_out()
+  spender = open_tab("/", browser: "other")
+  spender.store(:local, "hearsay-crossing", tab.stored(:local, "hearsay-crossing"))
+  spender.click("Says who, Caspar?")
+  for place in ["Gull Stones", "Widow’s Cairn", "Tin Chapel"] {
+    spender.click("Ask about the crust toward {place}")
+    spender.click("Ask about the wind toward {place}")
+  }
+
+  spender.click("Ask about the well at Widow’s Cairn")
+
+  // A frozen tab doesn't hear of another's moves, so its last question still looks affordable.
+  tab.store(:local, "hearsay-crossing", spender.stored(:local, "hearsay-crossing"), is_heard: false)
+  tab.click("Ask about the well at Tin Chapel")
+  expect tab.is_visible("15 min till midnight")
+  expect tab.texts(css(".night text")) == spender.texts(css(".night text"))
+  expect tab.texts(css(".talk h2")) == ["“Is there water at Widow’s Cairn?”"]
+}
+
+test "a tab that missed the start of another crossing doesn't sail its wagon" {
+  tab = set_out()
+  tab.store(:local, "hearsay-crossing", `{"seed":7,"has_begun":true,"moves":[]}`, is_heard: false)
+  tab.click("Sail for Tin Chapel")
+  expect tab.is_visible("no. 7") and tab.texts(css("h1")) == ["Last Grass"]
+}
+
 test "a question about giving up that was left open doesn't erase another tab's journal" {
   first = set_out()
   second = open_tab("/")
