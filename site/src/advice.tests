@@ -8,9 +8,20 @@ with test_tabs
 const warning =
   "If my count is right, that leg will be the end of us, but I know of none much safer."
 
-// The leg that's marked as her pick, and whether she warns of it.
-fn advice(tab: BrowserTab) -> (Text, Bool) {
-  (tab.texts(css(".advised h3")).join(" and "), tab.screen().contains(warning))
+const late_warning = "If my count is right, that leg will make us late."
+
+fn ask_everything_at(number: Int, route: [Text]) -> BrowserTab {
+  tab = set_out(number: number)
+  travel(tab, route)
+  ask_everything(tab)
+  tab
+}
+
+// The leg that's marked as her pick, and then whatever she says in bold.
+fn pick_and_warnings(tab: BrowserTab) -> List<Text> {
+  bold = tab.texts(css(".counsel strong"))
+  expect tab.screen().contains(warning) == bold.has(warning)
+  tab.texts(css(".advised h3")) + bold
 }
 
 test "Ilse doesn't pick crust that would wreck the wagon for the sake of a sweet well" {
@@ -19,10 +30,10 @@ test "Ilse doesn't pick crust that would wreck the wagon for the sake of a sweet
   tab.click("Ask about the well at Three Poles")
   expect stores(tab)[1..] == ["3 of 5", "2 of 4"]
   expect tab.is_visible("Review the crust toward Three Poles: soft 3–1")
-  expect advice(tab) == ("Glass Hollow", false)
+  expect pick_and_warnings(tab) == ["Glass Hollow"]
 
   tab.click("Mend a timber, 1 h 30 min")
-  expect advice(tab) == ("Three Poles", false)
+  expect pick_and_warnings(tab) == ["Three Poles"]
 }
 
 test "a leg that she has set aside doesn't make her pick a toss-up" {
@@ -37,11 +48,10 @@ test "a leg that she has set aside doesn't make her pick a toss-up" {
 test "when she counts every leg a wreck, she ends on a warning, until a timber is mended" {
   tab = set_out(number: 4)
   travel(tab, ["Tin Chapel"])
-  expect advice(tab) == ("Glass Hollow", false)
+  expect pick_and_warnings(tab) == ["Glass Hollow"]
   tab.click("Ask about the crust toward Glass Hollow")
-  expect advice(tab) == ("Three Poles", true)
+  expect pick_and_warnings(tab) == ["Three Poles", warning]
   expect tab.texts(css(".counsel i"))[0].ends_with(". {warning}”")
-  expect tab.texts(css(".counsel strong")) == [warning]
 
   tab.click("Mend a timber, 1 h 30 min")
   expect not tab.screen().contains(warning)
@@ -52,37 +62,25 @@ test "her warning goes when a doubt splits the count, and comes back with trust"
   travel(tab, ["Gull Stones", "Three Poles"])
   tab.click("Ask about the crust toward Whalebone")
   expect stores(tab)[1] == "1 of 5"
-  expect advice(tab) == ("Whalebone", true)
+  expect pick_and_warnings(tab) == ["Whalebone", warning]
 
   tab.click("Review the wind toward Whalebone: dead 3–2")
   tab.click("Doubt Odo")
   expect tab.is_visible("Review the wind toward Whalebone: split 2–2")
-  expect advice(tab) == ("Whalebone", false)
+  expect pick_and_warnings(tab) == ["Whalebone"]
   tab.click("Doubt Odo")
-  expect advice(tab) == ("Whalebone", true)
+  expect pick_and_warnings(tab) == ["Whalebone", warning]
 }
 
-test "a trace that shows a shared source changes her pick, and lifts her warning" {
+test "a trace that shows a shared source changes her pick to one that we'd survive" {
   tab = set_out(number: 42)
   travel(tab, ["Tin Chapel"])
   tab.click("Ask about the wind toward Glass Hollow")
-  expect advice(tab) == ("Three Poles", true)
+  expect pick_and_warnings(tab) == ["Three Poles", warning]
   tab.click("Says who, Odo?")
-  expect advice(tab) == ("Glass Hollow", false)
-}
 
-const late_warning = "If my count is right, that leg will make us late."
-
-fn ask_everything_at(number: Int, route: [Text]) -> BrowserTab {
-  tab = set_out(number: number)
-  travel(tab, route)
-  ask_everything(tab)
-  tab
-}
-
-// The leg that's marked as her pick, and then whatever she says in bold.
-fn pick_and_warnings(tab: BrowserTab) -> List<Text> {
-  tab.texts(css(".advised h3")) + tab.texts(css(".counsel strong"))
+  // She still counts that wind dead, and there's no day to spare.
+  expect pick_and_warnings(tab) == ["Glass Hollow", late_warning]
 }
 
 test "with no day to spare, she warns that a calm will make us late, by her count or on trust" {

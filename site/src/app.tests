@@ -1,6 +1,6 @@
 // Setting out, sailing a leg, giving up, and opening a save.
 import test_tabs { css, open_tab }
-import ./helpers { clear_route, marks, set_out, stores, travel }
+import ./helpers { clear_route, marks, set_out, stores, travel, wrecking_route }
 
 with test_tabs
 
@@ -146,7 +146,7 @@ test "every kind of move is saved just as earlier versions spelled it" {
   for label in ["Says who, Brida?", "Doubt Caspar", "Believe Farid"] { tab.click(label) }
   for label in ["Travelers", "Be wary of Mirren", "Close"] { tab.click(label) }
   tab.click("Ask about the well at Tin Chapel")
-  travel(tab, ["Widow’s Cairn", "Glass Hollow"])
+  travel(tab, wrecking_route[..2])
   tab.click("Mend a timber, 1 h 30 min")
   expect tab.stored(:local, "hearsay-crossing") == judging_version_save
   before = tab.screen()

@@ -1,6 +1,6 @@
 // Taking a topic on one witness's word.
 import test_tabs { css, open_tab }
-import ./helpers { marks, plans, set_out, sides, travel }
+import ./helpers { marks, plans, set_out, sides, travel, wrecking_route }
 
 with test_tabs
 
@@ -125,7 +125,7 @@ test "a belief that was right doesn't mend the rumored map" {
   tab = set_out()
   (name, right) = each(("Caspar", 1), ("Mirren", 0))
   tab.click("Believe {name}")
-  travel(tab, ["Widow’s Cairn", "Glass Hollow", "Halfway Bell"])
+  travel(tab, wrecking_route)
   expect tab.texts(css(".rumored .well.good + text")) == ["Gull Stones"]
   expect tab.has_text(css(".rumored"), "You took 1 thing on trust, and were right about {right}.")
 }

@@ -1,6 +1,6 @@
 // Who is in the book of travelers, and what it says of them.
 import test_tabs { BrowserTab, css, open_tab }
-import ./helpers { catch_caspar, read_book, set_out, travel }
+import ./helpers { catch_caspar, read_book, set_out, trace_voices, travel, wrecking_route }
 
 with test_tabs
 
@@ -8,7 +8,7 @@ fn blank(names: [Text]) -> List<Text> { names.map(name => "{name} 0 0 0") }
 
 test "the book is free, and has everyone at the fire, even one who hasn't spoken" {
   tab = set_out(number: 93)
-  expect read_book(tab) == blank(["Emeka", "Kesi", "Lazlo", "Quill", "Wren"])
+  expect read_book(tab).records == blank(["Emeka", "Kesi", "Lazlo", "Quill", "Wren"])
   expect tab.is_visible("4 h till midnight")
   tab.click("Travelers")
   expect tab.texts(css(".profile p"))[2..5]
@@ -17,9 +17,9 @@ test "the book is free, and has everyone at the fire, even one who hasn't spoken
 
 test "someone who has only been named is in the book, and no story counts till its place is seen" {
   tab = set_out(number: 14)
-  expect not read_book(tab).has("Caspar 0 0 0")
-  for name in ["Zeno", "Emeka", "Rosalba"] { tab.click("Says who, {name}?") }
-  expect read_book(tab) == blank(["Caspar", "Dunya", "Emeka", "Rosalba", "Yusra", "Zeno"])
+  expect not read_book(tab).records.has("Caspar 0 0 0")
+  trace_voices(tab, ["Zeno", "Emeka", "Rosalba"])
+  expect read_book(tab).records == blank(["Caspar", "Dunya", "Emeka", "Rosalba", "Yusra", "Zeno"])
 }
 
 test "a story counts for whoever began it, and the next fire's company waits till camp is made" {
@@ -27,23 +27,24 @@ test "a story counts for whoever began it, and the next fire's company waits til
   var records: List<Text> = [
     "Caspar 0 0 1", "Dunya 0 0 0", "Emeka 0 0 0", "Rosalba 0 1 0", "Yusra 0 0 0", "Zeno 1 0 0",
   ]
-  expect read_book(tab) == records
+  expect read_book(tab).records == records
   tab.click("Make camp")
   records.insert(3, "Quill 0 0 0")
-  expect read_book(tab) == records
+  expect read_book(tab).records == records
 }
 
 test "a story counts once, however many repeat it" {
   tab = set_out()
   tab.click("Says who, Brida?")
   tab.click("Sail for Gull Stones")
-  expect read_book(tab).filter(line => not line.ends_with("0 0 0")) == ["Sefu 0 0 1"]
+  expect read_book(tab).records.filter(line => not line.ends_with("0 0 0")) == ["Sefu 0 0 1"]
 }
 
 test "with no tracing, every record is empty and nobody is marked" {
   tab = set_out(number: 14)
   travel(tab, ["Tin Chapel"])
-  expect read_book(tab) == blank(["Caspar", "Dunya", "Emeka", "Quill", "Rosalba", "Yusra", "Zeno"])
+  expect read_book(tab).records
+    == blank(["Caspar", "Dunya", "Emeka", "Quill", "Rosalba", "Yusra", "Zeno"])
   expect tab.count(css(".liar-mark, .liar-seal")) == 0
   tab.click("Travelers")
   expect tab.count(css(".liar-mark")) == 0
@@ -98,7 +99,7 @@ test "the book closes when another tab reaches the journal" {
   second = open_tab("/")
   first.click("Travelers")
   expect first.count(css(".book")) == 1
-  travel(second, ["Widow’s Cairn", "Glass Hollow", "Halfway Bell"])
+  travel(second, wrecking_route)
   expect first.count(css(".book")) == 0
   second.click("Cross this salt again")
   expect first.count(css(".book")) == 0

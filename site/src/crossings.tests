@@ -3,7 +3,7 @@
 // world.
 import json { Json }
 import test_tabs { BrowserTab, css, open_tab, role }
-import ./helpers { line_naming, marks, read_book, read_heard }
+import ./helpers { line_naming, marks, read_book }
 import ./rules/book
 import ./rules/chart { Subject, Topic }
 import ./rules/hindsight
@@ -95,29 +95,30 @@ fn expect_evening(tab: BrowserTab, journey: Journey) {
   expect tab.texts(css(".who", showing: "known liar")).map(line => Text(line.cut(',').0))
     == liars.map(liar => Text(liar.name.label))
   expect tab.count(css(".bubble .liar-seal")) == liars.size
-  expect_heard(tab, journey)
+  expect_book(tab, journey)
 }
 
-fn expect_heard(tab: BrowserTab, journey: Journey) {
-  entries = book.entries(journey)
+fn expect_book(tab: BrowserTab, journey: Journey) {
+  (shown, entries) = (read_book(tab), book.entries(journey))
+  expect shown.records == entries.map(
+    entry => "{entry.traveler.name.label} {entry.right} {entry.honestly_wrong} {entry.lies}"
+  )
+
   var lines = entries
     .filter(entry => entry.heard > 0)
     .map(entry => "{entry.traveler.name.label} {entry.heard}")
   if book.most_heard(entries) is some(traveler) { lines.push(line_naming(traveler.name.label)) }
-  shown = read_heard(tab)
-  expect shown == lines
-  for line in shown.filter(line => line.contains("leads back")) { expect_true_line(journey, line) }
+  expect shown.heard == lines
+  for line in shown.heard.filter(line => line.contains("leads back")) {
+    expect_true_line(journey, line)
+  }
 }
 
-// The line is true, by where the stories really began, of the talk that it says it's about. That's
-// all that was heard, unless it says "traced".
+// The line is true of the reports that have been traced, by where their stories really began.
 fn expect_true_line(journey: Journey, line: Str) {
   rumors = journey.world.rumors
   authors = journey.notebook.heard
-    .filter(
-      id => not line.contains("traced")
-        or rumors.trail(id, rumors.root(id)).all(link => journey.notebook.traced.has(link))
-    )
+    .filter(id => rumors.trail(id, rumors.root(id)).all(link => journey.notebook.traced.has(link)))
     .map(id => rumors.reports[rumors.root(id)].teller.name)
   named = Name.all.first_where(name => line.contains(name.label)) else panic("it names someone")
   share = authors.count(author => author == named)
@@ -173,9 +174,7 @@ fn expect_passage(tab: BrowserTab, journey: Journey) {
   expect tab.count(css(".finding li"), showing: "That was a lie.")
     == reckoned.count(witness => journey.is_exposed(witness))
 
-  expect read_book(tab) == book.entries(journey)
-    .map(entry => "{entry.traveler.name.label} {entry.right} {entry.honestly_wrong} {entry.lies}")
-  expect_heard(tab, journey)
+  expect_book(tab, journey)
 
   // Ilse blames the witnesses for a bad pick just when the leg had trouble that she counted good.
   expect tab.has_text(css(".remark"), "I can’t make them right")

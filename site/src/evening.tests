@@ -1,5 +1,5 @@
 import test_tabs { css }
-import ./helpers { marks, set_out, stores, travel }
+import ./helpers { marks, set_out, stores, travel, wrecking_route }
 
 with test_tabs
 
@@ -47,7 +47,7 @@ test "a question costs half an hour once, however often it's pressed" {
 test "mending eats the evening, and the next camp brings a new one" {
   tab = set_out()
   expect tab.count(css(".hours button")) == 0
-  travel(tab, ["Widow’s Cairn", "Glass Hollow"])
+  travel(tab, wrecking_route[..2])
   tab.click("Mend a timber, 1 h 30 min")
   expect stores(tab)[2] == "3 of 4" and tab.is_visible("2 h 30 min till midnight")
   tab.click("Ask about the crust toward Pink Pans")
@@ -172,7 +172,7 @@ test "a double click spends time once" {
   tab = set_out()
   tab.double_click("Says who, Quill?")
   expect tab.is_visible("3 h 45 min till midnight")
-  travel(tab, ["Widow’s Cairn", "Glass Hollow"])
+  travel(tab, wrecking_route[..2])
   tab.double_click("Mend a timber, 1 h 30 min")
   expect stores(tab)[2] == "3 of 4"
 }

@@ -6,6 +6,9 @@ pub const clear_route: List<Text> = [
   "Widow’s Cairn", "Old Anchor", "Whalebone", "Idle Mill", "Sunken Gate", "Port Amity",
 ]
 
+// The second leg of this route breaks two timbers, and the third breaks the rest.
+pub const wrecking_route: List<Text> = ["Widow’s Cairn", "Glass Hollow", "Halfway Bell"]
+
 pub fn set_out(number: Int = 58) -> BrowserTab {
   tab = open_tab("/")
   tab.type("Crossing no.", "{number}")
@@ -21,6 +24,10 @@ pub fn travel(tab: BrowserTab, places: [Text]) {
   }
 }
 
+pub fn trace_voices(tab: BrowserTab, names: [Text]) {
+  for name in names { tab.click("Says who, {name}?") }
+}
+
 // Asks every question that's left at this camp.
 pub fn ask_everything(tab: BrowserTab) {
   for leg in 1..=tab.count(css(".route")) {
@@ -34,30 +41,28 @@ pub fn ask_everything(tab: BrowserTab) {
 // In no. 14, this leaves the crew just after the first leg, with Caspar caught lying.
 pub fn catch_caspar() -> BrowserTab {
   tab = set_out(number: 14)
-  for name in ["Zeno", "Emeka", "Rosalba"] { tab.click("Says who, {name}?") }
-
+  trace_voices(tab, ["Zeno", "Emeka", "Rosalba"])
   tab.click("Sail for Tin Chapel")
   tab
 }
 
-// Each traveler's name, and how often they were right, were honestly wrong and lied.
-pub fn read_book(tab: BrowserTab) -> List<Text> {
-  tab.click("Travelers")
-  (names, figures) = (tab.texts(css(".book .name")), tab.texts(css(".book .figure")))
-  tab.click("Close")
-  List.filled_by(names.size, i => "{names[i]} {figures[4 * i..4 * i + 3].join(" ")}")
+pub data BookPage {
+  // Each traveler's name, and how often they were right, were honestly wrong and lied.
+  records: List<Text>,
+
+  // The name and the figure of each one whose "Heard" isn't 0, and then any line above the list.
+  heard: List<Text>,
 }
 
-// The name and the figure of each traveler whose "Heard" isn't 0, and then any line above the list.
-pub fn read_heard(tab: BrowserTab) -> List<Text> {
+pub fn read_book(tab: BrowserTab) -> BookPage {
   tab.click("Travelers")
-  above = tab.texts(css(".book .most-heard"))
   (names, figures) = (tab.texts(css(".book .name")), tab.texts(css(".book .figure")))
+  above = tab.texts(css(".book .most-heard"))
   tab.click("Close")
-  List
-      .filled_by(names.size, i => "{names[i]} {figures[4 * i + 3]}")
-      .filter(line => not line.ends_with(" 0"))
-    + above
+
+  records = List.filled_by(names.size, i => "{names[i]} {figures[4 * i..4 * i + 3].join(" ")}")
+  heard = List.filled_by(names.size, i => "{names[i]} {figures[4 * i + 3]}")
+  BookPage { records, heard: heard.filter(line => not line.ends_with(" 0")) + above }
 }
 
 pub fn line_naming(name: Str) -> Text {

@@ -1,13 +1,11 @@
 import test_tabs { css }
-import ./helpers { clear_route, marks, set_out, stores, travel }
+import ./helpers { clear_route, marks, set_out, stores, travel, wrecking_route }
 
 with test_tabs
 
 const late_route: List<Text> = [
   "Tin Chapel", "Three Poles", "Whalebone", "Idle Mill", "Sunken Gate", "Port Amity",
 ]
-
-const wrecking_route: List<Text> = ["Widow’s Cairn", "Glass Hollow", "Halfway Bell"]
 
 const thirsty_route: List<Text> = [
   "Gull Stones", "Old Anchor", "Whalebone", "Idle Mill", "Sunken Gate",

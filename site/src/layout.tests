@@ -1,6 +1,6 @@
 // These run in Chromium, since they need a real layout.
 import test_tabs { BrowserTab, css, wait }
-import ./helpers { catch_caspar, clear_route, set_out, travel }
+import ./helpers { catch_caspar, clear_route, set_out, trace_voices, travel, wrecking_route }
 
 with test_tabs
 
@@ -54,7 +54,7 @@ test "at any width, no button covers another, a heading, an answer or a name on 
   tab = set_out()
   tab.click("Says who, Mirren?")
   expect_nothing_covered(tab)
-  travel(tab, ["Widow’s Cairn", "Glass Hollow"])
+  travel(tab, wrecking_route[..2])
   expect_nothing_covered(tab)
   tab.click("Sail for Halfway Bell")
   expect_nothing_covered(tab)
@@ -98,14 +98,14 @@ test "on a phone, held either way, a map's names can be read without zooming" {
   set_time_limit(120s)
   tab = set_out()
   expect_readable_names(tab, ".plans")
-  travel(tab, ["Widow’s Cairn", "Glass Hollow", "Halfway Bell"])
+  travel(tab, wrecking_route)
   expect_readable_names(tab, ".actual")
 }
 
 test "a finger can scroll the page from a map that fills a phone's screen" {
   tab = set_out()
   tab.resize(320, 640)
-  travel(tab, ["Widow’s Cairn", "Glass Hollow", "Halfway Bell"])
+  travel(tab, wrecking_route)
   tab.finger_down(css(".rumored .map"), 150, 340)
   top = tab.bounding_box(css("h1")).y
   tab.finger_move(css(".rumored .map"), 150, 280)
@@ -165,7 +165,7 @@ test "on any phone, however far a map is scrolled, zooming has a way out and no 
   tab = set_out()
   part = each(".plans", ".rumored", ".actual")
   if part != ".plans" {
-    travel(tab, ["Widow’s Cairn", "Glass Hollow", "Halfway Bell"])
+    travel(tab, wrecking_route)
   }
 
   // The last two are held sideways, and have the upright map and the wide one.
@@ -250,8 +250,7 @@ test "on a phone, held either way, the names and the bubbles round the fire can 
   // Rosalba has the longest name, and at the next fire Caspar wears the mask in the last seat.
   tab = set_out(number: 14)
   expect_readable_fire(tab)
-  for name in ["Zeno", "Emeka", "Rosalba"] { tab.click("Says who, {name}?") }
-
+  trace_voices(tab, ["Zeno", "Emeka", "Rosalba"])
   travel(tab, ["Tin Chapel"])
   expect_readable_fire(tab)
 

@@ -44,11 +44,12 @@ test "a trace brings back a story that the traveler only repeated" {
   tab.click("Make camp")
   switch_wariness(tab, "Caspar")
   expect tab.texts(css(".standing")) == ["firm 3–1"]
-  before = read_book(tab)
+  before = read_book(tab).records
   tab.click("Says who, Caspar?")
   expect tab.has_text(css(".answer"), "I had it from Vikram, who had it from Sefu")
   expect tab.texts(css(".standing")) == ["firm 3–2"]
-  expect read_book(tab).filter(line => not before.has(line)) == ["Sefu 0 0 0", "Vikram 0 0 0"]
+  expect read_book(tab).records.filter(line => not before.has(line))
+    == ["Sefu 0 0 0", "Vikram 0 0 0"]
 }
 
 test "what doesn't profit the traveler still counts" {
