@@ -1,7 +1,7 @@
 // What Ilse says when a leg could be the end of the crossing, or make it late, and what she says
 // after it.
 import test_tabs { BrowserTab, css, open_tab }
-import ./helpers { ask_everything, set_out, stores, travel }
+import ./helpers { ask_everything, set_out, store_save, stores, travel }
 
 with test_tabs
 
@@ -176,7 +176,7 @@ const wrecked_save = `{"seed":107,"has_begun":true,"moves":[{"sail":"tin_chapel"
 
 test "an old save opens at the same place, and her remark goes by the pick that she'd make today" {
   tab = open_tab("/")
-  tab.store(:local, "hearsay-crossing", wrecked_save)
+  store_save(tab, wrecked_save)
   tab.reload()
   expect tab.texts(css("h1")) == ["Wrecked short of Three Poles"]
   expect tab.has_text(css(".remark"), "would have made for Glass Hollow")

@@ -1,6 +1,8 @@
 // Setting out, sailing a leg, giving up, and opening a save.
 import test_tabs { css, open_tab }
-import ./helpers { clear_route, marks, set_out, stores, travel, wrecking_route }
+import ./helpers {
+  clear_route, marks, save, set_out, store_save, stored_save, stores, travel, wrecking_route,
+}
 
 with test_tabs
 
@@ -73,7 +75,7 @@ test "giving up asks first" {
 
 test "a damaged save starts afresh" {
   tab = set_out()
-  tab.store(:local, "hearsay-crossing", each("salt", `{"seed":0,"has_begun":true}`))
+  store_save(tab, each("salt", `{"seed":0,"has_begun":true}`))
   tab.reload()
   expect tab.is_visible("Set out")
 }
@@ -107,11 +109,7 @@ test "a lie that wasn't traced stays hidden after the leg" {
 
 test "saved moves that were never possible are skipped" {
   tab = set_out()
-  tab.store(
-    :local,
-    "hearsay-crossing",
-    `{"seed":58,"has_begun":true,"moves":["go_on",{"trace":99999},{"sail":"reedmouth"},{"sail":"tin_chapel"}]}`,
-  )
+  store_save(tab, save([:go_on, :trace(99_999), :sail(:reedmouth), :sail(:tin_chapel)]))
   tab.reload()
   expect tab.texts(css("h1")) == ["A long haul to Tin Chapel"]
 }
@@ -124,7 +122,7 @@ const first_version_save = `{"seed":58,"has_begun":true,"moves":[{"trace":25},{"
 
 test "a save from the first version opens where it was left" {
   tab = open_tab("/")
-  tab.store(:local, "hearsay-crossing", first_version_save)
+  store_save(tab, first_version_save)
   tab.reload()
   expect tab.texts(css("h1")) == ["Glass Hollow"] and tab.is_visible("2 h 30 min till midnight")
   expect stores(tab) == ["4 of 8", "4 of 5", "3 of 4"]
@@ -148,7 +146,7 @@ test "every kind of move is saved just as earlier versions spelled it" {
   tab.click("Ask about the well at Tin Chapel")
   travel(tab, wrecking_route[..2])
   tab.click("Mend a timber, 1 h 30 min")
-  expect tab.stored(:local, "hearsay-crossing") == judging_version_save
+  expect stored_save(tab) == judging_version_save
   before = tab.screen()
   tab.reload()
   expect tab.screen() == before

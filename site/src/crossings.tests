@@ -1,13 +1,12 @@
 // No claim says what a view draws. So this plays whole crossings, and compares each screen with the
 // proved rules. They run natively here and as JavaScript in the page, which has to make the same
 // world.
-import json { Json }
 import test_tabs { BrowserTab, css, open_tab, role }
-import ./helpers { line_naming, marks, read_book }
+import ./helpers { line_naming, marks, read_book, save, store_save }
 import ./rules/book
 import ./rules/chart { Subject, Topic }
 import ./rules/hindsight
-import ./rules/journey { Journey, Move }
+import ./rules/journey { Journey }
 import ./rules/maps { Readings }
 import ./rules/navigator { Reading }
 import ./rules/rumors { Report, ReportId }
@@ -18,9 +17,6 @@ import ./words/sources
 import ./words/terms { adjective }
 
 with test_tabs
-
-data Save { seed: Seed, has_begun: Bool, moves: List<Move> }
-Save is Json
 
 fn expect_map(tab: BrowserTab, map: Str, readings: Readings) {
   expect marks(tab, map) == Subject.all.flat_map(
@@ -223,12 +219,7 @@ test "every screen of a crossing shows what the crew knows, and no more" {
 
     // Each topic is read once, just before the next question or the leg takes it off the screen.
     if journey.phase == :camp and moves[played + 1] is not :ask(_) | :sail(_) { continue }
-    tab.store(:local, "hearsay-crossing", json.encode(Save {
-      seed,
-      has_begun: true,
-      moves: moves[..played + 1],
-    }))
-
+    store_save(tab, save(moves[..played + 1], number: seed))
     match journey.phase {
       :camp => expect_evening(tab, journey)
       :passage => expect_passage(tab, journey)

@@ -1,5 +1,8 @@
 // What the page tests share. They play no. 58 unless they name another crossing.
+import json { Json }
 import test_tabs { BrowserTab, css, open_tab }
+import ./rules/chart { Camp }
+import ./rules/journey { Move }
 
 // Every leg of this route is clear, and only the wells at Idle Mill and Sunken Gate are dry.
 pub const clear_route: List<Text> = [
@@ -22,6 +25,14 @@ pub fn travel(tab: BrowserTab, places: [Text]) {
     tab.click("Sail for {place}")
     tab.click(css(".passage button.primary"))
   }
+}
+
+// The moves that `travel` would make.
+pub fn travel_moves(places: [Text]) -> List<Move> {
+  places.flat_map(place => {
+    camp = Camp.all.first_where(other => other.label == place) else panic("there's no such camp")
+    [Move.sail(camp), Move.go_on]
+  })
 }
 
 pub fn trace_voices(tab: BrowserTab, names: [Text]) {
@@ -84,4 +95,24 @@ pub fn sides(tab: BrowserTab) -> List<Text> { tab.texts(css(".count b")) }
 pub fn marks(tab: BrowserTab, map: Str) -> List<Int> {
   kinds = ["crust.good", "crust.bad", "wind.good", "wind.bad", "well.good", "well.bad"]
   kinds.map(kind => Int(tab.count(css("{map} .{kind}"))))
+}
+
+// The key and the fields are spelled out apart from game.stet's, so that a change there is noticed.
+const save_key = "hearsay-crossing"
+
+data Save { seed: Int, has_begun: Bool, moves: List<Move> }
+Save is Json
+
+// What today's page would save. A save that an older version wrote is kept as its literal text.
+pub fn save(moves: [Move], number: Int = 58, has_begun: Bool = true) -> Text {
+  json.encode(Save { seed: number, has_begun, moves })
+}
+
+// Writes the save as another tab would. A tab that's frozen doesn't hear of it.
+pub fn store_save(tab: BrowserTab, text: Str, is_heard: Bool = true) {
+  tab.store(:local, save_key, text, is_heard: is_heard)
+}
+
+pub fn stored_save(tab: BrowserTab) -> Text {
+  tab.stored(:local, save_key) else panic("nothing has been saved")
 }

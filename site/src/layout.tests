@@ -164,9 +164,7 @@ test "on any phone, however far a map is scrolled, zooming has a way out and no 
   set_time_limit(120s)
   tab = set_out()
   part = each(".plans", ".rumored", ".actual")
-  if part != ".plans" {
-    travel(tab, wrecking_route)
-  }
+  if part != ".plans" { travel(tab, wrecking_route) }
 
   // The last two are held sideways, and have the upright map and the wide one.
   map = css("{part} .map")

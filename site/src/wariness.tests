@@ -1,6 +1,8 @@
 // Leaving out what profits a traveler.
 import test_tabs { BrowserTab, css, open_tab }
-import ./helpers { catch_caspar, plans, read_book, set_out, sides, travel }
+import ./helpers {
+  catch_caspar, plans, read_book, save, set_out, sides, store_save, stored_save, travel,
+}
 
 with test_tabs
 
@@ -98,10 +100,10 @@ test "an open book follows another tab's switch" {
 test "a switch in a tab that missed a move springs back, and the tab catches up" {
   tab = set_out(number: 93)
   tab.click("Travelers")
-  newer = `{"seed":93,"has_begun":true,"moves":[{"ask":{"well":"tin_chapel"}}]}`
-  tab.store(:local, "hearsay-crossing", newer, is_heard: false)
+  newer = save([:ask(:well(:tin_chapel))], number: 93)
+  store_save(tab, newer, is_heard: false)
   tab.click("Be wary of Quill")
-  expect not tab.is_checked("Be wary of Quill") and tab.stored(:local, "hearsay-crossing") == newer
+  expect not tab.is_checked("Be wary of Quill") and stored_save(tab) == newer
   tab.click("Close")
   expect tab.is_visible("3 h 30 min till midnight")
 }

@@ -18,7 +18,12 @@ fn star_path() -> Text {
 }
 
 // `said` has the answers to the question that's being shown.
-pub view NightScene(company: [Traveler], said: [Report], liars: Set<Traveler>, minutes_left: Minutes) {
+pub view NightScene(
+  company: [Traveler],
+  said: [Report],
+  liars: Set<Traveler>,
+  minutes_left: Minutes,
+) {
   early = F64(minutes_left) / F64(evening_minutes)
   names = terms.joined(company.map(traveler => Text(traveler.name.label)))
 
