@@ -1,4 +1,5 @@
 // The book of travelers, which keeps each one's record as far as the crew could know it.
+import fields
 import ./journey { Journey }
 import ./notebook { Witness }
 import ./proofs/counting
@@ -13,6 +14,7 @@ const fewest_to_stand_out = 3
 pub type Outcome = right | honestly_wrong | lie
 
 pub data Entry { traveler: Traveler, right: Int, honestly_wrong: Int, lies: Int, heard: Int }
+pub Entry is fields.Fields
 
 pub fn entries(journey: Journey) -> List<Entry> {
   // It lists just those whom the crew knows of, once each and alphabetically.

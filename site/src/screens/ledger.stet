@@ -4,14 +4,23 @@ import extra/data_table
 import ../art/portrait { Portrait }
 import ../rules/hindsight { Story }
 import ../rules/travelers { Traveler }
+import ./traveler_table { TravelerTable }
 
-data Account { name: Text, voices: Int, right: Int, outdated: Int, mistaken: Int, lies: Int }
+data Account {
+  traveler: Traveler,
+  voices: Int,
+  right: Int,
+  outdated: Int,
+  mistaken: Int,
+  lies: Int,
+}
+
 Account is fields.Fields
 
 fn account(traveler: Traveler, stories: [Story]) -> Account {
   own = stories.filter(story => story.author == traveler)
   Account {
-    name: traveler.name.label,
+    traveler,
     voices: own.sum(story => Int(story.witness.voices.size)),
     right: own.count(story => story.verdict == :right),
     outdated: own.count(story => story.verdict == :outdated),
@@ -23,14 +32,15 @@ fn account(traveler: Traveler, stories: [Story]) -> Account {
 pub view Ledger(cast: [Traveler], stories: [Story]) {
   live accounts = cast.map(traveler => account(traveler, stories)).filter(row => row.voices > 0)
   live columns = [
-    data_table.column("name", "Began with"),
+    data_table.column("traveler.name", "Began with"),
     data_table.column("right", "Right", numeric: true),
     data_table.column("outdated", "Outdated", numeric: true),
     data_table.column("mistaken", "Mistaken", numeric: true),
     data_table.column("lies", "Lies", numeric: true),
     data_table.column("voices", "Heard", numeric: true),
   ]
-  live table = data_table.table(@accounts, row => row.name, @columns, default_sort: "-voices")
+  live table =
+    data_table.table(@accounts, row => row.traveler.name.label, @columns, default_sort: "-voices")
 
   <section class="ledger">
     <h2>"Whom you were really listening to"</h2>
@@ -39,19 +49,15 @@ pub view Ledger(cast: [Traveler], stories: [Story]) {
       "{stories.count(story => story.verdict != :lie).with_noun("sighting", "sightings")} and "
       "{@accounts.sum(row => row.lies).with_noun("lie", "lies")}."
     </p>
-    <data_table.Table table={@table} label="Travelers" cards={false}>
-      view cell(row, field) {
-        if field == "name"
-            and cast.first_where(other => other.name.label == row.name) is some(traveler) {
-          <span class="traveler">
-            <Portrait traveler={traveler}/>
-            <span>{row.name}<span class="trade">" the {traveler.trade.label}"</span></span>
+    <TravelerTable table={@table} label="Travelers" cards={false}>
+      view profile(row) {
+        <span class="traveler">
+          <Portrait traveler={row.traveler}/>
+          <span>
+            {row.traveler.name.label}<span class="trade">" the {row.traveler.trade.label}"</span>
           </span>
-        } else {
-          figure = @table.cell_text(row, field)
-          <span class.nought={figure == "0"}>{figure}</span>
-        }
+        </span>
       }
-    </data_table.Table>
+    </TravelerTable>
   </section>
 }

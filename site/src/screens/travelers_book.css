@@ -1,5 +1,4 @@
 .book { width: min(46rem, 100vw - 1.5rem); max-width: none; background: var(--panel); color: var(--ink); --border: var(--rule) }
-.book :global(:is(div, table, thead, tr, th, td)) { background: none }
 
 /* The table shades a row that is pointed at, a little past its ends, in a color that is not the book’s. */
 .book :global(:is(tr, td)) { box-shadow: none }
@@ -11,8 +10,8 @@
 .profile { display: grid; grid-template-columns: auto minmax(0, 1fr); align-items: center; gap: 0.65rem; padding-block: 0.25rem; font-size: 1rem; font-weight: 400; line-height: 1.3; white-space: normal }
 .motive { font-size: 0.92rem; font-style: italic }
 .wary { width: fit-content; padding-block: 0.3rem; color: var(--ember); font-size: 0.95rem }
-.figure { color: var(--ink); font-size: 1rem; font-weight: 600 }
-.nought { color: var(--faint); font-weight: 400 }
+.book :global(.figure) { color: var(--ink); font-size: 1rem; font-weight: 600 }
+.book :global(.nought) { color: var(--faint); font-weight: 400 }
 
 /* On a narrow screen each row is a card, which would stack four figures. This keeps them side by side. */
 @media (width <= 48rem) {

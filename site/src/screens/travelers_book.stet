@@ -1,5 +1,4 @@
 // The book of travelers, as a dialog.
-import fields
 import extra/data_table
 import widgets/dialog
 import ../art/liar_mark { LiarMark }
@@ -8,27 +7,17 @@ import ../game
 import ../rules/book
 import ../rules/travelers { Traveler }
 import ../words/sources
-
-data Row { name: Text, right: Int, honestly_wrong: Int, lies: Int, heard: Int }
-Row is fields.Fields
+import ./traveler_table { TravelerTable }
 
 pub view TravelersBook(on.close) {
-  live rows = game.entries.map(entry => Row {
-    name: entry.traveler.name.label,
-    right: entry.right,
-    honestly_wrong: entry.honestly_wrong,
-    lies: entry.lies,
-    heard: entry.heard,
-  })
-
   live columns = [
-    data_table.column("name", "Traveler", sortable: false, cell_class: "wrap"),
+    data_table.column("traveler.name", "Traveler", sortable: false, cell_class: "wrap"),
     data_table.column("right", "Right", sortable: false),
     data_table.column("honestly_wrong", "Honestly wrong", sortable: false),
     data_table.column("lies", "Lies", sortable: false),
     data_table.column("heard", "Heard", sortable: false),
   ]
-  live table = data_table.table(@rows, row => row.name, @columns)
+  live table = data_table.table(game.entries, entry => entry.traveler.name.label, @columns)
 
   <dialog.Dialog class="book" aria-label="The book of travelers" on.close={on.close()}>
     <div class="title">
@@ -48,18 +37,9 @@ pub view TravelersBook(on.close) {
         " than to anyone else."
       </p>
     }
-    <data_table.Table table={@table} label="Records">
-      view cell(row, field) {
-        if field == "name"
-            and game.entries.first_where(other => other.traveler.name.label == row.name)
-              is some(entry) {
-          <Profile traveler={entry.traveler}/>
-        } else {
-          figure = @table.cell_text(row, field)
-          <span class="figure" class.nought={figure == "0"}>{figure}</span>
-        }
-      }
-    </data_table.Table>
+    <TravelerTable table={@table} label="Records">
+      view profile(entry) { <Profile traveler={entry.traveler}/> }
+    </TravelerTable>
   </dialog.Dialog>
 }
 
