@@ -1,156 +1,138 @@
 # Hearsay Across the Salt
 
-Sail a wagon over salt flats using only travelers' reports, where three people agreeing may all be repeating the same mistaken stranger. You have six legs to go, and eight days to get the medicine across.
+This is a game for people who like deciding whom to believe. You sail a wagon of medicine over salt flats using only travelers' reports, where three people who agree may all be repeating the same mistaken stranger. At each camp you spend a short evening asking about the way ahead, or asking where a speaker heard something. Then you choose a leg and live with it. At the end, a journal sets the rumored map beside the true one, and shows where every story began.
 
-At each camp, spend four hours **asking** about the crust, the wind and the wells ahead, asking a speaker **"Says who?"**, or mending the wagon. **Doubt** any witness, and Ilse, your navigator, leaves it out of her count. **Believe** one, and she steers by it. **Travelers** opens a book with everyone's record and how much of the talk you've traced to them, where you can **be wary** of those with a motive to lie. Then **sail**. At the end, a journal sets the rumored map beside the true one, and shows where every story began.
+## Running it
 
-A crossing's number settles its terrain, its travelers and their talk, so a friend can try the same one. Your place is saved in the browser.
+The game is a web page of HTML and SVG, written in Stet. Stet's pages are experimental, and this one has only been tried in Chromium.
 
     stet run --watch                  # serves the page, and needs Node 22.15 or later
     stet prove --thorough             # proves the claims
     stet test --thorough --scripts    # runs the tests, and needs Chromium and Python 3.10 or later
     stet release                      # writes the site to site/dist
 
-It's HTML and SVG, written in Stet. Stet's pages are experimental, and this one has only been tried in Chromium.
+### A first evening
 
-## The rules that it keeps
+1. Open the page, type 58 as the crossing's number, and press **Set out**.
+2. Five travelers are arguing about the well at Gull Stones. Mirren, Quill and Brida say that it's sweet, and two others say that it's dry. So Ilse, your navigator, picks Gull Stones.
+3. Press **Says who?** beside Brida. She had it from Mirren, who had it from Quill, who had it from Sefu. The three voices are one story, and it began with an inn tout, who is paid for each wagon that comes for the water.
+4. Ilse now counts one for sweet and two for dry, and her pick moves to Widow's Cairn.
+5. Press **Sail** beside Widow's Cairn. You have a fine run, and there are five legs to go.
 
-The proofs cover the game's rules, in site/src/rules, and one of Ilse's remarks. They don't say that the game never crashes or hangs. Several of the rules below also rely on these, which are **only tested**:
+## The rules
 
-- **What the page draws and says.** crossings.tests compares the screens of eight whole crossings with the proved rules.
-- **What wariness leaves out, and which trades have a motive.** on_paper.tests plays forty crossings, and compares every count, belief, record and "Heard" with a plain model after each move.
-- **What a leg costs** in days, casks and timbers. The proofs don't say that a calm or soft crust adds a day.
-- **That each speaker answers a question once, with one story.** A report that was heard twice would add 2 to "Heard", and a traveler with two stories about one thing would be two witnesses.
+### The crossing
 
-The words used here are explained under "Belief, the book and wariness" and "What was decided where the brief is silent".
+- A crossing has a number from 1 to 99999, which settles its terrain, its travelers and all that they say, so a friend can try the same one. Nothing that you do changes any of those.
+- It's six legs to a harbor. Each leg has firm or soft crust and a fair or dead wind, and each camp on the way has a sweet or dry well. Firm, fair and sweet are *good*, and the others are *bad*. Every camp has a *clear* leg, with firm crust and a fair wind, and every crossing can be made in time.
+- A leg takes a day. A dead wind adds another, and so does soft crust, which also breaks two of the wagon's four timbers. The crew drinks one of its five casks a day, and a sweet well refills two.
+- The crew is *wrecked* if a leg leaves no timbers, and *parched* if it leaves no water, though the last cask is enough to reach a harbor or a sweet well. Nothing else loses the crossing.
+- You have promised the medicine in eight days, and an arrival after that is late. The promise *can be kept* while the days gone, plus one for each leg left, are 8 or fewer.
 
-### Every report leads back to one sighting or one lie by a named traveler
+### What travelers say
 
-- **Proved** (rumors.stet): following any report back always ends, at exactly one sighting or lie, which says the same thing about the same place. A report can't be built without a named teller.
-- **Proved** (hindsight.stet): the journal's stories hold just the reports that you heard, each under the sighting or lie that it began as. A story's author is whoever began it, and its verdict follows from the terrain and that beginning.
-- **Proved** (gossip.stet, world.stet): in every numbered world, a close look since the storm is right, and a lie is false and profits its teller by the table of trades.
-- **Only tested:** the ledger's totals, the pictures of who told whom, and that a speaker's answer names just the people that the notebook learns of.
+- A *topic* is one crust, wind or well, and a *report*, or a voice, is what one traveler says about it. Everyone at the fire who has a report answers when you ask, once and with one story.
+- Every report leads back to one sighting or one lie by a named traveler. Travelers repeat stories faithfully, so every error comes from the beginning, as a mirage, a sighting from before the storm, or a lie.
+- A close look since the storm is right. A lie is false, and profits its teller's trade. A trade that can profit has a *motive*, and "How to play" lists them.
+- A liar claims a close look, so tracing a story shows a motive but never a confession.
 
-### The navigator counts reports with a shared known source as one witness
+### Witnesses
 
-- **Proved** (notebook.stet): reports that you've traced to the same person's telling of a story have one source, and stories that began apart never do. Each source is one witness, every report that you heard belongs to its source's witness, and no witness is made up.
-- **Proved** (journey.stet, navigator.stet): at any camp, each side of Ilse's count is the number of different known sources that say so, and aren't doubted or left out by wariness. Her pick takes nothing else from the witnesses, except what a believed one says.
-- **Proved** (maps.stet): the rumored map has just the topics that were asked about or overheard, and shows each as her count has it.
-- **Only tested:** that she weighs crust, wind and wells sensibly.
+- A report's *source* is the earliest telling that you've traced it to. All the reports with one source are one *witness*, so a report that you haven't traced is a witness of its own, and stories that began apart are never joined.
+- Ilse's *count* of a topic is how many witnesses call it good, and how many call it bad. She doesn't weigh age, distance or motive, since that's your job.
+- She leaves out a witness that you *doubt*. Doubting one voice doubts all the voices that turn out to share its source.
+- She also leaves out a witness whose source is a traveler of whom you're *wary*, if it says what profits their trade and you don't believe it. Wariness never sets or clears a doubt. A witness that's left out both ways is numbered with the doubted ones, and its card shows both.
+- If you *believe* a witness, its topic is *on trust*, and Ilse steers by that witness. Her count still has the others.
+- A topic has at most one believed witness, and it's never a doubted one. Believing a witness lifts its doubt. A belief lasts until it's replaced or taken back, or its witness is doubted or is joined by a trace to one that is. A doubt or a belief that has been displaced doesn't come back.
 
-### Ilse minds whether a leg would be the end of us, and warns if it would make us late
+### An evening
 
-She gives each leg a *risk*, for trouble of any kind, and a *danger*, which is the chance that it leaves the crew wrecked or parched. Arriving late doesn't count as a danger, so it never changes her pick. The promise *can be kept* while the days gone, plus one for each leg left, are 8 or fewer.
+An evening has four hours, and unspent time isn't carried over. It begins with the fire's loudest argument, which is its most disputed topic, overheard for nothing. Every move but the last in this table is made in camp, and needs its time to be left. A move that's allowed takes that time, does what the table says, and changes nothing else. One that's refused changes nothing.
 
-- **Proved** (navigator.stet, journey.stet): she always has a pick, and her figure for its danger is never more than 5 points above another leg's out of that camp. Of the legs that are that safe, it has the least risk, and is the most northerly of equals. The log keeps that same pick.
-- **Proved** (journey.stet): she warns of the end of us just when her pick would leave the crew wrecked or parched if it went as she expects. She warns of being late just when the promise can be kept now, and that leg would break it without leaving them wrecked or parched. She expects what you believe, or else what most of her witnesses say, or else the best.
-- **Proved** (wagon.stet): given the days that a leg takes, just which crust and well would leave the crew wrecked or parched, for any casks and timbers. Her warning goes by that rule. A promise that can't be kept stays lost, a leg with firm crust and a fair wind that the crew survives never loses it, and at a harbor it has been kept just when the arrival is in time.
-- **Only tested:** that her figure for danger really is the chance of being wrecked or parched, and so that her pick is a safe one. The figure is compared with a formula worked out by hand, for every number of casks and timbers and a sample of counts. Also when she calls her pick a toss-up, and that the page shows her pick and her warning after each kind of move.
+| Move | Time | When it's allowed | What it does |
+|-|-|-|-|
+| Ask | 30 min | The topic is on a leg out of camp, and is new. | It adds the topic, and this fire's reports about it. |
+| Says who? | 15 min | The report was heard tonight, and isn't traced. | It traces the report just as far back as the speaker was told. Pieces of a trail from different speakers join up. |
+| Doubt | Free | The witness was heard tonight. | It doubts that witness, or lifts the doubt. |
+| Believe | Free | The witness was heard tonight. | It believes that witness, or takes the belief back. |
+| Be wary | Free | The traveler has a motive, and is in the book (below). | It turns wariness of them on or off, for this evening and the later ones. |
+| Mend | 90 min | A timber is broken. | It adds one timber. |
+| Sail | Free | The leg leads out of camp. | It takes the wagon over the leg, logs it with Ilse's pick, and begins its story, with a *reckoning* of who told you true. |
+| Go on | Free | A leg has just been sailed. | It opens the journal if the crossing has ended, or else the next evening. |
 
-### Ilse blames the witnesses only when they misled her
+Once you've sailed, nothing changes that evening's counts, beliefs, wariness or pick.
 
-- **Proved** (story.stet): she never makes her remark "I can count them. I can't make them right." unless a crust, wind or well that the leg showed was bad, and she had counted more witnesses for good than for bad.
-- **Only tested:** when she does make it, that her other remarks don't blame them, and that the page gives her the leg that was just sailed and her own witnesses.
+### Ilse's advice
 
-### A topic has at most one believed witness, and it's never a doubted one
+- Her chance of trouble for a topic is 100 × (bad + 1) / (good + bad + 2) percent, rounded down. If it's on trust, the chance is 5 percent when the witness says good, and 95 when it says bad.
+- A leg's *risk* is a weighted sum of those chances. Its *danger* is the chance that it leaves the crew wrecked or parched, given tonight's casks and timbers, with the chances taken as independent. That's in whole percent, rounded down once, and isn't shown. Arriving late isn't a danger, so it never changes her pick.
+- She always has a pick. She sets aside each leg whose danger is more than 5 points above the least, and of the rest she picks the least risk, and the most northerly of equals. She calls it "a toss-up" only if another of the rest has the same risk.
+- She *expects* what's on trust to be as you believe, whatever else she counts bad to be bad, and the rest to be good, even if it's split or has no witness.
+- If her pick would leave the crew wrecked or parched when it goes as she expects, she ends her advice with a warning in bold. If it would only break a promise that can still be kept, she warns of being late instead. She never gives both.
+- Her map in camp shows what the crew has seen, or else what you believe, or else her count.
+- Her remark after a leg goes by her count, so she never blames you for a belief that was wrong. When her own pick meets soft crust or a dead wind, and doesn't leave the crew parched, she blames the witnesses if anything that the leg showed was bad and her count had it good. Otherwise she says that she knew of nothing better.
 
-- **Proved** (journey.stet): that holds after any run of moves, and wariness never leaves that witness out. A belief lasts until it's replaced or taken back, or its witness is doubted or joined to one that is.
-- **Proved** (journey.stet, maps.stet): in a leg's risk, the chance of trouble is 5 percent for what you believe to be good, and 95 for what you believe to be bad. Her map in camp has what was seen, or else what's believed, or else her count. The journal is given just the topics on trust, with what was believed of each.
-- **Only tested:** the danger of a leg that's on trust, and how many beliefs the journal calls right.
+### The book of travelers
 
-### A later evening never changes an earlier one
+- **Travelers** opens a book of everyone who has sat at one of the crew's fires or been named in an answer, once each and alphabetically. Its switches for wariness are there only in camp, and the journal has a *ledger* of who really began the stories in place of the book.
+- A story goes on the *record* of whoever began it, as right, honestly wrong or a lie, once it has been traced to them and the place has been seen.
+- A traveler's *Heard* is how many of this crossing's reports have been traced, step by step, to a sighting or a lie of theirs. Tonight's count too, whether or not the place has been seen, and a voice needn't be asked itself if others' answers give its whole trail. A trail that's untraced or stops short counts for nobody, so a report adds to one figure at most, and never to that of someone who only passed it on. Doubt, belief and wariness make no difference to the figure, and it changes no record, count, pick or warning.
+- A line above the list names the traveler whose Heard is at least 3 and higher than everyone else's, if there is one. It says that it goes by the talk you've traced. Counting the rest would answer "Says who?" for nothing, so the book's figure can be lower than the journal's Heard, and its line can name someone other than the journal's first.
+- A lie is *exposed* when a report has been traced to a claim of a close look, and the crew has seen the place to be otherwise. Whoever made that claim is then a *caught liar*, which changes no count.
+- A caught liar is marked by a mask, with the words "known liar" where there's room, even when they only repeat a story. It's in the book, on their answers and speech bubbles, in the reckoning after a leg, in the pictures of who told whom, and on their stories in the journal.
 
-- **Proved** (bygones.stet): neither sailing nor any later move changes the count or the belief on one of that evening's topics, or a pick that's in the log.
+### The journal
 
-### The book keeps a fair record
+- Until the crossing has ended, the page tells only what the crew could know. The overheard argument does let on that no other topic at the fire is more disputed, since a crew would hear which is loudest.
+- The journal hides nothing. It has each report that you heard under the sighting or lie that it began as, with who began it and how it turned out.
+- The true map has every leg, and every well that can be asked about. The quickest route is named and drawn on it, unless you matched it.
+- The rumored map has just the topics that were asked about or overheard, as Ilse's count had them, even where the crew later saw better. Both maps ring the topics where her count was the opposite of the truth.
+- A topic that was on trust has a diamond, on the rumored map and on its evening's page. Every belief that the crew sailed with is scored, even about a leg that they didn't take.
 
-- **Proved** (book.stet): it lists just those who have sat at the crew's fires or are on the known part of a trail, once each and alphabetically. Each figure of a record is the number of that traveler's own stories that were traced to their beginning, are about a place that was seen, and turned out that way. A traveler has a lie on record just when one of theirs has been exposed.
-- **Proved** (book.stet): a traveler's "Heard" is the number of reports heard that began with them, and whose every step has been traced. So it takes nothing from doubt, belief, wariness or what was seen, and never includes a report that they only passed on. Everyone to whom a report has been traced is in the book. A traveler is chosen for the line above the list just when their figure is at least 3 and above all the others. "Heard" changes no record, and none of Ilse's counts, picks or warnings.
-- **Only tested:** that the liar's mark is drawn beside what a caught liar says, and that the page shows each "Heard" and the line, whose words are checked against where the stories really began.
+### Saving
 
-### The real terrain never changes to suit your choice
-
-- **Proved** (journey.stet): no move, or run of moves, changes the terrain or anyone's report. Each leg in the log met what the terrain held, and what it did to the wagon came from that terrain alone. The true map has every leg and every well that can be asked about, and agrees with the terrain (maps.stet, chart.stet).
-- **Proved** (terrain.stet): whenever a terrain is generated, every camp gets a leg with firm crust and a fair wind.
-- **Only tested** (editions.tests): a number gives the world that it gave in the first version, by fingerprints of 202 worlds, and moves do what they did then, in 60 of those. A page test opens a save from the first version.
-- **Checked as each world is made:** it can be crossed in time. The search that decides this, and gives the journal its fastest route, is only tested, against trying every route.
-
-### The page tells only what the crew could know
-
-That holds until the journal, which hides nothing. The proofs leave out what's let on by which topic is overheard.
-
-- **Proved** (secrets.stet): take two worlds that number their reports alike. If the crew has done, heard and seen the same in both, they get the same counts, pick, warning, map in camp and accusations of lying. It makes no difference what the unseen terrain holds, where an untraced story began, or whether a close look was really a lie. If they've also sat with the same people, their books have the same entries, "Heard" included, and the line names the same traveler.
-- **Proved** (journey.stet): a report is exposed as a lie just when it was traced to a claim of a close look, and the crew has seen that place to be otherwise. In a numbered world, it then really was a lie. The game doesn't reach the journal until the crossing has ended.
-- **Checked by the compiler** (app.stet): no screen but the journal calls the function that finds a story's true beginning, and none calls the one that gives a fire's answers, except by playing moves. Outside the journal, the terrain is read only to make the world, to play a move, to expose a lie, for the map in camp and for the reckoning after a leg.
-- **Only tested:** that the order of the witnesses and the wording give nothing away, that the reckoning keeps to what was seen, and that no screen shows an unheard report or an untraced beginning, which it could read straight from the world. secrets.tests repeats twelve crossings, move by move, in worlds that differ in what the crew doesn't know.
-
-### A move changes only what it's for
-
-It's **proved** (journey.stet) that a refused move changes nothing, and that an allowed one costs its time, does what this table says, and changes nothing else. The crew can always sail any leg out of camp, and go on after it.
-
-| Move | All that it does |
-|-|-|
-| Ask | Adds the topic, and reports about it by people at this fire |
-| Says who? | Traces a report that you heard, just as far back as its history was passed on, and ends a belief that this joins to a doubt |
-| Doubt | Doubts all of one witness's voices, which ends any belief in it, or lifts that doubt, and no other witness's |
-| Believe | Makes one witness the believed one on its topic and lifts its doubt, or ends the belief in it |
-| Be wary | Turns wariness of one traveler on or off, for this evening and the later ones |
-| Mend | Adds one timber |
-| Sail | Takes the wagon over the leg, logs it and begins its story |
-| Go on | Opens the journal, or else a full evening with one of its topics overheard |
-
-It's also **proved** that everyone at the fire who has a report answers (world.stet), and that asking, tracing and mending take time. While there's enough, the crew can ask anything new about the legs ahead, trace any of tonight's untraced reports, and mend any damage. At any hour in camp, they can doubt or believe tonight's voices, and be wary of just those in the book who have a motive. The exact minutes are **only tested**.
-
-### The rest
-
-It's also proved that firm crust never harms the wagon, that a dry well gives no water, and that a leg which leaves no water or no timbers ends the crossing. Nothing else loses it, and an arrival is late just when it's past the promised day. The journal's list of mistakes, which its maps ring, is proved to have just the topics where Ilse's count was the opposite of the truth. Saving, tabs, the layout from 320 px up, and the way out of a zoomed map are only tested. A crossing's number is checked when it's typed or loaded, and each saved move as it's replayed. One test plays 150 crossings in three ways, to check that asking beats not asking, and that checking sources beats counting voices.
-
-High contrast is only tested too, by test/high_contrast.py, since a page test can't force colors. In Chromium's light and dark themes, it goes through each kind of screen in no. 4. Every line of text needs a contrast of 4.5 with what's behind it, and every pressed button a contrast of 3 with the others.
-
-## Belief, the book and wariness
-
-- **Believing** one of tonight's witnesses is free, and takes its topic *on trust*. Ilse's chance of trouble is then 5 percent if the witness says good, and 95 if bad. Her warning and her map in camp take it as believed. Her count, and so the rumored map, still has the other witnesses.
-- A topic has at most one believed witness, and it's never a doubted one. Believing a witness lifts its doubt. Doubting it ends the belief, and so does a trace that joins it to a doubted witness. A doubt or a belief that has been displaced doesn't come back.
-- **The book** lists everyone who has sat at one of the crew's fires, or been named in an answer. A story goes on the record of whoever began it, once it has been traced to them and the place has been seen. The book and its marks tell only what the crew could know.
-- **"Heard"** in the book is how many of this crossing's reports have been traced to a sighting or a lie of that traveler's. Each voice is a report, and tonight's count too, whether or not the place has been seen. A voice needn't be asked itself, if others' answers give its whole trail. One whose trail is untraced or stops short counts for nobody, so a report adds to one figure at most, and never to that of someone who only passed it on. Doubt, belief and wariness make no difference to the figure, and it changes no record, count, pick or warning.
-- **A line above the list** names the traveler whose "Heard" is at least 3 and higher than everyone else's, if there is one. It says that it goes by the talk you've traced. Counting the rest would answer "Says who?" for nothing, so the book's figure can be lower than the journal's "Heard", and its line can name someone other than the journal's first.
-- **A caught liar** is marked in the book and beside all that they say. That changes no count.
-- **Being wary** of a traveler leaves out of the count each witness whose known source they are, and which says what profits their trade, unless it's believed. It never sets or clears a doubt. It lasts until it's turned off, and an evening keeps the wariness that it had when the crew sailed.
-- Nothing that's done on a later evening changes an earlier evening's count, belief or pick.
-
-## What was decided where the brief is silent
-
-- Travelers repeat stories faithfully. Every error comes from the source: a mirage, a sighting from before the storm, or a lie.
-- A liar claims a close look, so tracing shows a motive but never a confession.
-- A speaker can only trace a story as far as they were told. Pieces of a trail from different speakers join up.
-- A report that you haven't traced counts as a witness of its own. Ilse doesn't weigh age, distance or motive by herself, since that's your job.
-- Ilse's chance of trouble for a crust, wind or well that isn't on trust is 100 × (bad + 1) / (good + bad + 2) percent, rounded down. A leg's *risk* is a weighted sum of those chances. Its *danger* is the chance that it ends the crossing wrecked or parched, given tonight's casks and timbers, with those chances taken as independent. That's in whole percent, rounded down once, and isn't shown. Arriving late isn't a danger, and nor is reaching a harbor on the last cask.
-- She sets aside each leg whose danger is more than 5 points above the least. Of the rest, she picks the least risk, and the most northerly of equals. It's "a toss-up" only if another of the rest has the same risk.
-- So she may pick a leg that her own count says would end the crossing, but only if no other is clearly safer, and then she ends her advice with a warning in bold. For that, what's on trust is as believed, whatever else she counts bad is bad, and the rest is good, even if it's split or has no witness. Her warning of being late, also in bold, expects the same, and she never gives both.
-- Doubting one voice doubts all the voices that turn out to share its source.
-- Each evening's loudest argument is overheard for nothing. That's the most disputed topic, since a crew would hear which argument is loudest. It lets on that no other topic at the fire is more disputed, and the proofs of what the crew could know leave that out.
-- Unspent time isn't carried over.
-- The rumored map is Ilse's count, even where the crew later saw better. Her map in camp is corrected by what they saw.
-- The journal marks a topic that was on trust with a diamond, on the rumored map and on its evening's page. It scores every belief that the crew sailed with, even about a leg that they didn't take.
-- Ilse's remark after a leg goes by her count, so she never blames you for a belief that was wrong. When her own pick meets soft crust or a calm, and doesn't leave the crew parched, she blames the witnesses if anything that the leg showed was bad and her count had it good. Otherwise she says that she knew of nothing better.
-- A caught liar's mark is a mask, with the words "known liar" where there's room. It's in the book, on their answers and their speech bubbles, in the reckoning after a leg, in the pictures of who told whom, and on their stories in the journal. It's there even when they only repeat a story.
-- A witness that's both doubted and left out by wariness is numbered with the doubted ones, and its card shows both.
-- After a leg the book has no switches, and the journal has its ledger in place of the book.
-- In a window of 640 px or less, the map is given a quarter turn, so that the wagon sails down the page and north is to the right. Its names are then at least 11 px.
-- In such a window, the names and the bubbles round the fire are drawn larger, so that they're at least 11 px too, and a liar's mask sits on top of its bubble. At 480 px or less, the picture leaves out the parked wagon to make room.
-- A zoomed map takes every swipe, so its buttons then stay at the foot of the screen for as long as the map reaches below it. "Show all" gives the swipes back to the page.
-- In a window of 768 px or less, each traveler in the book has a card, with the four figures side by side.
-- With forced colors, a pressed button is filled with the theme's highlight, and the pictures of who told whom take the theme's ink. The maps and the scenes keep their own colors.
-- The quickest route isn't drawn when you matched it, since the journal doesn't name it then.
-- A save is a crossing's number and its moves. So Ilse's earlier picks are worked out by today's rule, and a change to how worlds are generated changes saved crossings too, and should come with a new storage key in game.stet. editions.tests is there to notice such a change. Worlds are made only from the random calls that Stet promises to keep between releases (dice.stet).
+- Your place is saved in the browser, as the crossing's number and its moves. The number is checked when it's typed or loaded, and each move as it's replayed. So Ilse's earlier picks are worked out by today's rule.
+- A number gives the same world in every version. Worlds are made only from the random calls that Stet promises to keep between releases (dice.stet). A change to how they're made would change saved crossings too, and should come with a new storage key in game.stet.
 - Tabs share one crossing. If a tab has missed anything that another did, its next move, start or end of a crossing is dropped, and it catches up. Giving up is dropped too if another tab played on while the question was open.
+
+### Small screens and high contrast
+
+- The page fits any window from 320 px up. At 768 px or less, each traveler in the book has a card, with the four figures side by side.
+- At 640 px or less, the map is given a quarter turn, so that the wagon sails down the page and north is to the right. Its names are then at least 11 px, and so are the names and the bubbles round the fire, where a liar's mask sits on top of its bubble. At 480 px or less, the picture of the fire leaves out the parked wagon to make room.
+- A zoomed map takes every swipe, so its buttons then stay at the foot of the screen for as long as the map reaches below it. "Show all" gives the swipes back to the page.
+- With forced colors, a pressed button is filled with the theme's highlight, and the pictures of who told whom take the theme's ink. The maps and the scenes keep their own colors. Every line of text has a contrast of 4.5 with what's behind it, and every pressed button a contrast of 3 with the others.
+- The owner has chosen to keep three things as they are. The journal's two buttons don't ask before they replace it, its ledger shades a row that's pointed at, and some other names are under 11 px, as in a wide picture of who told whom on a phone.
+
+## What's proved, and what's only tested
+
+The proofs cover the code in site/src/rules, and one of Ilse's remarks. They don't say that the game never crashes or hangs. **What the page draws and says is only tested,** so crossings.tests compares the screens of eight whole crossings with the proved rules. Where a proved rule relies on one that's only tested, it's only as sure as that one.
+
+**The crossing** (terrain.stet, wagon.stet, journey.stet). It's proved that no run of moves changes the terrain or a report, that a leg's effect on the wagon comes from the terrain alone, and that every camp has its clear leg. So are the rules for being wrecked, parched or late, given the days that a leg takes, and that firm crust does no harm and a dry well gives no water. A promise that can't be kept is proved to stay lost, a clear leg that the crew survives never loses it, and at a harbor it has been kept just when the arrival is in time. What a leg costs in days, casks and timbers is only tested. That a crossing can be made in time is checked as each world is made, by the search that also finds the quickest route, and that search is only tested, against trying every route.
+
+**What travelers say** (rumors.stet, gossip.stet, world.stet). It's proved that every report leads back to just one beginning that says the same, that close looks and lies keep to their rules in every numbered world, and that everyone with a report answers. It's only tested which trades have a motive, and that each speaker answers once with one story. A report that was heard twice would add 2 to Heard, and a traveler with two stories would be two witnesses.
+
+**Witnesses** (notebook.stet, journey.stet, navigator.stet). It's proved that the reports heard are sorted into witnesses by their sources, with none lost or made up, and that each side of Ilse's count is the number of sources that aren't left out. The rules for doubt and belief are proved for any run of moves. What wariness leaves out is only tested, except that it's never a believed witness. For that, on_paper.tests plays forty crossings, and compares every count, belief, record, Heard and caught liar with a plain model after each move. It's also only tested that an answer names just the people that the trace adds.
+
+**An evening** (journey.stet, journey/moves.stet, proofs/bygones.stet). The table of moves is proved, and so is the rule that no later move changes an earlier evening's counts, beliefs or pick. Asking, tracing and mending are proved to take time, but their exact minutes are only tested. So is which of the evening's topics is overheard.
+
+**Ilse's advice** (navigator.stet, journey/advice.stet, maps.stet, words/story.stet). Her pick is proved to follow its rule, by her own figure for danger, and to take nothing from the witnesses but her count and what a believed one says. Her chances of trouble in a leg's risk, her two warnings and her map are proved too. It's only tested that she weighs the topics sensibly, when she calls a toss-up, and that her figure for danger is the real chance, on trust or not, and so that her pick is a safe one. That figure is compared with a formula worked out by hand, for every number of casks and timbers and a sample of counts. It's proved that she never says "I can count them. I can't make them right." unless the leg showed trouble that she had counted good. When she does say it is only tested, as is that her other remarks blame no witness, and that the page gives her the right leg and witnesses.
+
+**The book** (book.stet, journey/acquaintances.stet). It's proved who is in the book, what each record and each Heard is, and whom the line names. It's proved just when a lie is exposed, that in a numbered world it then really was one, and that the caught liars are just those with an exposed lie, who are also those with a lie on record. Every mask and the caution about lying go by that one list, but drawing them is only tested. So are the line's words, which are checked against where the stories really began.
+
+**What the crew could know** (proofs/secrets.stet, app.stet). Take two worlds that number their reports alike, in which the crew has done, heard and seen the same. It's proved that they get the same counts, pick, warning, map in camp, exposed lies and caught liars, whatever the unseen terrain holds, wherever an untraced story began, and whether or not a close look was a lie. If they've sat with the same people, they get the same book and line too. The proofs leave out what the overheard argument lets on. It's also proved that the journal stays shut until the end.
+
+The compiler checks that only the journal calls the function that finds a story's true beginning, and that no screen gets a fire's answers except by playing moves. Outside the journal, it lets the terrain be read only to make the world, play a move, expose a lie, and draw the map in camp or the reckoning after a leg. It's only tested that the wording and the order of the witnesses give nothing away, that the reckoning keeps to what was seen, and that no screen shows an unheard report or an untraced beginning, which it could read straight from the world. secrets.tests repeats twelve crossings, move by move, in worlds that differ in what the crew doesn't know.
+
+**The journal** (hindsight.stet, maps.stet, chart.stet). Its stories are proved, with their authors and verdicts, and so are what both maps are given, the list of mistakes, and the topics on trust. The ledger's totals, the pictures of who told whom, and how many beliefs it calls right are only tested.
+
+**Everything else is only tested.** editions.tests holds 202 worlds, and the moves in 60 of them, to fingerprints from the first version, and page tests open saves that older versions wrote. balance.tests plays 150 crossings in three ways, to check that asking beats not asking, and that checking sources beats counting voices. A page test can't force colors, so test/high_contrast.py takes Chromium through each kind of screen in no. 4, in its light and dark themes.
 
 ## The code
 
-In site/src, rules/ has the game with no page in it, game.stet has the saved state, words/ has the prose, art/ has the SVG, and screens/ puts them together.
+In site/src, rules/ has the game with no page in it, game.stet has the saved state, words/ has the prose, art/ has the SVG, and screens/ puts them together. All that each move does is stated in rules/journey/moves.stet. A claim stands beside the code that it's about, and every lemma is in rules/proofs, where nothing runs. The spec functions, the figures spelled out in claims and the tests' plain models resemble the code on purpose, since they check it, so don't merge them with it.
 
-It uses Stet's look, icons, dialog, tabs, data_table and zoomable. Three parts that might have fitted were left:
+The page uses Stet's look, icons, dialog, tabs, data_table and zoomable. Three parts that might have fitted were left:
 
-- tree_view, because a story's lineage is a small picture to take in at a glance, with nothing to open or select.
-- avatar, because travelers have faces rather than initials.
-- tooltips, because every control says what it does, and the maps have a key and SVG's own titles.
+- tree_view was left because a story's lineage is a small picture to take in at a glance, with nothing to open or select.
+- avatar was left because travelers have faces rather than initials.
+- tooltips were left because every control says what it does, and the maps have a key and SVG's own titles.

@@ -1,5 +1,5 @@
 import test_tabs { css }
-import ./helpers { marks, set_out, stores, travel, wrecking_route }
+import ./helpers { marks, set_out, sides, stores, travel, wrecking_route }
 
 with test_tabs
 
@@ -83,6 +83,24 @@ test "three voices turn out to be one stranger, and Ilse changes her pick" {
   ]
   expect tab.texts(css(".advised h3")) == ["Widow’s Cairn"]
   expect tab.is_visible("3 h 30 min till midnight")
+}
+
+test "README.md's first evening plays as shown" {
+  tab = set_out()
+  expect sides(tab) == ["3 for sweet", "2 for dry"]
+  expect tab.texts(css(".advised h3")) == ["Gull Stones"]
+
+  tab.click("Says who, Brida?")
+  expect tab.is_visible(
+    "“I had it from Mirren, who had it from Quill, who had it from Sefu, who saw it up close, since the storm.”"
+  )
+  expect tab.texts(css(".findings p"))[..2]
+    == ["3 voices, one witness.", "It began with Sefu the inn tout."]
+  expect sides(tab) == ["1 for sweet", "2 for dry"]
+  expect tab.texts(css(".advised h3")) == ["Widow’s Cairn"]
+
+  tab.click("Sail for Widow’s Cairn")
+  expect tab.texts(css("h1")) == ["A fine run to Widow’s Cairn"]
 }
 
 test "a trail that stops short is picked up from whoever it stopped at" {
