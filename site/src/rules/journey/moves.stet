@@ -1,6 +1,6 @@
-// What each move does. A spec function says all of that, given the crossing as it `was`, and the
-// move's code comes next. Each lists the fields that may change, so one that's added later is left
-// alone too.
+// What each move does. A spec function says all of that, given the crossing as it `was`, and any
+// code of the move's own comes next. Each lists the fields that may change, so one that's added
+// later is left alone too.
 part of journey
 
 // Returns false if the move isn't allowed now.
